@@ -1,0 +1,27 @@
+test "a code ignores case, grouping and a scanner's separators" {
+  expect to_code("1z 999-aa1\u{a0}01") == "1Z999AA101"
+  expect to_code("(420)10001\u{1d}9400") == "420100019400"
+  expect to_code("é1") != to_code("ü1")
+}
+
+test "a code is always ASCII" (written: Text) { expect to_code(written).bytes.is_ascii() }
+
+test "names agree whatever their case, accents and punctuation" {
+  expect Name("José O'Neil").agrees_with(Name("JOSE ONEIL"))
+  expect Name("#12-B").agrees_with(Name("12b"))
+  expect Name("1-12").agrees_with(Name("1 / 12"))
+  expect Name("1-12").conflicts_with(Name("11-2"))
+  expect Name("王").conflicts_with(Name("李"))
+}
+
+test "a blank name says nothing" {
+  other = Name(each("", "Ann"))
+  expect not Name("?").agrees_with(other) and not Name("?").conflicts_with(other)
+}
+
+test "a time needs a date and a time of day" {
+  expect Stamp.parse("2027-01-04 09:00")?.has_offset == false
+  expect Stamp.parse("2027-01-04T09:00:00-05:00")?.has_offset == true
+  expect Stamp.parse("2027-01-04T09:00:00-05:00")?.at == Stamp.parse("2027-01-04T14:00Z")?.at
+  expect Stamp.parse(each("2027-01-04", "09:00", "2027-02-30 09:00", "")) is none
+}
