@@ -1,0 +1,21 @@
+// The mailroom's scan log.
+import ./cells { Code, Name, Stamp }
+import ./sheet { Sheet }
+
+// The tenant and the location may be blank, and so may the barcode if a label couldn't be read.
+pub data Scan { time: Stamp, written: Text, barcode: Code, tenant: Name, location: Text }
+
+pub fn parse(text: Str) -> List<Scan> {
+  var rows = Sheet(text, ["scanned", "barcode"]), log = List<Scan>()
+  while rows.next() {
+    log.push(Scan {
+      time: rows.stamp("scanned"),
+      written: rows.text("barcode"),
+      barcode: rows.code("barcode"),
+      tenant: Name(rows.text("tenant")),
+      location: rows.text("location"),
+    })
+  }
+
+  log
+}
