@@ -1,0 +1,112 @@
+// What the carriers say that they delivered.
+import ./cells { Code, Name, Stamp }
+import ./sheet { Sheet }
+
+// Two carriers can use the same tracking number, so it only names a parcel with the carrier's key.
+pub data Number { carrier: Text, code: Code }
+
+// One delivery that the mailroom signed for. A cart's name may be used again for a later one.
+pub data Cart { name: Name, carrier: Name, arrived: Stamp }
+
+// The multi-box shipment that a row belongs to, and how many boxes the row says that it has.
+pub data Master { number: Number, written: Text, boxes: BoxCount? }
+pub type BoxCount = Int where it >= 1
+
+pub data Parcel {
+  number: Number,
+  written: Text,
+  tenant: Name,
+  cart: Cart,
+  master: Master?,
+  row: Int,  // Counts through all the manifests, to keep each cart's parcels in their listed order.
+}
+
+pub fn Cart.is_same(self, other: Cart) -> Bool { @sort_key() == other.sort_key() }
+
+fn Cart.sort_key(self) -> (Moment, Str, Str) { (@arrived.at, @carrier.key, @name.key) }
+
+// The rows of all the manifests that have been read, with one for each parcel.
+pub type Listing { rows: Map<Number, Parcel>, rows_read: Int = 0 }
+
+pub fn Listing.new() -> Listing { Listing { rows: Map() } }
+
+pub fn Listing.add_manifest(edit self, text: Str) {
+  var rows = Sheet(text, ["carrier", "cart", "arrived", "tracking"])
+  while rows.next() {
+    @rows_read += 1
+    var parcel = parse_parcel(rows, @rows_read)
+    if @rows.get(parcel.number) is some(listed) {
+      // Merging these would hide one tenant's parcel, as when every row says "N/A".
+      if listed.tenant.conflicts_with(parcel.tenant) {
+        fail rows.invalid("{parcel.written} is already listed for {listed.tenant.written}")
+      }
+
+      parcel = merge(listed, parcel)
+    }
+
+    @rows[parcel.number] = parcel
+  }
+}
+
+// Returns the parcels cart by cart in order of arrival, and within a cart in the manifest's order.
+pub fn Listing.parcels(self) -> List<Parcel> {
+  @rows.values().sorted_by(parcel => (parcel.cart.sort_key(), parcel.row))
+}
+
+// A parcel that's listed again missed its first delivery, so it should have come on the later cart.
+fn merge(a: Parcel, b: Parcel) -> Parcel {
+  (earlier, later) = if a.cart.arrived.at < b.cart.arrived.at { (a, b) } else { (b, a) }
+  tenant = if later.tenant.is_blank() { earlier.tenant } else { later.tenant }
+  Parcel { ..later, tenant, master: merge_masters(earlier.master, later.master) }
+}
+
+fn merge_masters(earlier: Master?, later: Master?) -> Master? {
+  master = later else return earlier
+  Master { ..master, boxes: master.boxes else earlier?.boxes }
+}
+
+fn parse_parcel(row: Sheet, position: Int) -> Parcel {
+  cart = Cart {
+    name: required_name(row, "cart"),
+    carrier: required_name(row, "carrier"),
+    arrived: row.stamp("arrived"),
+  }
+
+  number = Number { carrier: cart.carrier.key, code: row.code("tracking") }
+  if number.code.is_empty() { fail row.invalid("tracking is blank") }
+
+  tenant = Name(row.text("tenant"))
+  Parcel {
+    number,
+    written: row.text("tracking"),
+    tenant,
+    cart,
+    master: parse_master(row, number),
+    row: position,
+  }
+}
+
+fn required_name(row: Sheet, column: Str) -> Name {
+  name = Name(row.text(column))
+  if name.is_blank() { fail row.invalid("{column} is blank") }
+  name
+}
+
+fn parse_master(row: Sheet, own: Number) -> Master? {
+  boxes = parse_box_count(row)
+  code = row.code("master")
+  if not code.is_empty() and code != own.code {
+    return Master { number: Number { ..own, code }, written: row.text("master"), boxes }
+  }
+
+  // Some carriers make every single parcel its own master, which doesn't make it a shipment.
+  if boxes is none or boxes == 1 { return none }
+  Master { number: own, written: row.text("tracking"), boxes }
+}
+
+fn parse_box_count(row: Sheet) -> BoxCount? {
+  written = row.text("boxes")
+  if written.is_empty() { return none }
+  if written.to_int() is some(number) and BoxCount.of(number) is some(count) { return count }
+  fail row.invalid("boxes must be a whole number, 1 or more")
+}

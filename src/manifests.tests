@@ -1,0 +1,57 @@
+import ./sheet { InvalidRow }
+
+fn parcels_of(rows: [Str]) -> List<Parcel> {
+  var listing = Listing()
+  listing.add_manifest("carrier,cart,arrived,tracking,tenant,master,boxes\n{rows.join("\n")}")
+  listing.parcels()
+}
+
+test "parcels are in order of their carts, and then of their rows" {
+  parcels = parcels_of([
+    "UPS,2,2027-01-04 11:00,C,,,",
+    "UPS,1,2027-01-04 09:00,B,,,",
+    "UPS,1,2027-01-04 09:00,A,,,",
+  ])
+  expect parcels.map(parcel => parcel.written) == ["B", "A", "C"]
+}
+
+test "a parcel that's listed twice takes its place on the later cart" {
+  parcels = parcels_of([
+    "UPS,1,2027-01-04 09:00,A,Ann,M,3",
+    "UPS,2,2027-01-05 09:00,B,,,",
+    "ups,2,2027-01-05 09:00,a,,,",
+  ])
+  expect parcels.map(parcel => parcel.number.code) == ["B", "A"]
+  expect parcels[1].cart.name.written == "2"
+  expect parcels[1].tenant.written == "Ann" and parcels[1].master?.boxes == 3
+}
+
+test "two carriers may use one number, but two tenants may not" {
+  expect parcels_of(["UPS,1,2027-01-04 09:00,A,Ann,,", "DHL,1,2027-01-04 09:00,A,Bo,,"]).size == 2
+  expect parcels_of([
+    "UPS,1,2027-01-04 09:00,A,Ann,,",
+    "UPS,1,2027-01-04 09:00,A,Bo,,",
+  ]) fails InvalidRow { line: 3, problem: "A is already listed for Ann" }
+}
+
+test "a row has a master if it names another number, or has several boxes" {
+  parcels = parcels_of([
+    "UPS,1,2027-01-04 09:00,A,,A,1",
+    "UPS,1,2027-01-04 09:00,B,,M,",
+    "UPS,1,2027-01-04 09:00,C,,,2",
+  ])
+  expect parcels.map(parcel => parcel.master?.written else "") == ["", "M", "C"]
+}
+
+test "a bad row is refused with its line" {
+  row = each(
+    ",1,2027-01-04 09:00,A,,,",
+    "UPS,,2027-01-04 09:00,A,,,",
+    "UPS,1,2027-01-04,A,,,",
+    "UPS,1,2027-01-04 09:00,--,,,",
+    "UPS,1,2027-01-04 09:00,9.40011E+21,,,",
+    "UPS,1,2027-01-04 09:00,A,,,0",
+    "UPS,1,2027-01-04 09:00,A,,,two",
+  )
+  expect parcels_of([row]) fails InvalidRow { line: 2, .. }
+}
