@@ -1,0 +1,124 @@
+// Decides which tracking number each scanned barcode holds, and how sure that is.
+import ./cells { Code, Name }
+import ./manifests { Number, Parcel }
+import ./patterns { Layout, Occurrence, Pattern }
+import ./scans { Scan }
+
+// A shorter number turns up inside long barcodes by chance, so it has to be the whole barcode.
+const min_embedded_length = 6
+
+pub type Reading =
+  | certain(Number)         // A listed number, by itself or in a learned pattern.
+  | likely(Number)          // The only listed number in the barcode, but in no learned pattern.
+  | doubtful(List<Number>)  // Several listed numbers, or a likely one that's another tenant's.
+  | unlisted(Number)        // A learned pattern fits, and no manifest has the number in it.
+  | unknown
+
+pub data Sighting { scan: Scan, reading: Reading }
+
+// Every number on the manifests, whether it's a parcel's or a master's.
+pub type Catalog {
+  carriers: Map<Code, List<Text>> = Map(),
+  lengths: List<Size> = [],
+  masters: Set<Number> = Set(),
+  tenants: Map<Number, Name> = Map(),
+}
+
+pub fn Catalog.new(parcels: [Parcel]) -> Catalog {
+  var catalog = Catalog {}
+  for parcel in parcels {
+    if parcel.master is some(master) {
+      catalog.add(master.number)
+      catalog.masters.add(master.number)
+    }
+
+    catalog.add(parcel.number)
+    catalog.tenants[parcel.number] = parcel.tenant
+  }
+
+  catalog
+}
+
+fn Catalog.add(edit self, number: Number) {
+  @carriers.get_or_insert(number.code, []).push_unique(number.carrier)
+  @lengths.push_unique(number.code.size)
+}
+
+// A clear match is a barcode that wraps just one parcel's number, in just one place. A master label
+// isn't one, since it may be on a box that has already been counted.
+pub fn Catalog.clear_matches(self, log: [Scan]) -> List<Occurrence> {
+  log.filter_map(scan => {
+    [only] = @most_specific(@occurrences(scan.barcode)) else return none
+    if only.number.code == scan.barcode or @masters.has(only.number) { none } else { only }
+  })
+}
+
+pub fn Catalog.read_all(self, log: [Scan], learned: [Pattern]) -> List<Sighting> {
+  var named = Map<Code, List<Name>>()
+  for scan in log { named.get_or_insert(scan.barcode, []).push(scan.tenant) }
+  log.map(scan => Sighting { scan, reading: @read(scan.barcode, named[scan.barcode], learned) })
+}
+
+// `named` has the tenant from each scan of this barcode, so that they're all read the same way.
+fn Catalog.read(self, barcode: Str, named: [Name], learned: [Pattern]) -> Reading {
+  found = @occurrences(barcode)
+  trusted = numbers_in(@most_specific(found.filter(hit => proves(barcode, hit.number, learned))))
+  if trusted is [number] { return :certain(number) }
+  if not trusted.is_empty() { return :doubtful(trusted) }
+
+  numbers = numbers_in(@most_specific(found))
+  match numbers {
+    [] => read_unlisted(barcode, learned)
+    [number] if not @is_for_someone_else(number, named) => :likely(number)
+    else => :doubtful(numbers)
+  }
+}
+
+// Whether the barcode is this number, by itself or wrapped in one of its carrier's patterns.
+pub fn proves(barcode: Str, number: Number, learned: [Pattern]) -> Bool {
+  barcode == number.code or learned.any(pattern => pattern.unwrap(barcode) == number)
+}
+
+fn Catalog.is_for_someone_else(self, number: Number, named: [Name]) -> Bool {
+  tenant = @tenants.get(number) else return false
+  named.any(name => name.conflicts_with(tenant)) and not named.any(name => name.agrees_with(tenant))
+}
+
+fn read_unlisted(barcode: Str, learned: [Pattern]) -> Reading {
+  numbers = learned.filter_map(pattern => {
+    if pattern.is_distinctive() { pattern.unwrap(barcode) } else { none }
+  })
+
+  if numbers is [number] { :unlisted(number) } else { :unknown }
+}
+
+fn Catalog.occurrences(self, barcode: Str) -> List<Occurrence> {
+  var found = List<Occurrence>()
+  for length in @lengths {
+    spare = barcode.size - length
+    if spare < 0 or (spare > 0 and length < min_embedded_length) { continue }
+    for before in 0..=spare {
+      code = barcode[before..before + length]
+      carriers = @carriers.get(code) else continue
+      for carrier in carriers {
+        layout = Layout { carrier, before, length, after: spare - before }
+        found.push(Occurrence { barcode, number: Number { carrier, code }, layout })
+      }
+    }
+  }
+
+  found
+}
+
+// Leaves out a number that's only part of a longer one, and a master's number beside a box's own.
+fn Catalog.most_specific(self, found: [Occurrence]) -> List<Occurrence> {
+  whole = found.filter(hit => not found.any(other => is_inside(hit.layout, other.layout)))
+  own = whole.filter(hit => not @masters.has(hit.number))
+  if own.is_empty() { whole } else { own }
+}
+
+fn is_inside(inner: Layout, outer: Layout) -> Bool {
+  inner.length < outer.length and inner.before >= outer.before and inner.after >= outer.after
+}
+
+fn numbers_in(found: [Occurrence]) -> List<Number> { Set.of(found.map(hit => hit.number)).keys() }

@@ -1,0 +1,55 @@
+import ./samples { cart, listed, scanned }
+
+fn usps(code: Str) -> Number { Number { carrier: "usps", code } }
+
+// Reads one more scan, after three that teach the pattern 420, six characters and a check digit.
+fn read_after_learning(more_rows: Str, scan: Str) -> Reading {
+  catalog = Catalog(listed(cart("1", "09:00", ["AAAAA1", "BBBBB2", "CCCCC3"]) + more_rows))
+  log = scanned(["09:10,420AAAAA17", "09:11,420BBBBB28", "09:12,420CCCCC39", "09:13,{scan}"])
+  catalog.read_all(log, patterns.learn(catalog.clear_matches(log)))[3].reading
+}
+
+test "a listed number is certain by itself or in a learned pattern, and otherwise only likely" {
+  rows = cart("1", "09:00", ["DDDDD4,Ann"])
+  expect read_after_learning(rows, each("DDDDD4", "420DDDDD40,Bo")) == :certain(usps("DDDDD4"))
+  expect read_after_learning(rows, "96DDDDD4") == :likely(usps("DDDDD4"))
+  expect read_after_learning(rows, "96DDDDD4,Bo") == :doubtful([usps("DDDDD4")])
+}
+
+test "one carrier's pattern says nothing about another's parcel" {
+  rows = cart("2", "09:00", ["DDDDD4"], carrier: "DHL")
+  expect read_after_learning(rows, "420DDDDD40") is :likely(_)
+}
+
+test "a learned pattern chooses among overlapping numbers" {
+  rows = cart("1", "09:00", ["DDDDD4", each("420DDD", "DDDDD40")])
+  expect read_after_learning(rows, "420DDDDD40") == :certain(usps("DDDDD4"))
+}
+
+test "two numbers that no pattern chooses between are doubtful" {
+  expect read_after_learning("", "AAAAA1BBBBB2") == :doubtful([usps("AAAAA1"), usps("BBBBB2")])
+  rows = cart("2", "09:00", ["AAAAA1"], carrier: "DHL")
+  expect read_after_learning(rows, "AAAAA1") is :doubtful([_, _])
+}
+
+test "a learned pattern finds the number of an unlisted parcel" {
+  expect read_after_learning("", "420ZZZZZ90") == :unlisted(usps("ZZZZZ9"))
+  expect read_after_learning("", each("421ZZZZZ90", "")) == :unknown
+}
+
+test "a short number only matches a whole barcode" {
+  rows = cart("1", "09:00", ["12345"])
+  expect read_after_learning(rows, "12345") == :certain(usps("12345"))
+  expect read_after_learning(rows, "0012345") == :unknown
+}
+
+test "a box's own number outranks the master's in the same barcode" {
+  rows = cart("1", "09:00", ["DDDDD4,,MASTER"])
+  expect read_after_learning(rows, "MASTERDDDDD4") == :likely(usps("DDDDD4"))
+}
+
+test "a master label, a bare number and an ambiguous barcode aren't clear matches" {
+  catalog = Catalog(listed(cart("1", "09:00", ["AAAAA1,,MASTER", "BBBBB2,,MASTER"])))
+  barcode = each("420MASTER", "AAAAA1", "AAAAA1BBBBB2", "AAAAA1AAAAA1")
+  expect catalog.clear_matches(scanned(["09:10,{barcode}"])).is_empty()
+}
