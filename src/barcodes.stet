@@ -14,7 +14,8 @@ pub type Reading =
   | unlisted(Number)        // A learned pattern fits, and no manifest has the number in it.
   | unknown
 
-pub data Sighting { scan: Scan, reading: Reading }
+// A scan, its position in the log, and what its barcode holds.
+pub data Sighting { scan: Scan, position: Int, reading: Reading }
 
 // Every number on the manifests, whether it's a parcel's or a master's.
 pub type Catalog {
@@ -56,7 +57,10 @@ pub fn Catalog.clear_matches(self, log: [Scan]) -> List<Occurrence> {
 pub fn Catalog.read_all(self, log: [Scan], learned: [Pattern]) -> List<Sighting> {
   var named = Map<Code, List<Name>>()
   for scan in log { named.get_or_insert(scan.barcode, []).push(scan.tenant) }
-  log.map(scan => Sighting { scan, reading: @read(scan.barcode, named[scan.barcode], learned) })
+  List.filled_by(log.size, position => {
+    scan = log[position]
+    Sighting { scan, position, reading: @read(scan.barcode, named[scan.barcode], learned) }
+  })
 }
 
 // `named` has the tenant from each scan of this barcode, so that they're all read the same way.

@@ -1,0 +1,32 @@
+import ./barcodes { Catalog }
+import ./patterns
+import ./samples { cart, listed, scanned }
+
+// The positions of the scans in each trail.
+fn groups(rows: [Str]) -> List<List<Int>> {
+  catalog = Catalog(listed(cart("1", "09:00", ["AAAAA1", "BBBBB2", "CCCCC3"])))
+  log = scanned(rows)
+  sightings = catalog.read_all(log, patterns.learn(catalog.clear_matches(log)))
+  gather(sightings).map((_, trail) => trail.sightings.map(seen => seen.position))
+}
+
+test "a parcel's bare and wrapped scans are one trail, even if it's unlisted" {
+  expect groups([
+    "09:10,ZZZZZ9",
+    "09:11,420AAAAA1",
+    "09:12,420BBBBB2",
+    "09:13,420CCCCC3",
+    "09:14,420ZZZZZ9,Zed",
+    "09:15,AAAAA1",
+    "09:16,96AAAAA1",
+  ]) == [[0, 4], [1, 5, 6], [2], [3]]
+}
+
+test "another label is one parcel for each tenant, and a scan with no tenant is a repeat" {
+  expect groups(["09:10,UPC", "09:11,UPC,Ann", "09:12,UPC,Bo", "09:13,UPC", "09:14,UPC,ANN"])
+    == [[0, 1, 4], [2, 3]]
+}
+
+test "scans with no barcode aren't repeats of each other" {
+  expect groups(["09:10,,Ann", "09:11,,Ann"]) == [[0], [1]]
+}
