@@ -45,12 +45,14 @@ fn Catalog.add(edit self, number: Number) {
   @lengths.push_unique(number.code.size)
 }
 
+pub fn Catalog.is_master(self, number: Number) -> Bool { @masters.has(number) }
+
 // A clear match is a barcode that wraps just one parcel's number, in just one place. A master label
 // isn't one, since it may be on a box that has already been counted.
 pub fn Catalog.clear_matches(self, log: [Scan]) -> List<Occurrence> {
   log.filter_map(scan => {
     [only] = @most_specific(@occurrences(scan.barcode)) else return none
-    if only.number.code == scan.barcode or @masters.has(only.number) { none } else { only }
+    if only.number.code == scan.barcode or @is_master(only.number) { none } else { only }
   })
 }
 
@@ -117,7 +119,7 @@ fn Catalog.occurrences(self, barcode: Str) -> List<Occurrence> {
 // Leaves out a number that's only part of a longer one, and a master's number beside a box's own.
 fn Catalog.most_specific(self, found: [Occurrence]) -> List<Occurrence> {
   whole = found.filter(hit => not found.any(other => is_inside(hit.layout, other.layout)))
-  own = whole.filter(hit => not @masters.has(hit.number))
+  own = whole.filter(hit => not @is_master(hit.number))
   if own.is_empty() { whole } else { own }
 }
 

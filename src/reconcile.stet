@@ -1,0 +1,30 @@
+// Pairs the manifests with the scans.
+import ./barcodes { Catalog }
+import ./findings { Finding, Outcome }
+import ./manifests { Parcel }
+import ./patterns { Pattern }
+import ./scans { Scan }
+import ./trails { Subject, Trail }
+
+pub data Reconciliation { patterns: List<Pattern>, findings: List<Finding>, unlisted: List<Trail> }
+
+// The parcels are as `Listing.parcels` returns them, and the scans may be in any order.
+pub fn reconcile(parcels: [Parcel], all_scans: [Scan]) -> Reconciliation {
+  log = all_scans.sorted_by(scan => scan.time.at)
+  catalog = Catalog(parcels)
+  learned = patterns.learn(catalog.clear_matches(log))
+  gathered = trails.gather(catalog.read_all(log, learned))
+  found = parcels.map(parcel => Finding { parcel, outcome: look_up(parcel, gathered, catalog) })
+  strays = gathered.filter_map((subject, trail) => if subject is :listed(_) { none } else { trail })
+  Reconciliation { patterns: learned, findings: found, unlisted: strays }
+}
+
+fn look_up(parcel: Parcel, gathered: Map<Subject, Trail>, catalog: Catalog) -> Outcome {
+  trail = gathered.get(:listed(parcel.number)) else return :missing
+  findings.by_number(parcel, trail, catalog.is_master(parcel.number))
+}
+
+// Whether there's nothing for anyone to look into.
+pub fn Reconciliation.is_clean(self) -> Bool {
+  @findings.all(finding => finding.outcome is :received(_)) and @unlisted.is_empty()
+}

@@ -1,0 +1,33 @@
+import ./samples { cart, listed, scanned }
+
+// One letter for each parcel: R for received, T for tentative and M for missing. Then a U for each
+// unlisted parcel.
+fn outcomes(carts: Str, rows: [Str]) -> Text {
+  result = reconcile(listed(carts), scanned(rows))
+  letters = result.findings.map(finding => match finding.outcome {
+    :received(_) => "R"
+    :tentative(_, _) => "T"
+    :missing => "M"
+  })
+
+  letters.join("") + "U".repeat(result.unlisted.size)
+}
+
+test "wrapped numbers are tentative until a third parcel supports their pattern" {
+  carts = cart("1", "09:00", ["AAAAA1", "BBBBB2", "CCCCC3"])
+  expect outcomes(carts, ["09:10,420AAAAA1", "09:11,420BBBBB2", "09:12,420AAAAA1"]) == "TTM"
+  expect outcomes(carts, ["09:10,420AAAAA1", "09:11,420BBBBB2", "09:12,CCCCC3"]) == "TTR"
+  expect outcomes(carts, ["09:10,420AAAAA1", "09:11,420BBBBB2", "09:12,420CCCCC3"]) == "RRR"
+}
+
+test "either side may be empty" {
+  expect outcomes("", []) == ""
+  expect outcomes("", ["09:10,X", "09:11,X"]) == "U"
+  expect outcomes(cart("1", "09:00", ["AAAAA1"]), []) == "M"
+}
+
+test "a master label confirms no box, even one that shares its number" {
+  scans = ["09:10,MASTER,Ann", "09:11,MASTER,Ann"]
+  expect outcomes(cart("1", "09:00", ["BOX001,Ann,MASTER", "BOX002,Ann,MASTER"]), scans) == "MM"
+  expect outcomes(cart("1", "09:00", ["MASTER,Ann", "BOX002,Ann,MASTER"]), scans) == "TM"
+}
