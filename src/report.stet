@@ -1,0 +1,126 @@
+// Words a reconciliation for the mailroom's staff.
+import printf
+import ./cells { Name }
+import ./findings { Basis, Finding }
+import ./manifests { Cart, Parcel }
+import ./patterns { Pattern }
+import ./reconcile { Reconciliation }
+import ./scans { Scan }
+import ./trails { Trail }
+
+data Entry { heading: Text, details: List<Text> = [] }
+
+pub fn render(result: Reconciliation, lists_received: Bool) -> Text {
+  var missing = List<Entry>(), tentative = List<Entry>(), received = List<Entry>()
+  for finding in result.findings {
+    match finding.outcome {
+      :missing => missing.push(missing_entry(finding))
+      :tentative(trail, basis) => tentative.push(tentative_entry(finding.parcel, trail, basis))
+      :received(trail) => received.push(received_entry(finding.parcel, trail))
+    }
+  }
+
+  var text = "{result.findings.size.with_noun("parcel", "parcels")} signed for: "
+  text += "{received.size} received, {tentative.size} tentative, {missing.size} missing.\n"
+  text += section("MISSING", missing)
+  text += section("TENTATIVE MATCHES", tentative)
+  text += section("UNLISTED", result.unlisted.map(unlisted_entry))
+  if lists_received { text += section("RECEIVED", received) }
+  text + section("BARCODE PATTERNS", result.patterns.map(pattern_entry))
+}
+
+fn section(title: Str, entries: [Entry]) -> Text {
+  if entries.is_empty() { return "" }
+
+  // A label can hold anything, including line breaks and a terminal's escape codes.
+  var text = "\n{title} ({entries.size})\n"
+  for entry in entries {
+    text += "  {printf.replace_control_chars(entry.heading)}\n"
+    for detail in entry.details { text += "    {printf.replace_control_chars(detail)}\n" }
+  }
+
+  text
+}
+
+fn missing_entry(finding: Finding) -> Entry {
+  parcel = finding.parcel
+  Entry {
+    heading: describe(parcel),
+    details: ["Should have come on {describe_cart(parcel.cart)}."],
+  }
+}
+
+fn tentative_entry(parcel: Parcel, trail: Trail, basis: Basis) -> Entry {
+  var entry = received_entry(parcel, trail)
+  entry.details.push("Tentative: {explain(basis)}.")
+  entry
+}
+
+fn explain(basis: Basis) -> Text {
+  match basis {
+    :unsupported_pattern => "its number is in the barcode, but not in a learned pattern"
+    :master_label => "its number is also the master's, which may have been on another box"
+  }
+}
+
+fn received_entry(parcel: Parcel, trail: Trail) -> Entry {
+  Entry {
+    heading: describe(parcel),
+    details: [
+      "Listed on {describe_cart(parcel.cart)}.",
+      "Paired with {describe_barcode(trail.first_scan())}.",
+      history(trail),
+    ],
+  }
+}
+
+fn unlisted_entry(trail: Trail) -> Entry {
+  var details: List<Text> = [history(trail)]
+  if trail.subject is :unlisted(number) {
+    details.push("By the {number.carrier.upper_ascii()} pattern, its number is {number.code}.")
+  }
+
+  if trail.sightings[0].reading is :doubtful(numbers) {
+    listed = numbers.map(number => "{number.carrier.upper_ascii()} {number.code}").join(" or ")
+    details.push("The barcode could be read as {listed}, but nothing settles that.")
+  }
+
+  Entry { heading: "{describe_barcode(trail.first_scan())}{for_tenant(trail.tenant())}", details }
+}
+
+fn pattern_entry(pattern: Pattern) -> Entry {
+  number = "[number of {pattern.layout.length}]"
+  shape = "{pattern.prefix.utf8_lossy()}{number}{pattern.suffix.utf8_lossy()}"
+  carrier = pattern.layout.carrier.upper_ascii()
+  Entry { heading: "{carrier} {shape}, supported by {pattern.supporters.size} parcels" }
+}
+
+fn history(trail: Trail) -> Text {
+  first = when_and_where(trail.first_scan())
+  if trail.sightings.size == 1 { return "Scanned {first}." }
+  "Scanned {trail.sightings.size} times: first {first}, last {when_and_where(trail.last_scan())}."
+}
+
+fn when_and_where(scan: Scan) -> Text {
+  if scan.location.is_empty() {
+    scan.time.written
+  } else {
+    "{scan.time.written} at {scan.location}"
+  }
+}
+
+fn describe(parcel: Parcel) -> Text {
+  "{parcel.cart.carrier.written} {parcel.written}{for_tenant(parcel.tenant)}"
+}
+
+fn describe_cart(cart: Cart) -> Text {
+  "cart {cart.name.written} ({cart.carrier.written}, {cart.arrived.written})"
+}
+
+fn describe_barcode(scan: Scan) -> Text {
+  if scan.barcode.is_empty() { "a scan with no barcode" } else { "barcode {scan.written}" }
+}
+
+fn for_tenant(tenant: Name) -> Text {
+  if tenant.is_blank() { "" } else { " for {tenant.written}" }
+}
