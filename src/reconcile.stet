@@ -4,9 +4,15 @@ import ./findings { Finding, Outcome }
 import ./manifests { Parcel }
 import ./patterns { Pattern }
 import ./scans { Scan }
+import ./shipments { Shipment }
 import ./trails { Subject, Trail }
 
-pub data Reconciliation { patterns: List<Pattern>, findings: List<Finding>, unlisted: List<Trail> }
+pub data Reconciliation {
+  patterns: List<Pattern>,
+  findings: List<Finding>,
+  shipments: List<Shipment>,
+  unlisted: List<Trail>,
+}
 
 // The parcels are as `Listing.parcels` returns them, and the scans may be in any order.
 pub fn reconcile(parcels: [Parcel], all_scans: [Scan]) -> Reconciliation {
@@ -16,7 +22,12 @@ pub fn reconcile(parcels: [Parcel], all_scans: [Scan]) -> Reconciliation {
   gathered = trails.gather(catalog.read_all(log, learned))
   found = parcels.map(parcel => Finding { parcel, outcome: look_up(parcel, gathered, catalog) })
   strays = gathered.filter_map((subject, trail) => if subject is :listed(_) { none } else { trail })
-  Reconciliation { patterns: learned, findings: found, unlisted: strays }
+  Reconciliation {
+    patterns: learned,
+    findings: found,
+    shipments: shipments.collect(found, gathered, catalog),
+    unlisted: strays,
+  }
 }
 
 fn look_up(parcel: Parcel, gathered: Map<Subject, Trail>, catalog: Catalog) -> Outcome {
@@ -26,5 +37,7 @@ fn look_up(parcel: Parcel, gathered: Map<Subject, Trail>, catalog: Catalog) -> O
 
 // Whether there's nothing for anyone to look into.
 pub fn Reconciliation.is_clean(self) -> Bool {
-  @findings.all(finding => finding.outcome is :received(_)) and @unlisted.is_empty()
+  @findings.all(finding => finding.outcome is :received(_))
+    and @shipments.all(shipment => shipment.status() is :complete)
+    and @unlisted.is_empty()
 }

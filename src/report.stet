@@ -6,6 +6,7 @@ import ./manifests { Cart, Parcel }
 import ./patterns { Pattern }
 import ./reconcile { Reconciliation }
 import ./scans { Scan }
+import ./shipments { Shipment }
 import ./trails { Trail }
 
 data Entry { heading: Text, details: List<Text> = [] }
@@ -23,6 +24,8 @@ pub fn render(result: Reconciliation, lists_received: Bool) -> Text {
   var text = "{result.findings.size.with_noun("parcel", "parcels")} signed for: "
   text += "{received.size} received, {tentative.size} tentative, {missing.size} missing.\n"
   text += section("MISSING", missing)
+  text += section("INCOMPLETE SHIPMENTS", shipment_entries(result, :incomplete))
+  text += section("UNCONFIRMED SHIPMENTS", shipment_entries(result, :unconfirmed))
   text += section("TENTATIVE MATCHES", tentative)
   text += section("UNLISTED", result.unlisted.map(unlisted_entry))
   if lists_received { text += section("RECEIVED", received) }
@@ -48,6 +51,42 @@ fn missing_entry(finding: Finding) -> Entry {
     heading: describe(parcel),
     details: ["Should have come on {describe_cart(parcel.cart)}."],
   }
+}
+
+fn shipment_entries(result: Reconciliation, status: shipments.Status) -> List<Entry> {
+  result.shipments.filter(shipment => shipment.status() == status).map(shipment_entry)
+}
+
+fn shipment_entry(shipment: Shipment) -> Entry {
+  var details = shipment.boxes.map(box_line)
+  unlisted = shipment.box_count() - shipment.boxes.size
+  if unlisted > 0 {
+    details.push("{unlisted.with_noun("more box", "more boxes")}: not listed on any manifest.")
+  }
+
+  if shipment.label is some(label) {
+    details.push(
+      "Master label, which confirms no box, last scanned {when_and_where(label.last_scan())}."
+    )
+  }
+
+  first = shipment.boxes[0].parcel
+  name = "{first.cart.carrier.written} {shipment.master.code}{for_tenant(first.tenant)}"
+  received = shipment.boxes.count(box => box.outcome is :received(_))
+  Entry {
+    heading: "{name}: {received} of {shipment.box_count().with_noun("box", "boxes")} received",
+    details,
+  }
+}
+
+fn box_line(box: Finding) -> Text {
+  outcome = match box.outcome {
+    :received(_) => "received"
+    :tentative(_, _) => "tentative"
+    :missing => "missing"
+  }
+
+  "{box.parcel.written}: {outcome}, listed on {describe_cart(box.parcel.cart)}."
 }
 
 fn tentative_entry(parcel: Parcel, trail: Trail, basis: Basis) -> Entry {

@@ -1,0 +1,35 @@
+import ./reconcile
+import ./samples { cart, listed, scanned }
+
+fn statuses(carts: Str, barcodes: [Str]) -> List<Status> {
+  rows = barcodes.map(barcode => "11:00,{barcode},Ann")
+  result = reconcile.reconcile(listed(carts), scanned(rows.map(row => row[..])))
+  result.shipments.map(shipment => shipment.status())
+}
+
+test "a shipment is complete once each box's own label is scanned, whichever cart it came on" {
+  carts = cart("1", "09:00", ["BOX001,Ann,MASTER"]) + cart("2", "10:00", ["BOX002,Ann,MASTER"])
+  expect statuses(carts, ["BOX001", "BOX002"]) == [:complete]
+  expect statuses(carts, ["BOX001", "BOX001"]) == [:incomplete]
+  expect statuses(carts, ["BOX001", "MASTER"]) == [:incomplete]
+  expect statuses(carts, ["MASTER", "420MASTER"]) == [:incomplete]
+}
+
+test "a first box that shares the master's number leaves the shipment unconfirmed" {
+  first = each("MASTER,Ann", "MASTER,Ann,MASTER", "MASTER,Ann,,2")
+  carts = cart("1", "09:00", [first, "BOX002,Ann,MASTER"])
+  expect statuses(carts, ["MASTER", "BOX002"]) == [:unconfirmed]
+  expect statuses(carts, ["MASTER", "MASTER"]) == [:incomplete]
+  expect statuses(carts, ["BOX002"]) == [:incomplete]
+}
+
+test "boxes that no manifest lists leave a shipment incomplete" {
+  expect statuses(cart("1", "09:00", ["MASTER,Ann,,3"]), ["MASTER"]) == [:incomplete]
+
+  parcels = listed(cart("1", "09:00", ["BOX001,Ann,MASTER,2"]))
+  expect not reconcile.reconcile(parcels, scanned(["09:10,BOX001"])).is_clean()
+}
+
+test "a single parcel that's its own master isn't a shipment" {
+  expect statuses(cart("1", "09:00", ["BOX001,Ann,BOX001,1"]), []).is_empty()
+}
