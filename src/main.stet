@@ -11,14 +11,16 @@ import ./sheet { InvalidRow }
 // Pairs carriers' manifests with the mailroom's scans, and reports what's missing.
 data Options {
   manifests: Files,  // CSV with carrier, cart, arrived, tracking, and maybe tenant, master, boxes
-  scans: Files,      // CSV with scanned, barcode, and maybe tenant, location
-  all: Bool,         // list the received parcels too
+  scans: Files,  // CSV with scanned, barcode, and maybe tenant, location
+  window: Window = reconcile.default_window,  // the longest that a cart waits to be scanned
+  all: Bool,  // list the received parcels too
 }
 
 Options is cli.Cli {
   manifests as "MANIFEST", scans as "-s --scans FILE", all as "-a --all"
 }
 
+type Window = Duration where it > 0s, "must be more than 0"
 type Files = List<cli.File> where it.size > 0
 
 data BadInput { message: Text }
@@ -65,7 +67,7 @@ fn reconcile_files(options: Options) -> reconcile.Reconciliation {
   parcels = read_parcels(options.manifests)
   log = read_scans(options.scans)
   check_times_are_comparable(parcels, log)
-  reconcile.reconcile(parcels, log)
+  reconcile.reconcile(parcels, log, options.window)
 }
 
 fn main() -> u8 {

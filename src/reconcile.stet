@@ -1,38 +1,57 @@
 // Pairs the manifests with the scans.
 import ./barcodes { Catalog }
 import ./findings { Finding, Outcome }
-import ./manifests { Parcel }
+import ./manifests { Cart, Parcel }
+import ./neighbors { Neighbors }
 import ./patterns { Pattern }
 import ./scans { Scan }
 import ./shipments { Shipment }
 import ./trails { Subject, Trail }
 
+pub const default_window = 24h
+
+// A parcel that no manifest lists, and the carts that were being scanned around it.
+pub data Unlisted { trail: Trail, carts: List<Cart> }
+
 pub data Reconciliation {
   patterns: List<Pattern>,
   findings: List<Finding>,
   shipments: List<Shipment>,
-  unlisted: List<Trail>,
+  unlisted: List<Unlisted>,
+  neighbors: Neighbors,
 }
 
 // The parcels are as `Listing.parcels` returns them, and the scans may be in any order.
-pub fn reconcile(parcels: [Parcel], all_scans: [Scan]) -> Reconciliation {
+pub fn reconcile(
+  parcels: [Parcel],
+  all_scans: [Scan],
+  window: Duration = default_window,
+) -> Reconciliation {
   log = all_scans.sorted_by(scan => scan.time.at)
   catalog = Catalog(parcels)
   learned = patterns.learn(catalog.clear_matches(log))
   gathered = trails.gather(catalog.read_all(log, learned))
   found = parcels.map(parcel => Finding { parcel, outcome: look_up(parcel, gathered, catalog) })
+  nearby = Neighbors(found, log.size)
   strays = gathered.filter_map((subject, trail) => if subject is :listed(_) { none } else { trail })
   Reconciliation {
     patterns: learned,
     findings: found,
     shipments: shipments.collect(found, gathered, catalog),
-    unlisted: strays,
+    unlisted: strays.map(trail => locate(trail, found, nearby, window)),
+    neighbors: nearby,
   }
 }
 
 fn look_up(parcel: Parcel, gathered: Map<Subject, Trail>, catalog: Catalog) -> Outcome {
   trail = gathered.get(:listed(parcel.number)) else return :missing
   findings.by_number(parcel, trail, catalog.is_master(parcel.number))
+}
+
+fn locate(trail: Trail, found: [Finding], nearby: Neighbors, window: Duration) -> Unlisted {
+  var carts = nearby.of_trail(trail, found, window).map(row => found[row].parcel.cart)
+  if carts.size == 2 and carts[0].is_same(carts[1]) { carts.truncate(1) }
+  Unlisted { trail, carts }
 }
 
 // Whether there's nothing for anyone to look into.

@@ -4,7 +4,7 @@ import ./cells { Name }
 import ./findings { Basis, Finding }
 import ./manifests { Cart, Parcel }
 import ./patterns { Pattern }
-import ./reconcile { Reconciliation }
+import ./reconcile { Reconciliation, Unlisted }
 import ./scans { Scan }
 import ./shipments { Shipment }
 import ./trails { Trail }
@@ -13,9 +13,9 @@ data Entry { heading: Text, details: List<Text> = [] }
 
 pub fn render(result: Reconciliation, lists_received: Bool) -> Text {
   var missing = List<Entry>(), tentative = List<Entry>(), received = List<Entry>()
-  for finding in result.findings {
+  for row, finding in result.findings {
     match finding.outcome {
-      :missing => missing.push(missing_entry(finding))
+      :missing => missing.push(missing_entry(result, row))
       :tentative(trail, basis) => tentative.push(tentative_entry(finding.parcel, trail, basis))
       :received(trail) => received.push(received_entry(finding.parcel, trail))
     }
@@ -45,12 +45,22 @@ fn section(title: Str, entries: [Entry]) -> Text {
   text
 }
 
-fn missing_entry(finding: Finding) -> Entry {
-  parcel = finding.parcel
-  Entry {
-    heading: describe(parcel),
-    details: ["Should have come on {describe_cart(parcel.cart)}."],
+fn missing_entry(result: Reconciliation, row: Int) -> Entry {
+  parcel = result.findings[row].parcel
+  var details: List<Text> = ["Should have come on {describe_cart(parcel.cart)}."]
+  nearby = result.neighbors.of_row(row)
+  if nearby.is_empty() {
+    details.push("Nothing on that cart was confirmed as received.")
   }
+
+  for other in nearby {
+    neighbor = result.findings[other]
+    :received(trail) = neighbor.outcome else panic("only a received parcel is a neighbor")
+    unloaded = when_and_where(trail.first_scan())
+    details.push("Listed near {neighbor.parcel.written}, which came off it {unloaded}.")
+  }
+
+  Entry { heading: describe(parcel), details }
 }
 
 fn shipment_entries(result: Reconciliation, status: shipments.Status) -> List<Entry> {
@@ -113,8 +123,9 @@ fn received_entry(parcel: Parcel, trail: Trail) -> Entry {
   }
 }
 
-fn unlisted_entry(trail: Trail) -> Entry {
-  var details: List<Text> = [history(trail)]
+fn unlisted_entry(unlisted: Unlisted) -> Entry {
+  trail = unlisted.trail
+  var details: List<Text> = [history(trail), origin(unlisted.carts)]
   if trail.subject is :unlisted(number) {
     details.push("By the {number.carrier.upper_ascii()} pattern, its number is {number.code}.")
   }
@@ -125,6 +136,11 @@ fn unlisted_entry(trail: Trail) -> Entry {
   }
 
   Entry { heading: "{describe_barcode(trail.first_scan())}{for_tenant(trail.tenant())}", details }
+}
+
+fn origin(carts: [Cart]) -> Text {
+  if carts.is_empty() { return "No nearby scan says which cart it came on." }
+  "Probably came on {carts.map(describe_cart).join(" or ")}."
 }
 
 fn pattern_entry(pattern: Pattern) -> Entry {

@@ -1,0 +1,56 @@
+// The received parcels on either side of a manifest row or a scan. A cart is scanned in one go,
+// often in the manifest's order or its reverse, so they place whatever lies between them.
+import ./findings { Finding }
+import ./manifests { Cart }
+import ./trails { Trail }
+
+// Each list holds up to two positions in the findings: the neighbor before, and the one after.
+pub type Neighbors { by_row: List<List<Int>>, by_scan: List<List<Int>> }
+
+pub fn Neighbors.new(found: [Finding], scan_count: Size) -> Neighbors {
+  var rows = List<Int?>(), scans = List<Int?>.filled(scan_count, none)
+  for row, finding in found {
+    rows.push(if finding.outcome is :received(_) { row } else { none })
+
+    // Only a first scan is near the cart. Later ones are at a shelf or a pickup.
+    if finding.outcome is :received(trail) { scans[trail.position()] = row }
+  }
+
+  var by_row = nearest_on_each_side(rows)
+  for row, finding in found {
+    by_row[row].retain(other => found[other].parcel.cart.is_same(finding.parcel.cart))
+  }
+
+  Neighbors { by_row, by_scan: nearest_on_each_side(scans) }
+}
+
+// The received parcels that are listed nearest to this one, on its cart.
+pub fn Neighbors.of_row(self, row: Int) -> [Int] { @by_row[row] }
+
+// The received parcels that were first scanned nearest to this one, if it could be from their
+// carts.
+pub fn Neighbors.of_trail(self, trail: Trail, found: [Finding], window: Duration) -> List<Int> {
+  scanned = trail.first_scan().time.at
+  @by_scan[trail.position()].filter(row => could_be_from(found[row].parcel.cart, scanned, window))
+}
+
+// `window` is the longest that a cart waits to be scanned.
+pub fn could_be_from(cart: Cart, scanned: Moment, window: Duration) -> Bool {
+  cart.arrived.at <= scanned and scanned - cart.arrived.at <= window
+}
+
+fn nearest_on_each_side(marks: [Int?]) -> List<List<Int>> {
+  var nearest = List.filled(marks.size, List<Int>())
+  var before: Int? = none, after: Int? = none
+  for at, mark in marks {
+    if before is some(row) { nearest[at].push(row) }
+    before = mark else before
+  }
+
+  for at, mark in reverse marks {
+    if after is some(row) { nearest[at].push(row) }
+    after = mark else after
+  }
+
+  nearest
+}

@@ -1,0 +1,29 @@
+import ./reconcile
+import ./samples { cart, listed, scanned }
+
+fn two_carts() -> Text {
+  cart("1", "09:00", ["A", "B", "C", "D"]) + cart("2", "10:00", ["E", "F"])
+}
+
+test "a row's neighbors are the nearest received parcels on its own cart" {
+  nearby =
+    reconcile.reconcile(listed(two_carts()), scanned(["10:10,A", "10:11,D", "10:12,F"])).neighbors
+  expect nearby.of_row(1) == [0, 3] and nearby.of_row(2) == [0, 3]
+  expect nearby.of_row(4) == [5]
+}
+
+fn carts_of_unlisted(rows: [Str]) -> List<Text> {
+  result = reconcile.reconcile(listed(two_carts()), scanned(rows))
+  result.unlisted[0].carts.map(origin => origin.name.written)
+}
+
+test "an unlisted parcel is placed by the first scans around it" {
+  expect carts_of_unlisted(["10:10,A", "10:11,X", "10:12,B"]) == ["1"]
+  expect carts_of_unlisted(["10:10,A", "10:11,X", "10:12,E"]) == ["1", "2"]
+  expect carts_of_unlisted(["10:09,E", "10:10,A", "10:11,X", "10:12,E"]) == ["1"]
+}
+
+test "a cart that hadn't come yet, or came too long ago, isn't suggested" {
+  expect carts_of_unlisted(["09:10,A", "09:11,X", "10:12,E"]) == ["1"]
+  expect carts_of_unlisted(["09:10,A", "2027-01-05 09:01,X"]).is_empty()
+}
