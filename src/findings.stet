@@ -8,6 +8,22 @@ pub type Outcome = received(Trail) | tentative(Trail, Basis) | missing
 pub type Basis =
   | unsupported_pattern  // Its number is in the barcode, but not in a learned pattern.
   | master_label         // Its number is also the master's, which may have been on any box.
+  | circumstances(Evidence, is_tied: Bool)
+
+// Why a scan may be of a parcel, apart from its tracking number.
+pub data Evidence {
+  same_tenant: Bool,
+  shared_neighbors: Int,     // How many of the scan's two neighbors are the parcel's too.
+  neighbors_from_cart: Int,  // How many of them are from the parcel's cart.
+  delay: Duration,           // From the cart's arrival to the scan.
+}
+
+pub fn Evidence.is_enough(self) -> Bool { @same_tenant or @shared_neighbors > 0 }
+
+// Stronger evidence sorts first.
+pub fn Evidence.rank(self) -> (Bool, Int, Int) {
+  (not @same_tenant, -@shared_neighbors, -@neighbors_from_cart)
+}
 
 pub data Finding { parcel: Parcel, outcome: Outcome }
 

@@ -58,3 +58,13 @@ test "bad input exits with 2, and prints no report" with scenarios {
     expect run_command("m").exit_code == 2 and run_command("-s s").exit_code == 2
   })
 }
+
+test "a match without a number is marked as tentative, and --window limits it" with scenarios {
+  with_scans("2027-01-04 11:00,036000291452,Ann,", () => {
+    run = run_command("m -s s")
+    expect run.exit_code == 1 and run.stdout.contains("0 received, 1 tentative, 0 missing")
+    expect run.stdout.contains("Tentative: not matched by number; same tenant, scanned 120 min")
+    expect run_command("m -s s --window 1h").stdout.contains("0 received, 0 tentative, 1 missing")
+    expect run_command("m -s s --window 0s").exit_code == 2
+  })
+}

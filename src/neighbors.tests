@@ -2,7 +2,7 @@ import ./reconcile
 import ./samples { cart, listed, scanned }
 
 fn two_carts() -> Text {
-  cart("1", "09:00", ["A", "B", "C", "D"]) + cart("2", "10:00", ["E", "F"])
+  cart("1", "09:00", ["A,Ann", "B,Ann", "C,Ann", "D,Ann"]) + cart("2", "10:00", ["E,Ann", "F,Ann"])
 }
 
 test "a row's neighbors are the nearest received parcels on its own cart" {
@@ -18,12 +18,12 @@ fn carts_of_unlisted(rows: [Str]) -> List<Text> {
 }
 
 test "an unlisted parcel is placed by the first scans around it" {
-  expect carts_of_unlisted(["10:10,A", "10:11,X", "10:12,B"]) == ["1"]
-  expect carts_of_unlisted(["10:10,A", "10:11,X", "10:12,E"]) == ["1", "2"]
-  expect carts_of_unlisted(["10:09,E", "10:10,A", "10:11,X", "10:12,E"]) == ["1"]
+  expect carts_of_unlisted(["10:10,A", "10:11,X,Zed", "10:12,B"]) == ["1"]
+  expect carts_of_unlisted(["10:10,A", "10:11,X,Zed", "10:12,E"]) == ["1", "2"]
+  expect carts_of_unlisted(["10:09,E", "10:10,A", "10:11,X,Zed", "10:12,E"]) == ["1"]
 }
 
 test "a cart that hadn't come yet, or came too long ago, isn't suggested" {
-  expect carts_of_unlisted(["09:10,A", "09:11,X", "10:12,E"]) == ["1"]
-  expect carts_of_unlisted(["09:10,A", "2027-01-05 09:01,X"]).is_empty()
+  expect carts_of_unlisted(["09:10,A", "09:11,X,Zed", "10:12,E"]) == ["1"]
+  expect carts_of_unlisted(["09:10,A", "2027-01-05 09:01,X,Zed"]).is_empty()
 }

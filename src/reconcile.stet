@@ -1,6 +1,7 @@
 // Pairs the manifests with the scans.
 import ./barcodes { Catalog }
 import ./findings { Finding, Outcome }
+import ./leftovers
 import ./manifests { Cart, Parcel }
 import ./neighbors { Neighbors }
 import ./patterns { Pattern }
@@ -31,14 +32,15 @@ pub fn reconcile(
   catalog = Catalog(parcels)
   learned = patterns.learn(catalog.clear_matches(log))
   gathered = trails.gather(catalog.read_all(log, learned))
-  found = parcels.map(parcel => Finding { parcel, outcome: look_up(parcel, gathered, catalog) })
+  var found = parcels.map(parcel => Finding { parcel, outcome: look_up(parcel, gathered, catalog) })
   nearby = Neighbors(found, log.size)
   strays = gathered.filter_map((subject, trail) => if subject is :listed(_) { none } else { trail })
+  unpaired = leftovers.pair(edit found, strays, nearby, window)
   Reconciliation {
     patterns: learned,
     findings: found,
     shipments: shipments.collect(found, gathered, catalog),
-    unlisted: strays.map(trail => locate(trail, found, nearby, window)),
+    unlisted: unpaired.map(trail => locate(trail, found, nearby, window)),
     neighbors: nearby,
   }
 }

@@ -1,7 +1,7 @@
 // Words a reconciliation for the mailroom's staff.
 import printf
 import ./cells { Name }
-import ./findings { Basis, Finding }
+import ./findings { Basis, Evidence, Finding }
 import ./manifests { Cart, Parcel }
 import ./patterns { Pattern }
 import ./reconcile { Reconciliation, Unlisted }
@@ -109,7 +109,25 @@ fn explain(basis: Basis) -> Text {
   match basis {
     :unsupported_pattern => "its number is in the barcode, but not in a learned pattern"
     :master_label => "its number is also the master's, which may have been on another box"
+    :circumstances(evidence, is_tied) => {
+      warning = if is_tied { "; another pairing fits as well" } else { "" }
+      "not matched by number; {clues(evidence).join(", ")}{warning}"
+    }
   }
+}
+
+fn clues(evidence: Evidence) -> List<Text> {
+  var found = List<Text>()
+  if evidence.same_tenant { found.push("same tenant") }
+  found.push("scanned {evidence.delay.seconds() / 60} min after the cart came")
+  match (evidence.shared_neighbors, evidence.neighbors_from_cart) {
+    (0, 0) => {}
+    (0, _) => found.push("next to a parcel from that cart")
+    (1, _) => found.push("next to its neighbor on the manifest")
+    else => found.push("between its neighbors on the manifest")
+  }
+
+  found
 }
 
 fn received_entry(parcel: Parcel, trail: Trail) -> Entry {

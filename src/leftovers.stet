@@ -1,0 +1,115 @@
+// Pairs the parcels and scans that no tracking number ties together.
+import ./findings { Evidence, Finding }
+import ./manifests { Parcel }
+import ./neighbors { Neighbors, could_be_from }
+import ./trails { Trail }
+
+// `row` is a position in the findings, and `stray` is one in the trails that have no parcel.
+data Guess { row: Int, stray: Int, evidence: Evidence }
+
+// Turns missing parcels into tentative matches, and returns the strays that are still unpaired.
+pub fn pair(
+  edit found: List<Finding>,
+  strays: [Trail],
+  nearby: Neighbors,
+  window: Duration,
+) -> List<Trail> {
+  options = candidates(found, strays, nearby, window)
+  chosen = choose(options)
+  tied = tied_rows(options, chosen)
+  for guess in chosen {
+    basis = findings.Basis.circumstances(guess.evidence, tied.has(guess.row))
+    found[guess.row].outcome = :tentative(strays[guess.stray], basis)
+  }
+
+  used = Set.of(chosen.map(guess => guess.stray))
+  var unpaired = List<Trail>()
+  for stray, trail in strays {
+    if not used.has(stray) { unpaired.push(trail) }
+  }
+
+  unpaired
+}
+
+// Returns every plausible pair, with the best first.
+fn candidates(
+  found: [Finding],
+  strays: [Trail],
+  nearby: Neighbors,
+  window: Duration,
+) -> List<Guess> {
+  var missing = List<Int>()
+  for row, finding in found {
+    if finding.outcome is :missing { missing.push(row) }
+  }
+
+  var options = List<Guess>()
+  for stray, trail in strays {
+    // The findings are in order of arrival, so those within the window are together.
+    scanned = trail.first_scan().time.at
+    start = missing.partition_point(row => scanned - found[row].parcel.cart.arrived.at > window)
+    end = missing.partition_point(row => found[row].parcel.cart.arrived.at <= scanned)
+    beside = nearby.of_trail(trail, found, window)
+    tenant = trail.tenant()
+    for row in missing[start..end] {
+      parcel = found[row].parcel
+      if tenant.conflicts_with(parcel.tenant) or not could_be(trail, parcel, window) { continue }
+      evidence = Evidence {
+        same_tenant: tenant.agrees_with(parcel.tenant),
+        shared_neighbors: beside.count(other => nearby.of_row(row).has(other)),
+        neighbors_from_cart: beside.count(other => found[other].parcel.cart.is_same(parcel.cart)),
+        delay: scanned - parcel.cart.arrived.at,
+      }
+
+      if evidence.is_enough() { options.push(Guess { row, stray, evidence }) }
+    }
+  }
+
+  options.sort_by(guess => (guess.evidence.rank(), guess.evidence.delay, guess.stray, guess.row))
+  options
+}
+
+fn could_be(trail: Trail, parcel: Parcel, window: Duration) -> Bool {
+  // A carrier's label with a number of its own is on some other parcel.
+  if trail.subject is :unlisted(_) { return false }
+  if trail.sightings[0].reading is :doubtful(numbers) and not numbers.has(parcel.number) {
+    return false
+  }
+
+  could_be_from(parcel.cart, trail.first_scan().time.at, window)
+}
+
+// Takes the options in order. It never gives up a better pair in order to make more pairs, since a
+// parcel that's wrongly paired is one that nobody looks for.
+fn choose(options: [Guess]) -> List<Guess> {
+  claim every guess in result { options.has(guess) }
+  claim result.all_distinct(guess => guess.row) and result.all_distinct(guess => guess.stray)
+
+  var chosen = List<Guess>(), rows = Set<Int>(), strays = Set<Int>()
+  for guess in options {
+    if rows.has(guess.row) or strays.has(guess.stray) { continue }
+    rows.add(guess.row)
+    strays.add(guess.stray)
+    chosen.push(guess)
+  }
+
+  chosen
+}
+
+// The rows whose scan fits another parcel just as well, or that another scan fits just as well.
+fn tied_rows(options: [Guess], chosen: [Guess]) -> Set<Int> {
+  by_row = Map.of(chosen, guess => (guess.row, guess))
+  by_stray = Map.of(chosen, guess => (guess.stray, guess))
+  var tied = Set<Int>()
+  for rival in options {
+    if by_stray.get(rival.stray) is some(winner) and winner != rival {
+      if winner.evidence == rival.evidence { tied.add(winner.row) }
+    }
+
+    if by_row.get(rival.row) is some(winner) and winner != rival {
+      if winner.evidence.rank() == rival.evidence.rank() { tied.add(winner.row) }
+    }
+  }
+
+  tied
+}

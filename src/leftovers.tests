@@ -1,0 +1,68 @@
+import ./reconcile
+import ./samples { cart, listed, scanned }
+
+// Lists the guesses as PARCEL=BARCODE, with a ? after a tie.
+fn guesses(carts: Str, rows: [Str]) -> Text {
+  result = reconcile.reconcile(listed(carts), scanned(rows))
+  result.findings
+    .filter_map(finding => {
+      :tentative(trail, :circumstances(_, is_tied)) = finding.outcome else return none
+      "{finding.parcel.written}={trail.first_scan().barcode}{if is_tied { "?" } else { "" }}"
+    })
+    .join(" ")
+}
+
+test "a wrong label is paired with the same tenant's parcel, and never with another's" {
+  carts = cart("1", "09:00", ["A", "B,Ann", "C"])
+  expect guesses(carts, ["09:11,X,ANN"]) == "B=X"
+  expect guesses(carts, ["09:11,X", "12:00,X,Ann"]) == "B=X"
+  expect guesses(carts, ["09:10,A", "09:11,X,Bo", "09:12,C"]) == ""
+}
+
+test "the scan has to be within the window after the cart came" {
+  carts = cart("1", "09:00", ["B,Ann"])
+  expect guesses(carts, [each("09:00,X,Ann", "2027-01-05 09:00,X,Ann")]) == "B=X"
+  outside = each("08:59:59", "2027-01-05 09:00:01", "9999-12-31 23:59", "0000-01-01 00:00")
+  expect guesses(carts, ["{outside},X,Ann"]) == ""
+}
+
+test "with no tenant, a scan has to be next to the parcel's neighbor, in either direction" {
+  carts = cart("1", "09:00", ["A", "B", "C", "D", "E"])
+  expect guesses(carts, ["09:10,A", "09:11,X", "09:12,C", "09:13,D", "09:14,E"]) == "B=X"
+  expect guesses(carts, ["09:10,E", "09:11,D", "09:12,C", "09:13,X", "09:14,A"]) == "B=X"
+  expect guesses(carts, ["09:10,A", "09:11,C", "09:12,D", "09:13,X", "09:14,E"]) == ""
+}
+
+test "position chooses between one tenant's parcels on a cart" {
+  carts = cart("1", "09:00", ["A", "B,Ann", "C", "D,Ann", "E"])
+  expect guesses(carts, ["09:10,A", "09:11,C", "09:12,X,Ann", "09:13,E"]) == "D=X"
+}
+
+test "the cart that's being scanned outranks the one that came last" {
+  carts = cart("1", "09:00", ["A", "B", "C", "D,Ann"]) + cart("2", "10:00", ["E,Ann"])
+  expect guesses(carts, ["10:10,A", "10:11,X,Ann", "10:12,B", "10:13,C"]) == "D=X"
+  expect guesses(carts, ["10:11,X,Ann"]) == "E=X"
+}
+
+test "the tenant outranks position" {
+  carts = cart("1", "09:00", ["A", "B", "C", "D", "E,Ann"])
+  expect guesses(carts, ["09:10,A", "09:11,X,Ann", "09:12,C", "09:13,D"]) == "E=X"
+}
+
+test "a repeated wrong label stands for one parcel, and a tie is flagged" {
+  carts = cart("1", "09:00", ["A,Ann", "B,Ann"])
+  expect guesses(carts, ["09:10,X,Ann", "09:11,X,Ann"]) == "A=X?"
+  expect guesses(carts, ["09:10,X,Ann", "09:11,Y,Ann"]) == "A=X? B=Y?"
+  expect guesses(cart("1", "09:00", ["A,Ann"]), ["09:10,X,Ann", "09:11,Y,Ann"]) == "A=X?"
+}
+
+test "an unlisted parcel with a carrier's label doesn't hide a missing one" {
+  carts = cart("1", "09:00", ["AAAAA1", "BBBBB2", "CCCCC3", "DDDDD4,Ann"])
+  rows = ["09:10,420AAAAA1", "09:11,420BBBBB2", "09:12,420CCCCC3", "09:13,420ZZZZZ9,Ann"]
+  expect guesses(carts, rows) == ""
+}
+
+test "a barcode with two listed numbers can only be one of those parcels" {
+  carts = cart("1", "09:00", ["AAAAA1,Ann", "BBBBB2,Bo", "CCCCC3,Ann"])
+  expect guesses(carts, ["09:10,BBBBB2CCCCC3,Ann"]) == "CCCCC3=BBBBB2CCCCC3"
+}
