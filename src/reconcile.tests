@@ -31,3 +31,10 @@ test "a master label confirms no box, even one that shares its number" {
   expect outcomes(cart("1", "09:00", ["BOX001,Ann,MASTER", "BOX002,Ann,MASTER"]), scans) == "MM"
   expect outcomes(cart("1", "09:00", ["MASTER,Ann", "BOX002,Ann,MASTER"]), scans) == "TM"
 }
+
+test "a wrong label just before the right one is pointed out, if it's the same tenant's" {
+  (row, is_second_label) =
+    each(("09:10,X,Ann", true), ("09:09,X,Ann", false), ("09:10,X,Bo", false))
+  result = reconcile(listed(cart("1", "09:00", ["A,Ann"])), scanned([row, "09:11,A"]))
+  expect (result.unlisted[0].second_label_on is not none) == is_second_label
+}

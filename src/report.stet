@@ -144,6 +144,10 @@ fn received_entry(parcel: Parcel, trail: Trail) -> Entry {
 fn unlisted_entry(unlisted: Unlisted) -> Entry {
   trail = unlisted.trail
   var details: List<Text> = [history(trail), origin(unlisted.carts)]
+  if unlisted.second_label_on is some(parcel) {
+    details.push("Tentative: it may only be another label on {describe(parcel)}.")
+  }
+
   if trail.subject is :unlisted(number) {
     details.push("By the {number.carrier.upper_ascii()} pattern, its number is {number.code}.")
   }
