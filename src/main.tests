@@ -68,3 +68,39 @@ test "a match without a number is marked as tentative, and --window limits it" w
     expect run_command("m -s s --window 0s").exit_code == 2
   })
 }
+
+const example_manifest: [u8] = embed "../example/manifest.csv"
+const example_scans: [u8] = embed "../example/scans.csv"
+const example_report: [u8] = embed "../example/report.txt"
+
+fn run_on(manifest_bytes: [u8], scan_bytes: [u8]) -> CommandResult {
+  scenarios.write_file("m", manifest_bytes)
+  scenarios.write_file("s", scan_bytes)
+  run_command("m --scans s")
+}
+
+test "the example gives its report" with scenarios {
+  with_scans("", () => {
+    expect run_on(example_manifest, example_scans)
+      == CommandResult { exit_code: 1, stdout: example_report.utf8_lossy() }
+  })
+}
+
+test "a damaged file gives a report or a refusal, and never a crash" (
+  is_manifest: Bool,
+  position: u16,
+  new_byte: u8?,
+) with scenarios {
+  var damaged = copy if is_manifest { example_manifest } else { example_scans }
+  at = Int(position) % damaged.size
+  if new_byte is some(byte) { damaged[at] = byte } else { damaged.truncate(at) }
+  with_scans("", () => {
+    run = if is_manifest {
+      run_on(damaged, example_scans)
+    } else {
+      run_on(example_manifest, damaged)
+    }
+
+    expect run.exit_code == if run.stdout.is_empty() { 2 } else { 1 }
+  })
+}

@@ -38,7 +38,7 @@ pub fn reconcile(
   log = all_scans.sorted_by(scan => scan.time.at)
   catalog = Catalog(parcels)
   learned = patterns.learn(catalog.clear_matches(log))
-  gathered = trails.gather(catalog.read_all(log, learned))
+  gathered = trails.gather(catalog.read_all(log, learned), window)
   var found = parcels.map(parcel => Finding { parcel, outcome: look_up(parcel, gathered, catalog) })
   nearby = Neighbors(found, log.size)
   strays = gathered.filter_map((subject, trail) => if subject is :listed(_) { none } else { trail })
@@ -68,7 +68,7 @@ fn locate(trail: Trail, found: [Finding], nearby: Neighbors, window: Duration) -
 fn may_be_second_label(trail: Trail, neighbor: Finding) -> Bool {
   :received(own) = neighbor.outcome else return false
   (a, b) = (trail.first_scan().time.at, own.first_scan().time.at)
-  trail.subject is :other_label(_, _)
+  trail.subject is :other_label(_)
     and trail.tenant().agrees_with(neighbor.parcel.tenant)
     and max(a, b) - min(a, b) <= max_rescan_delay
 }

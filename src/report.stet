@@ -22,7 +22,8 @@ pub fn render(result: Reconciliation, lists_received: Bool) -> Text {
   }
 
   var text = "{result.findings.size.with_noun("parcel", "parcels")} signed for: "
-  text += "{received.size} received, {tentative.size} tentative, {missing.size} missing.\n"
+  text += "{received.size.with_commas()} received, {tentative.size.with_commas()} tentative, "
+  text += "{missing.size.with_commas()} missing.\n"
   text += section("MISSING", missing)
   text += section("INCOMPLETE SHIPMENTS", shipment_entries(result, :incomplete))
   text += section("UNCONFIRMED SHIPMENTS", shipment_entries(result, :unconfirmed))
@@ -36,7 +37,7 @@ fn section(title: Str, entries: [Entry]) -> Text {
   if entries.is_empty() { return "" }
 
   // A label can hold anything, including line breaks and a terminal's escape codes.
-  var text = "\n{title} ({entries.size})\n"
+  var text = "\n{title} ({entries.size.with_commas()})\n"
   for entry in entries {
     text += "  {printf.replace_control_chars(entry.heading)}\n"
     for detail in entry.details { text += "    {printf.replace_control_chars(detail)}\n" }
@@ -169,7 +170,9 @@ fn pattern_entry(pattern: Pattern) -> Entry {
   number = "[number of {pattern.layout.length}]"
   shape = "{pattern.prefix.utf8_lossy()}{number}{pattern.suffix.utf8_lossy()}"
   carrier = pattern.layout.carrier.upper_ascii()
-  Entry { heading: "{carrier} {shape}, supported by {pattern.supporters.size} parcels" }
+  Entry {
+    heading: "{carrier} {shape}, supported by {pattern.supporters.size.with_commas()} parcels",
+  }
 }
 
 fn history(trail: Trail) -> Text {

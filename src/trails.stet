@@ -9,8 +9,7 @@ pub type Subject =
   | listed(Number)
   | unlisted(Number)
   | doubtful(Code)
-  | other_label(barcode: Code, tenant: Text)  // Many parcels carry the same product or ZIP label.
-  | no_label(position: Int)
+  | other_label(first_position: Int)  // A product's label, say, or none at all.
 
 // All the scans of one subject, in the log's order.
 pub data Trail { subject: Subject, sightings: List<Sighting> } where sightings.size > 0
@@ -25,8 +24,8 @@ pub fn Trail.tenant(self) -> Name {
 }
 
 // Returns the trails in order of their first scans.
-pub fn gather(sightings: [Sighting]) -> Map<Subject, Trail> {
-  subjects = subjects_of(sightings)
+pub fn gather(sightings: [Sighting], window: Duration) -> Map<Subject, Trail> {
+  subjects = subjects_of(sightings, window)
   var gathered = Map<Subject, Trail>()
   for at, seen in sightings {
     subject = subjects[at]
@@ -40,31 +39,65 @@ pub fn gather(sightings: [Sighting]) -> Map<Subject, Trail> {
   gathered
 }
 
-fn subjects_of(sightings: [Sighting]) -> List<Subject> {
-  // A scan that names no tenant repeats the one before it, or else the first that does name one.
-  var tenants = Map<Code, Text>(), unlisted = Map<Code, Number>()
-  for seen in reverse sightings {
-    note_tenant(edit tenants, seen.scan)
+fn subjects_of(sightings: [Sighting], window: Duration) -> List<Subject> {
+  var unlisted = Map<Code, Number>()
+  for seen in sightings {
     if seen.reading is :unlisted(number) { unlisted[number.code] = number }
   }
 
-  var subjects = List<Subject>()
+  var others = OtherLabels(sightings), subjects = List<Subject>()
   for seen in sightings {
-    note_tenant(edit tenants, seen.scan)
     barcode = seen.scan.barcode
     subjects.push(match seen.reading {
       :certain(number) | :likely(number) => :listed(number)
       :unlisted(number) => :unlisted(number)
       :doubtful(_) => :doubtful(barcode)
-      :unknown if barcode.is_empty() => :no_label(seen.position)
       :unknown if unlisted.has(barcode) => :unlisted(unlisted[barcode])
-      :unknown => :other_label(barcode, tenants.get(barcode) else "")
+      :unknown => :other_label(others.first_position(seen, window))
     })
   }
 
   subjects
 }
 
-fn note_tenant(edit tenants: Map<Code, Text>, scan: Scan) {
-  if not scan.tenant.is_blank() { tenants[scan.barcode] = scan.tenant.key }
+// Tells repeats from new parcels among the barcodes that hold no tracking number. One that's
+// scanned for several tenants, such as a ZIP code's, is on many parcels, so it takes the same
+// tenant and a nearby time to make it a repeat.
+type OtherLabels {
+  tenants: Map<Code, Text> = Map(),
+  shared: Set<Code> = Set(),
+  latest: Map<(Code, Text), LatestScan> = Map(),
+}
+
+data LatestScan { at: Moment, first_position: Int }
+
+// Each barcode starts with the first tenant that it's scanned for.
+fn OtherLabels.new(sightings: [Sighting]) -> OtherLabels {
+  var labels = OtherLabels {}
+  for seen in sightings {
+    scan = seen.scan
+    if seen.reading is not :unknown or scan.tenant.is_blank() { continue }
+    if labels.tenants.get_or_insert(scan.barcode, scan.tenant.key) != scan.tenant.key {
+      labels.shared.add(scan.barcode)
+    }
+  }
+
+  labels
+}
+
+// Returns the position of the first scan of this parcel. The scans have to be given in order.
+fn OtherLabels.first_position(edit self, seen: Sighting, window: Duration) -> Int {
+  scan = seen.scan
+  if scan.barcode.is_empty() { return seen.position }
+  if not scan.tenant.is_blank() { @tenants[scan.barcode] = scan.tenant.key }
+
+  key: (Code, Text) = (scan.barcode, @tenants.get(scan.barcode) else "")
+  var first_position = seen.position
+  if @latest.get(key) is some(latest) {
+    is_repeat = not @shared.has(scan.barcode) or scan.time.at - latest.at <= window
+    if is_repeat { first_position = latest.first_position }
+  }
+
+  @latest[key] = LatestScan { at: scan.time.at, first_position }
+  first_position
 }

@@ -7,7 +7,7 @@ fn groups(rows: [Str]) -> List<List<Int>> {
   catalog = Catalog(listed(cart("1", "09:00", ["AAAAA1", "BBBBB2", "CCCCC3"])))
   log = scanned(rows)
   sightings = catalog.read_all(log, patterns.learn(catalog.clear_matches(log)))
-  gather(sightings).map((_, trail) => trail.sightings.map(seen => seen.position))
+  gather(sightings, 24h).map((_, trail) => trail.sightings.map(seen => seen.position))
 }
 
 test "a parcel's bare and wrapped scans are one trail, even if it's unlisted" {
@@ -25,6 +25,11 @@ test "a parcel's bare and wrapped scans are one trail, even if it's unlisted" {
 test "another label is one parcel for each tenant, and a scan with no tenant is a repeat" {
   expect groups(["09:10,UPC", "09:11,UPC,Ann", "09:12,UPC,Bo", "09:13,UPC", "09:14,UPC,ANN"])
     == [[0, 1, 4], [2, 3]]
+}
+
+test "days later, another label is still a repeat, unless several tenants' parcels have it" {
+  expect groups(["09:10,UPC,Ann", "2027-01-09 09:10,UPC,Ann"]) == [[0, 1]]
+  expect groups(["09:10,ZIP,Ann", "09:11,ZIP,Bo", "2027-01-09 09:10,ZIP,Ann"]) == [[0], [1], [2]]
 }
 
 test "scans with no barcode aren't repeats of each other" {

@@ -1,0 +1,27 @@
+#!/bin/sh
+# Reconciles a large tower's year: 336 days of 6 carts with 100 parcels each. On each cart, one parcel
+# is never scanned, one has its ZIP label scanned in place of its own, and one is scanned twice.
+set -eu
+
+awk 'BEGIN {
+  print "carrier,cart,arrived,tracking,tenant" > "manifest.csv"
+  print "scanned,barcode,tenant" > "scans.csv"
+  for (day = 0; day < 336; day++) for (cart = 0; cart < 6; cart++) for (row = 0; row < 100; row++) {
+    hour = sprintf("2027-%02d-%02d %02d", day / 28 + 1, day % 28 + 1, cart + 9)
+    number = sprintf("9400111899%012d", ++count)
+    tenant = "Unit " count % 700
+    print "Carrier " cart % 3 "," cart "," hour ":00," number "," tenant > "manifest.csv"
+
+    barcode = row == 20 ? "42010001" : "42010001" number
+    scan = sprintf("%s:%02d:%02d,%s,%s", hour, 10 + row / 6, row % 6 * 10, barcode, tenant)
+    if (row != 10) print scan > "scans.csv"
+    if (row == 30) print scan > "scans.csv"
+  }
+}'
+
+code=0
+"$PROGRAM" manifest.csv --scans scans.csv > report || code=$?
+test "$code" = 1
+echo '201,600 parcels signed for: 197,568 received, 2,016 tentative, 2,016 missing.' > expected
+head -n 1 report | diff expected -
+test "$(grep -c '^UNLISTED' report)" = 0
