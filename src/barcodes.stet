@@ -26,6 +26,10 @@ pub type Catalog {
 }
 
 pub fn Catalog.new(parcels: [Parcel]) -> Catalog {
+  claim every parcel in parcels {
+    if parcel.master is some(master) { result.is_master(master.number) }
+  }
+
   var catalog = Catalog {}
   for parcel in parcels {
     if parcel.master is some(master) {
@@ -57,6 +61,11 @@ pub fn Catalog.clear_matches(self, log: [Scan]) -> List<Occurrence> {
 }
 
 pub fn Catalog.read_all(self, log: [Scan], learned: [Pattern]) -> List<Sighting> {
+  claim every seen in result { log.has(seen.scan) }
+  claim every seen in result {
+    if seen.reading is :certain(number) { proves(seen.scan.barcode, number, learned) }
+  }
+
   var named = Map<Code, List<Name>>()
   for scan in log { named.get_or_insert(scan.barcode, []).push(scan.tenant) }
   List.filled_by(log.size, position => {
@@ -67,6 +76,8 @@ pub fn Catalog.read_all(self, log: [Scan], learned: [Pattern]) -> List<Sighting>
 
 // `named` has the tenant from each scan of this barcode, so that they're all read the same way.
 fn Catalog.read(self, barcode: Str, named: [Name], learned: [Pattern]) -> Reading {
+  claim if result is :certain(number) { proves(barcode, number, learned) }
+
   found = @occurrences(barcode)
   trusted = numbers_in(@most_specific(found.filter(hit => proves(barcode, hit.number, learned))))
   if trusted is [number] { return :certain(number) }
@@ -82,6 +93,8 @@ fn Catalog.read(self, barcode: Str, named: [Name], learned: [Pattern]) -> Readin
 
 // Whether the barcode is this number, by itself or wrapped in one of its carrier's patterns.
 pub fn proves(barcode: Str, number: Number, learned: [Pattern]) -> Bool {
+  claim if result { barcode == number.code or barcode.contains(number.code) }
+
   barcode == number.code or learned.any(pattern => pattern.unwrap(barcode) == number)
 }
 

@@ -14,6 +14,11 @@ pub fn pair(
   nearby: Neighbors,
   window: Duration,
 ) -> List<Trail> {
+  claim found.size == (old found).size
+  claim every row, finding in found {
+    finding == (old found)[row] or is_fair_guess((old found)[row], finding, window)
+  }
+
   options = candidates(found, strays, nearby, window)
   chosen = choose(options)
   tied = tied_rows(options, chosen)
@@ -31,6 +36,28 @@ pub fn pair(
   unpaired
 }
 
+// A guess only ever makes a missing parcel tentative.
+pub spec fn is_fair_guess(before: Finding, after: Finding, window: Duration) -> Bool {
+  before.outcome is :missing
+    and after.parcel == before.parcel
+    and after.outcome is :tentative(trail, :circumstances(_, _))
+    and is_possible(trail, after.parcel, window)
+}
+
+// The scan isn't another tenant's, and was made within the window after the cart came.
+pub spec fn is_possible(trail: Trail, parcel: Parcel, window: Duration) -> Bool {
+  (named, listed) = (trail.tenant().key, parcel.tenant.key)
+  (named == "" or listed == "" or named == listed)
+    and 0s <= trail.sightings[0].scan.time.at - parcel.cart.arrived.at <= window
+}
+
+spec fn is_allowed(guess: Guess, found: [Finding], strays: [Trail], window: Duration) -> Bool {
+  0 <= guess.row < found.size
+    and 0 <= guess.stray < strays.size
+    and found[guess.row].outcome is :missing
+    and is_possible(strays[guess.stray], found[guess.row].parcel, window)
+}
+
 // Returns every plausible pair, with the best first.
 fn candidates(
   found: [Finding],
@@ -38,13 +65,19 @@ fn candidates(
   nearby: Neighbors,
   window: Duration,
 ) -> List<Guess> {
+  claim every guess in result { is_allowed(guess, found, strays, window) }
+
   var missing = List<Int>()
   for row, finding in found {
+    invariant every at in missing { 0 <= at < found.size and found[at].outcome is :missing }
+
     if finding.outcome is :missing { missing.push(row) }
   }
 
   var options = List<Guess>()
   for stray, trail in strays {
+    invariant every guess in options { is_allowed(guess, found, strays, window) }
+
     // The findings are in order of arrival, so those within the window are together.
     scanned = trail.first_scan().time.at
     start = missing.partition_point(row => scanned - found[row].parcel.cart.arrived.at > window)
@@ -52,6 +85,8 @@ fn candidates(
     beside = nearby.of_trail(trail, found, window)
     tenant = trail.tenant()
     for row in missing[start..end] {
+      invariant every guess in options { is_allowed(guess, found, strays, window) }
+
       parcel = found[row].parcel
       if tenant.conflicts_with(parcel.tenant) or not could_be(trail, parcel, window) { continue }
       evidence = Evidence {

@@ -70,11 +70,17 @@ fn shared_characters(examples: [Occurrence]) -> List<u8> {
 
 // Returns the tracking number in a barcode that has this pattern's length and routing characters.
 pub fn Pattern.unwrap(self, barcode: Str) -> Number? {
+  claim if result is some(number) {
+    number.carrier == @layout.carrier and barcode.contains(number.code)
+  }
+
   end = @layout.before + @layout.length
   if barcode.size != end + @layout.after { return none }
   if not fits(@prefix, barcode.bytes[..@layout.before]) { return none }
   if not fits(@suffix, barcode.bytes[end..]) { return none }
-  Number { carrier: @layout.carrier, code: barcode[@layout.before..end] }
+  code = barcode[@layout.before..end]
+  prove appears_at(barcode.bytes, code.bytes, @layout.before)
+  Number { carrier: @layout.carrier, code }
 }
 
 // Without a fixed routing character, a pattern fits any barcode of the right length.

@@ -35,6 +35,32 @@ pub fn reconcile(
   all_scans: [Scan],
   window: Duration = default_window,
 ) -> Reconciliation {
+  // Every parcel has one finding.
+  claim result.findings.size == parcels.size
+  claim every row, finding in result.findings { finding.parcel == parcels[row] }
+
+  // A parcel is received only if its own number was scanned, by itself or in a learned pattern.
+  claim every finding in result.findings {
+    if finding.outcome is :received(_) {
+      any scan in all_scans {
+        barcodes.proves(scan.barcode, finding.parcel.number, result.patterns)
+      }
+    }
+  }
+
+  // No parcel is received on the strength of a master's number.
+  claim every finding in result.findings {
+    if finding.outcome is :received(_) {
+      every parcel in parcels { parcel.master?.number != finding.parcel.number }
+    }
+  }
+
+  claim every finding in result.findings {
+    if finding.outcome is :tentative(trail, :circumstances(_, _)) {
+      leftovers.is_possible(trail, finding.parcel, window)
+    }
+  }
+
   log = all_scans.sorted_by(scan => scan.time.at)
   catalog = Catalog(parcels)
   learned = patterns.learn(catalog.clear_matches(log))

@@ -25,6 +25,10 @@ pub fn Trail.tenant(self) -> Name {
 
 // Returns the trails in order of their first scans.
 pub fn gather(sightings: [Sighting], window: Duration) -> Map<Subject, Trail> {
+  claim every _, trail in result {
+    every seen in trail.sightings { sightings.has(seen) }
+  }
+
   subjects = subjects_of(sightings, window)
   var gathered = Map<Subject, Trail>()
   for at, seen in sightings {
