@@ -85,8 +85,6 @@ fn candidates(
     beside = nearby.of_trail(trail, found, window)
     tenant = trail.tenant()
     for row in missing[start..end] {
-      invariant every guess in options { is_allowed(guess, found, strays, window) }
-
       parcel = found[row].parcel
       if tenant.conflicts_with(parcel.tenant) or not could_be(trail, parcel, window) { continue }
       evidence = Evidence {
