@@ -3,7 +3,12 @@
 ## Open questions
 - **How many parcels are "several"?** Three.
 - **Does a master number confirm the first box, when the carrier gives both the same number?** No.
-  That label may have been read from any box, so the first box is only a tentative match.
+  That label may have been read from any box, so the first box is only a tentative match, and its
+  shipment is at best "unconfirmed".
+- **Is the same wrong label always the same parcel?** Not if it's scanned for several tenants, as a
+  ZIP code's is. Then a repeat needs the same tenant, or none, within the window of the last scan. So
+  rescanning a wrong label to correct its tenant shows up as a second parcel.
+- **What do the real files look like?** The spec gives no format, so README.md defines one.
 
 ## Rules that must always hold
 1. Every parcel that we signed for is reported once, as received, tentative or missing, with its cart.
@@ -15,3 +20,19 @@
 6. A guess never gives one tenant's scan to another tenant's parcel, or uses a scan from before the
    cart came.
 7. No scan is dropped: it belongs to a listed parcel or shipment, or is reported as unlisted.
+
+## Other rules
+- Numbers and barcodes are compared by their letters and digits alone, in any case.
+- Names ignore case, accents, spaces and punctuation. "A. Lee" and "Ann Lee" are different tenants.
+- A number of under six characters only matches a whole barcode.
+- A scan of a parcel's number counts whenever it was made, even outside the window.
+- A number in no learned pattern isn't matched if that barcode was only scanned for other tenants.
+- A barcode with several listed numbers, where no pattern decides, is a leftover for just those parcels.
+- A master label supports no pattern, and a box's own number outranks it in the same barcode.
+- A barcode with a pattern's fixed routing characters and an unlisted number is never paired.
+- Neighbors are received parcels, in the order of their first scans across all the logs.
+- A tie goes to the earlier scan and the earlier row, and the report says that it was a tie.
+- A wrong label within a minute of the same tenant's received parcel stays unlisted, with a hint.
+- A number that a carrier lists twice is one parcel, on the later cart. If the rows name different
+  tenants, the input is refused.
+- One bad row stops the run, and so does a number that a spreadsheet rounded, such as 9.40011E+21.
