@@ -54,12 +54,14 @@ Write times as `2027-01-04 09:30` or `2027-01-04T09:30:15-05:00`. Either all hav
 Proved, for the parcels and scans that were read:
 - Each parcel gets exactly one outcome, and keeps its cart.
 - A parcel is received only if some scan is its number, or holds it in a learned pattern of its carrier.
+  Comparing a barcode with the pattern's routing characters is only tested.
 - A pattern has clear matches from at least three different tracking numbers. Finding the clear
   matches is only tested.
 - A parcel whose number is a shipment's master is never received. A shipment is complete just when all
   its boxes are received and no row counts more. Grouping boxes into shipments is only tested.
 - A leftover is only paired with a barcode that was first scanned within the window, and whose latest
-  tenant isn't someone else. The chosen pairs share no parcel and no group of repeated scans.
+  tenant isn't someone else. The chosen pairs share no parcel and no group of repeated scans. Grouping
+  the scans and finding their latest tenant are only tested.
 
 Only tested: reading the files, comparing spellings, that a well-scanned parcel is in fact received,
 that repeats count once, that no scan is dropped, which guess is the best, where things were last seen,
