@@ -7,7 +7,8 @@
   shipment is at best "unconfirmed".
 - **Is the same wrong label always the same parcel?** Not if it's scanned for several tenants, as a
   ZIP code's is. Then a repeat needs the same tenant, or none, within the window of the last scan. So
-  rescanning a wrong label to correct its tenant shows up as a second parcel.
+  rescanning a wrong label to correct its tenant shows up as a second parcel. So does rescanning a
+  barcode that could be any of several listed numbers.
 - **What do the real files look like?** The spec gives no format, so README.md defines one.
 
 ## Rules that must always hold
@@ -28,6 +29,7 @@
 - A scan of a parcel's number counts whenever it was made, even outside the window.
 - A number in no learned pattern isn't matched if that barcode was only scanned for other tenants.
 - A barcode with several listed numbers, where no pattern decides, is a leftover for just those parcels.
+  So is a bare number that two carriers list. It counts as one parcel for each tenant it's scanned for.
 - A master label supports no pattern, and a box's own number outranks it in the same barcode.
 - A barcode with a pattern's fixed routing characters and an unlisted number is never paired.
 - Neighbors are received parcels, in the order of their first scans across all the logs.

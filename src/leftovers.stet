@@ -44,11 +44,12 @@ pub spec fn is_fair_guess(before: Finding, after: Finding, window: Duration) -> 
     and is_possible(trail, after.parcel, window)
 }
 
-// The scan isn't another tenant's, and was made within the window after the cart came.
+// None of the scans is another tenant's, and the first was within the window after the cart came.
 pub spec fn is_possible(trail: Trail, parcel: Parcel, window: Duration) -> Bool {
-  (named, listed) = (trail.tenant().key, parcel.tenant.key)
-  (named == "" or listed == "" or named == listed)
-    and 0s <= trail.sightings[0].scan.time.at - parcel.cart.arrived.at <= window
+  listed = parcel.tenant.key
+  (listed == "" or every seen in trail.sightings {
+    seen.scan.tenant.key == "" or seen.scan.tenant.key == listed
+  }) and 0s <= trail.sightings[0].scan.time.at - parcel.cart.arrived.at <= window
 }
 
 spec fn is_allowed(guess: Guess, found: [Finding], strays: [Trail], window: Duration) -> Bool {
@@ -86,7 +87,7 @@ fn candidates(
     tenant = trail.tenant()
     for row in missing[start..end] {
       parcel = found[row].parcel
-      if tenant.conflicts_with(parcel.tenant) or not could_be(trail, parcel, window) { continue }
+      if not could_be(trail, parcel, window) { continue }
       evidence = Evidence {
         same_tenant: tenant.agrees_with(parcel.tenant),
         shared_neighbors: beside.count(other => nearby.of_row(row).has(other)),
@@ -103,6 +104,8 @@ fn candidates(
 }
 
 fn could_be(trail: Trail, parcel: Parcel, window: Duration) -> Bool {
+  if trail.sightings.any(seen => seen.scan.tenant.conflicts_with(parcel.tenant)) { return false }
+
   // A carrier's label with a number of its own is on some other parcel.
   if trail.subject is :unlisted(_) { return false }
   if trail.sightings[0].reading is :doubtful(numbers) and not numbers.has(parcel.number) {

@@ -66,3 +66,42 @@ test "a barcode with two listed numbers can only be one of those parcels" {
   carts = cart("1", "09:00", ["AAAAA1,Ann", "BBBBB2,Bo", "CCCCC3,Ann"])
   expect guesses(carts, ["09:10,BBBBB2CCCCC3,Ann"]) == "CCCCC3=BBBBB2CCCCC3"
 }
+
+fn one_number_twice() -> Text {
+  cart("1", "09:00", ["12345678,Ann"], "UPS") + cart("2", "09:30", ["12345678,Bo"], "DHL")
+}
+
+// The tenants that each parcel's scans name, and then those of each unlisted parcel.
+fn scanned_for(carts: Str, rows: [Str]) -> List<Text> {
+  result = reconcile.reconcile(listed(carts), scanned(rows))
+  matched = result.findings.map(finding => match finding.outcome {
+    :received(trail) | :tentative(trail, _) => tenants_in(trail)
+    :missing => "missing"
+  })
+
+  matched + result.unlisted.map(unlisted => "unlisted {tenants_in(unlisted.trail)}")
+}
+
+fn tenants_in(trail: Trail) -> Text {
+  trail.sightings.map(seen => seen.scan.tenant.written).join(",")
+}
+
+test "a number that two carriers share goes to each tenant's own parcel" {
+  carts = one_number_twice()
+  expect scanned_for(carts, ["10:00,12345678,Ann", "10:01,12345678,Bo"]) == ["Ann", "Bo"]
+  expect scanned_for(carts, ["10:00,12345678,Bo", "10:01,12345678,Ann"]) == ["Ann", "Bo"]
+  expect scanned_for(carts, ["10:00,12345678,Cy", "10:01,12345678,Bo"])
+    == ["missing", "Bo", "unlisted Cy"]
+}
+
+test "a repeat of a shared number counts once, even days later" {
+  carts = one_number_twice()
+  expect scanned_for(carts, ["10:00,12345678,Ann", "10:01,12345678"]) == ["Ann,", "missing"]
+  rows = ["10:00,12345678,Ann", "10:01,12345678,Bo", "2027-01-09 10:00,12345678,Ann"]
+  expect scanned_for(carts, rows) == ["Ann,Ann", "Bo"]
+}
+
+test "a barcode with just one listed number is one parcel, whichever other tenants it's scanned for" {
+  expect scanned_for(cart("1", "09:00", ["AAAAA1,Ann"]), ["10:00,96AAAAA1,Bo", "10:01,96AAAAA1,Cy"])
+    == ["missing", "unlisted Bo,Cy"]
+}

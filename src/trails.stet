@@ -8,7 +8,7 @@ import ./scans { Scan }
 pub type Subject =
   | listed(Number)
   | unlisted(Number)
-  | doubtful(Code)
+  | doubtful(Code, tenant: Text)
   | other_label(first_position: Int)  // A product's label, say, or none at all.
 
 // All the scans of one subject, in the log's order.
@@ -55,7 +55,9 @@ fn subjects_of(sightings: [Sighting], window: Duration) -> List<Subject> {
     subjects.push(match seen.reading {
       :certain(number) | :likely(number) => :listed(number)
       :unlisted(number) => :unlisted(number)
-      :doubtful(_) => :doubtful(barcode)
+      :doubtful([_]) => :doubtful(barcode, "")
+      // Each of the numbers may be on a parcel of its own, as when two carriers use the same one.
+      :doubtful(_) => :doubtful(barcode, others.tenant_of(seen.scan))
       :unknown if unlisted.has(barcode) => :unlisted(unlisted[barcode])
       :unknown => :other_label(others.first_position(seen, window))
     })
@@ -64,7 +66,7 @@ fn subjects_of(sightings: [Sighting], window: Duration) -> List<Subject> {
   subjects
 }
 
-// Tells repeats from new parcels among the barcodes that hold no tracking number. One that's
+// Tells repeats from new parcels among the barcodes that name no single parcel. One that's
 // scanned for several tenants, such as a ZIP code's, is on many parcels, so it takes the same
 // tenant and a nearby time to make it a repeat.
 type OtherLabels {
@@ -80,7 +82,7 @@ fn OtherLabels.new(sightings: [Sighting]) -> OtherLabels {
   var labels = OtherLabels {}
   for seen in sightings {
     scan = seen.scan
-    if seen.reading is not :unknown or scan.tenant.is_blank() { continue }
+    if seen.reading is not :unknown | :doubtful(_) or scan.tenant.is_blank() { continue }
     if labels.tenants.get_or_insert(scan.barcode, scan.tenant.key) != scan.tenant.key {
       labels.shared.add(scan.barcode)
     }
@@ -89,13 +91,18 @@ fn OtherLabels.new(sightings: [Sighting]) -> OtherLabels {
   labels
 }
 
+// A scan with no tenant is for its barcode's latest one. The scans have to be given in order.
+fn OtherLabels.tenant_of(edit self, scan: Scan) -> Text {
+  if not scan.tenant.is_blank() { @tenants[scan.barcode] = scan.tenant.key }
+  @tenants.get(scan.barcode) else ""
+}
+
 // Returns the position of the first scan of this parcel. The scans have to be given in order.
 fn OtherLabels.first_position(edit self, seen: Sighting, window: Duration) -> Int {
   scan = seen.scan
   if scan.barcode.is_empty() { return seen.position }
-  if not scan.tenant.is_blank() { @tenants[scan.barcode] = scan.tenant.key }
 
-  key: (Code, Text) = (scan.barcode, @tenants.get(scan.barcode) else "")
+  key: (Code, Text) = (scan.barcode, @tenant_of(scan))
   var first_position = seen.position
   if @latest.get(key) is some(latest) {
     is_repeat = not @shared.has(scan.barcode) or scan.time.at - latest.at <= window
