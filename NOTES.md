@@ -9,6 +9,9 @@
   ZIP code's is. Then a repeat needs the same tenant, or none, within the window of the last scan. So
   rescanning a wrong label to correct its tenant shows up as a second parcel. So does rescanning a
   barcode that could be any of several listed numbers.
+- **Is a wrong label beside the same tenant's received parcel a second label, or their other parcel?**
+  Within a minute, it's taken for a second label. So if it really was on their other parcel, that one
+  is called missing. Someone then looks for a parcel that's there, which is the safer mistake.
 - **What do the real files look like?** The spec gives no format, so README.md defines one.
 
 ## Rules that must always hold
@@ -34,7 +37,8 @@
 - A barcode with a pattern's fixed routing characters and an unlisted number is never paired.
 - Neighbors are received parcels, in the order of their first scans across all the logs.
 - A tie goes to the earlier scan and the earlier row, and the report says that it was a tie.
-- A wrong label within a minute of the same tenant's received parcel stays unlisted, with a hint.
+- A wrong label within a minute of the same tenant's received parcel stays unlisted, with a hint that
+  names the nearest such parcel. The minute is between their first scans.
 - A number that a carrier lists twice is one parcel, on the later cart. If the rows name different
   tenants, the input is refused.
 - One bad row stops the run, and so does a number that a spreadsheet rounded, such as 9.40011E+21.

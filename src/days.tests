@@ -97,6 +97,28 @@ test "every scan is accounted for exactly once" (day: Day) {
   expect positions.sorted() == List.filled_by(day.sum(item => item.captures.size), at => at)
 }
 
+fn is_beside_own_parcel(trail: Trail, result: Reconciliation) -> Bool {
+  tenant = trail.tenant().written
+  trail.subject is :other_label(_) and tenant != "" and result.findings.any(finding => {
+    :received(own) = finding.outcome else return false
+    finding.parcel.tenant.written == tenant
+      and (own.first_scan().time.at - trail.first_scan().time.at).abs() <= 60s
+  })
+}
+
+test "a wrong label beside its tenant's received parcel is never paired, and just those get a hint" (
+  day: Day,
+) {
+  result = play(day)
+  for finding in result.findings {
+    if finding.outcome is :tentative(trail, _) { expect not is_beside_own_parcel(trail, result) }
+  }
+
+  for left in result.unlisted {
+    expect (left.second_label_on is not none) == is_beside_own_parcel(left.trail, result)
+  }
+}
+
 test "a guess keeps to its tenant and window, and no tenant's pair is left over" (day: Day) {
   result = play(day)
   for finding in result.findings {
@@ -111,6 +133,7 @@ test "a guess keeps to its tenant and window, and no tenant's pair is left over"
     if finding.outcome is not :missing or tenant == "" { continue }
     for left in result.unlisted {
       if left.trail.subject is :unlisted(_) or left.trail.tenant().written != tenant { continue }
+      if is_beside_own_parcel(left.trail, result) { continue }
       expect not arrived <= left.trail.first_scan().time.at <= arrived + 2h
     }
   }

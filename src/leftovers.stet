@@ -79,6 +79,9 @@ fn candidates(
   for stray, trail in strays {
     invariant every guess in options { is_allowed(guess, found, strays, window) }
 
+    // If it's on a parcel that was received, pairing it would hide a missing one.
+    if nearby.second_label_on(trail, found) is not none { continue }
+
     // The findings are in order of arrival, so those within the window are together.
     scanned = trail.first_scan().time.at
     start = missing.partition_point(row => scanned - found[row].parcel.cart.arrived.at > window)

@@ -4,24 +4,37 @@ import ./findings { Finding }
 import ./manifests { Cart }
 import ./trails { Trail }
 
-// Each list holds up to two positions in the findings: the neighbor before, and the one after.
-pub type Neighbors { by_row: List<List<Int>>, by_scan: List<List<Int>> }
+// A clerk who catches the wrong label often scans the right one at once.
+const max_rescan_delay = 1m
+
+// Each inner list holds up to two positions in the findings: the neighbor before, and the one
+// after.
+pub type Neighbors { by_row: List<List<Int>>, by_scan: List<List<Int>>, by_time: List<FirstScan> }
+
+// When the received parcel at `row` in the findings was first scanned, and where in the log.
+data FirstScan { row: Int, at: Moment, position: Int }
 
 pub fn Neighbors.new(found: [Finding], scan_count: Size) -> Neighbors {
   var rows = List<Int?>(), scans = List<Int?>.filled(scan_count, none)
+  var by_time = List<FirstScan>()
   for row, finding in found {
     rows.push(if finding.outcome is :received(_) { row } else { none })
 
     // Only a first scan is near the cart. Later ones are at a shelf or a pickup.
-    if finding.outcome is :received(trail) { scans[trail.position()] = row }
+    if finding.outcome is :received(trail) {
+      scans[trail.position()] = row
+      by_time.push(FirstScan { row, at: trail.first_scan().time.at, position: trail.position() })
+    }
   }
+
+  by_time.sort_by_int(first => first.position)
 
   var by_row = nearest_on_each_side(rows)
   for row, finding in found {
     by_row[row].retain(other => found[other].parcel.cart.is_same(finding.parcel.cart))
   }
 
-  Neighbors { by_row, by_scan: nearest_on_each_side(scans) }
+  Neighbors { by_row, by_scan: nearest_on_each_side(scans), by_time }
 }
 
 // The received parcels that are listed nearest to this one, on its cart.
@@ -32,6 +45,18 @@ pub fn Neighbors.of_row(self, row: Int) -> [Int] { @by_row[row] }
 pub fn Neighbors.of_trail(self, trail: Trail, found: [Finding], window: Duration) -> List<Int> {
   scanned = trail.first_scan().time.at
   @by_scan[trail.position()].filter(row => could_be_from(found[row].parcel.cart, scanned, window))
+}
+
+// The received parcel that this may only be another label on: the same tenant's nearest one, if it
+// was first scanned at about the same time.
+pub fn Neighbors.second_label_on(self, trail: Trail, found: [Finding]) -> Int? {
+  if trail.subject is not :other_label(_) { return none }
+
+  (scanned, tenant) = (trail.first_scan().time.at, trail.tenant())
+  start = @by_time.partition_point(first => scanned - first.at > max_rescan_delay)
+  end = @by_time.partition_point(first => first.at - scanned <= max_rescan_delay)
+  own = @by_time[start..end].filter(first => tenant.agrees_with(found[first.row].parcel.tenant))
+  own.min_by(first => ((first.at - scanned).abs(), (first.position - trail.position()).abs()))?.row
 }
 
 // `window` is the longest that a cart waits to be scanned.

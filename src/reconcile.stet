@@ -11,9 +11,6 @@ import ./trails { Subject, Trail }
 
 pub const default_window = 24h
 
-// A clerk who catches the wrong label often scans the right one at once.
-const max_rescan_delay = 1m
-
 // A parcel that no manifest lists, and the carts that were being scanned around it.
 pub data Unlisted {
   trail: Trail,
@@ -84,19 +81,10 @@ fn look_up(parcel: Parcel, gathered: Map<Subject, Trail>, catalog: Catalog) -> O
 }
 
 fn locate(trail: Trail, found: [Finding], nearby: Neighbors, window: Duration) -> Unlisted {
-  beside = nearby.of_trail(trail, found, window).map(row => found[row])
-  var carts = beside.map(neighbor => neighbor.parcel.cart)
+  var carts = nearby.of_trail(trail, found, window).map(row => found[row].parcel.cart)
   if carts.size == 2 and carts[0].is_same(carts[1]) { carts.truncate(1) }
-  twin = beside.first_where(neighbor => may_be_second_label(trail, neighbor))
-  Unlisted { trail, carts, second_label_on: twin?.parcel }
-}
-
-fn may_be_second_label(trail: Trail, neighbor: Finding) -> Bool {
-  :received(own) = neighbor.outcome else return false
-  (a, b) = (trail.first_scan().time.at, own.first_scan().time.at)
-  trail.subject is :other_label(_)
-    and trail.tenant().agrees_with(neighbor.parcel.tenant)
-    and max(a, b) - min(a, b) <= max_rescan_delay
+  twin = nearby.second_label_on(trail, found)
+  Unlisted { trail, carts, second_label_on: twin.map(row => found[row].parcel) }
 }
 
 // Whether there's nothing for anyone to look into.

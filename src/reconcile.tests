@@ -38,3 +38,28 @@ test "a wrong label just before the right one is pointed out, if it's the same t
   result = reconcile(listed(cart("1", "09:00", ["A,Ann"])), scanned([row, "09:11,A"]))
   expect (result.unlisted[0].second_label_on is not none) == is_second_label
 }
+
+// The parcel that the one unlisted barcode may be another label on.
+fn hint(carts: Str, rows: [Str]) -> Text? {
+  [unlisted] = reconcile(listed(carts), scanned(rows)).unlisted else panic("one is unlisted")
+  unlisted.second_label_on?.written
+}
+
+test "what may be a second label doesn't hide the same tenant's missing parcel" {
+  carts = cart("1", "09:00", ["A,Ann", "B,Ann"])
+  rows = ["09:10:00,X,Ann", "{each("09:10:05", "09:11:00", "09:09:00")},A,Ann"]
+  expect outcomes(carts, rows) == "RMU" and hint(carts, rows) == "A"
+  expect outcomes(carts, ["09:10:00,X,Ann", "{each("09:11:01", "09:08:59")},A,Ann"]) == "RT"
+}
+
+test "a second label is noticed across other scans, and put with the nearest parcel" {
+  carts = cart("1", "09:00", ["A,Ann", "B,Bo", "C,Ann"])
+  expect hint(carts, ["09:10:00,X,Ann", "09:10:05,B", "09:10:10,A"]) == "A"
+  expect hint(carts, ["09:09:30,A", "09:10:00,X,Ann", "09:10:05,C"]) == "C"
+  expect hint(carts, ["09:10,A", "09:10,B", "09:10,X,Ann", "09:10,C"]) == "C"
+}
+
+test "a second label is noticed on a parcel that was scanned after its window" {
+  carts = cart("1", "09:00", ["A,Ann"]) + cart("2", "2027-01-08 09:00", ["B,Ann"])
+  expect hint(carts, ["2027-01-08 09:10:00,X,Ann", "2027-01-08 09:10:05,A"]) == "A"
+}
