@@ -27,10 +27,17 @@ fn Cart.sort_key(self) -> (Moment, Str, Str) { (@arrived.at, @carrier.key, @name
 
 // The rows of all the manifests that have been read, with one for each parcel.
 pub type Listing { rows: Map<Number, Parcel>, rows_read: Int = 0 }
+  claim every number, parcel in @rows { parcel.number == number }
 
 pub fn Listing.new() -> Listing { Listing { rows: Map() } }
 
 pub fn Listing.add_manifest(edit self, text: Str) {
+  // No row is lost, whether it's in this manifest or an earlier one.
+  claim every number, _ in old @rows { @rows.has(number) }
+  claim if succeeds {
+    every parse_parcel returned parcel { @rows.has(parcel.number) }
+  }
+
   var rows = Sheet(text, ["carrier", "cart", "arrived", "tracking"])
   while rows.next() {
     @rows_read += 1
@@ -50,19 +57,36 @@ pub fn Listing.add_manifest(edit self, text: Str) {
 
 // Returns the parcels cart by cart in order of arrival, and within a cart in the manifest's order.
 pub fn Listing.parcels(self) -> List<Parcel> {
+  claim is_permutation(result, @rows.values())
+  claim result.all_distinct(parcel => parcel.number)
+
   @rows.values().sorted_by(parcel => (parcel.cart.sort_key(), parcel.row))
 }
 
 // A parcel that's listed again missed its first delivery, so it should have come on the later cart.
 fn merge(a: Parcel, b: Parcel) -> Parcel {
+  claim result.cart == a.cart or result.cart == b.cart
+  claim result.cart.arrived.at == max(a.cart.arrived.at, b.cart.arrived.at)
+  claim keeps_shipment(a, result) and keeps_shipment(b, result)
+
   (earlier, later) = if a.cart.arrived.at < b.cart.arrived.at { (a, b) } else { (b, a) }
   tenant = if later.tenant.is_blank() { earlier.tenant } else { later.tenant }
   Parcel { ..later, tenant, master: merge_masters(earlier.master, later.master) }
 }
 
+// A box is still a box, and unless it has moved to another shipment, that has no fewer of them.
+spec fn keeps_shipment(row: Parcel, merged: Parcel) -> Bool {
+  listed = row.master else return true
+  kept = merged.master else return false
+  kept.number != listed.number or (kept.boxes else 1) >= (listed.boxes else 1)
+}
+
 fn merge_masters(earlier: Master?, later: Master?) -> Master? {
   master = later else return earlier
-  Master { ..master, boxes: master.boxes else earlier?.boxes }
+  declared = earlier?.boxes else return master
+  count = master.boxes else declared
+  is_same = earlier?.number == master.number
+  Master { ..master, boxes: if is_same { max(count, declared) } else { count } }
 }
 
 fn parse_parcel(row: Sheet, position: Int) -> Parcel {

@@ -55,3 +55,17 @@ test "a bad row is refused with its line" {
   )
   expect parcels_of([row]) fails InvalidRow { line: 2, .. }
 }
+
+test "a box that's listed twice keeps its shipment's larger count, in either order" {
+  (first, second) = each(("3", "2"), ("2", "3"), ("3", ""), ("", "3"))
+  parcels = parcels_of([
+    "UPS,1,2027-01-04 09:00,A,,M,{first}",
+    "UPS,2,2027-01-04 {each("08:00", "09:00", "10:00")},A,,M,{second}",
+  ])
+  expect parcels.map(parcel => parcel.master?.boxes else 0) == [3]
+}
+
+test "a box that's listed under two masters goes with the later cart's" {
+  parcels = parcels_of(["UPS,2,2027-01-05 09:00,A,,N,2", "UPS,1,2027-01-04 09:00,A,,M,3"])
+  expect parcels.size == 1 and parcels[0].master?.written == "N" and parcels[0].master?.boxes == 2
+}
