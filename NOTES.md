@@ -35,7 +35,8 @@
 - A number in no learned pattern isn't matched if that barcode was only scanned for other tenants.
 - A barcode with several listed numbers, where no pattern decides, is a leftover for just those parcels.
   So is a bare number that two carriers list. It counts as one parcel for each tenant it's scanned for.
-- A master label supports no pattern, and a box's own number outranks it in the same barcode.
+- A master label supports no pattern, and a box's own number outranks it in the same barcode. If
+  another carrier lists the master's number for a parcel, it's a number that two carriers list.
 - A barcode with a pattern's fixed routing characters and an unlisted number is never paired.
 - Neighbors are received parcels, in the order of their first scans across all the logs.
 - A tie goes to the earlier scan and the earlier row, and the report says that it was a tie.

@@ -130,10 +130,12 @@ fn Catalog.occurrences(self, barcode: Str) -> List<Occurrence> {
 }
 
 // Leaves out a number that's only part of a longer one, and a master's number beside a box's own.
+// Where the two are the same number, of different carriers, the label could be either.
 fn Catalog.most_specific(self, found: [Occurrence]) -> List<Occurrence> {
   whole = found.filter(hit => not found.any(other => is_inside(hit.layout, other.layout)))
   own = whole.filter(hit => not @is_master(hit.number))
-  if own.is_empty() { whole } else { own }
+  if own.is_empty() { return whole }
+  whole.filter(hit => own.any(other => other.number.code == hit.number.code))
 }
 
 fn is_inside(inner: Layout, outer: Layout) -> Bool {

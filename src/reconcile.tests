@@ -63,3 +63,10 @@ test "a second label is noticed on a parcel that was scanned after its window" {
   carts = cart("1", "09:00", ["A,Ann"]) + cart("2", "2027-01-08 09:00", ["B,Ann"])
   expect hint(carts, ["2027-01-08 09:10:00,X,Ann", "2027-01-08 09:10:05,A"]) == "A"
 }
+
+test "one carrier's master label doesn't confirm another's parcel that has the same number" {
+  carts =
+    cart("1", "09:00", ["BOX001,Ann,12345678"], "UPS") + cart("2", "09:30", ["12345678,Bo"], "DHL")
+  expect outcomes(carts, ["10:00,12345678,Ann"]) == "MMU"
+  expect outcomes(carts, ["10:00,12345678,Bo"]) == "MT"
+}
