@@ -1,4 +1,6 @@
 // Generated days in a mailroom, where the test knows what really happened to each parcel.
+import ./findings { Finding, Outcome }
+import ./manifests { Number }
 import ./reconcile { Reconciliation }
 import ./report
 import ./samples { cart, listed, scanned }
@@ -17,8 +19,11 @@ table Tenant | written: Str {
 
 type Hour = Int where 10 <= it <= 13
 type Label = bare | wrapped | master | product | zip
-data Capture { label: Label, hour: Hour }
+data Capture { label: Label, hour: Hour, mistyped_tenant: Tenant? }
 type Captures = List<Capture> where it.size <= 3
+
+// A second row for the same parcel, on another cart.
+data Relisting { arrived: Hour, omits_details: Bool }
 
 data Item {
   carrier: Carrier,
@@ -26,71 +31,167 @@ data Item {
   arrived: Hour,
   is_unlisted: Bool,
   is_box: Bool,
+  shares_number: Bool,  // With the item before it, if that's another carrier's.
+  lends_number: Bool,   // To its carrier's master, if no earlier item has.
+  relisting: Relisting?,
   captures: Captures,
 }
 
 type Day = List<Item> where it.size <= 60  // An item's position is the minute of its scans.
 
-fn tracking(id: Int) -> Text { "TRACK{id.zero_pad(2)}" }
+fn tracking(day: [Item], id: Int) -> Text {
+  is_shared = id % 2 == 1 and day[id].shares_number and day[id].carrier != day[id - 1].carrier
+  "TRACK{(if is_shared { id - 1 } else { id }).zero_pad(2)}"
+}
 
-fn barcode(id: Int, item: Item, label: Label) -> Text {
+fn master(day: [Item], carrier: Carrier) -> Text {
+  lender = day.find_where(item => item.carrier == carrier and item.lends_number)
+    else return "MASTER{Int(carrier)}"
+  tracking(day, lender)
+}
+
+fn barcode(day: [Item], id: Int, label: Label) -> Text {
+  carrier = day[id].carrier
   match label {
-    :bare => tracking(id)
-    :wrapped => "{item.carrier.routing}{tracking(id)}"
-    :master => "{item.carrier.routing}MASTER{Int(item.carrier)}"
+    :bare => tracking(day, id)
+    :wrapped => "{carrier.routing}{tracking(day, id)}"
+    :master => "{carrier.routing}{master(day, carrier)}"
     :product => "UPC{id}"
     :zip => "42010001"
   }
 }
 
-fn play(day: [Item], times_scanned: Int = 1) -> Reconciliation {
-  var carts = "", rows = List<Text>()
+fn manifest(day: [Item]) -> Text {
+  var carts = "", later_rows = ""
   for id, item in day {
-    master = if item.is_box { "MASTER{Int(item.carrier)}" } else { "" }
-    row = "{tracking(id)},{item.tenant.written},{master}"
-    if not item.is_unlisted {
-      carts += cart("1", "{item.arrived}:00", [row], item.carrier.name)
-    }
+    if item.is_unlisted { continue }
+    number = tracking(day, id)
+    row =
+      "{number},{item.tenant.written},{if item.is_box { master(day, item.carrier) } else { "" }}"
+    carts += cart("1", "{item.arrived}:00", [row], item.carrier.name)
+    again = item.relisting else continue
+    repeated = if again.omits_details { number } else { row }
+    later_rows += cart("2", "{again.arrived}:00", [repeated], item.carrier.name)
+  }
 
+  carts + later_rows
+}
+
+fn play(day: [Item], times_scanned: Int = 1) -> Reconciliation {
+  var rows = List<Text>()
+  for id, item in day {
     for capture in item.captures {
+      tenant = capture.mistyped_tenant else item.tenant
       for second in 0..times_scanned {
         time = "{capture.hour}:{id.zero_pad(2)}:{second.zero_pad(2)}"
-        rows.push("{time},{barcode(id, item, capture.label)},{item.tenant.written}")
+        rows.push("{time},{barcode(day, id, capture.label)},{tenant.written}")
       }
     }
   }
 
-  reconcile.reconcile(listed(carts), scanned(rows.map(row => row[..])), 2h)
+  reconcile.reconcile(listed(manifest(day)), scanned(rows.map(row => row[..])), 2h)
 }
 
-fn Item.was_scanned(self, label: Label) -> Bool { @captures.any(capture => capture.label == label) }
+// A plain model of matching by number, from the rules in README.md and NOTES.md.
+data Model {
+  parcels: Set<(Carrier, Text)> = Set(),
+  masters: Set<(Carrier, Text)> = Set(),
+  tenants_by_barcode: Map<Text, List<Tenant>> = Map(),
+}
+
+fn Model.new(day: [Item]) -> Model {
+  var model = Model {}
+  for id, item in day {
+    if not item.is_unlisted { model.parcels.add((item.carrier, tracking(day, id))) }
+    if names_master(day, id) { model.masters.add((item.carrier, master(day, item.carrier))) }
+    for capture in item.captures {
+      tenant = capture.mistyped_tenant else item.tenant
+      model.tenants_by_barcode.get_or_insert(barcode(day, id, capture.label), []).push(tenant)
+    }
+  }
+
+  model
+}
+
+// A row that's its own master makes no shipment.
+fn names_master(day: [Item], id: Int) -> Bool {
+  not day[id].is_unlisted and day[id].is_box and tracking(day, id) != master(day, day[id].carrier)
+}
+
+fn Model.carriers_of(self, number: Text) -> List<Carrier> {
+  Carrier.all.filter(carrier => @parcels.has((carrier, number)) or @masters.has((carrier, number)))
+}
+
+fn Model.knows(self, carrier: Carrier, routing: Str) -> Bool {
+  3 <= @parcels.count(((owner, number)) => {
+    owner == carrier
+      and @tenants_by_barcode.has("{routing}{number}")
+      and not @masters.has((owner, number))
+      and @carriers_of(number).size == 1
+  })
+}
+
+type Verdict = received | unsupported_pattern | master_label | no_match
+
+// A barcode's routing may be the other carrier's, if it's on an unlisted parcel with this number.
+fn Model.verdict(self, item: Item, number: Text) -> Verdict {
+  carriers = @carriers_of(number)
+  var is_certain = carriers.size == 1 and @tenants_by_barcode.has(number), is_likely = false
+  for wrapper in Carrier.all {
+    named = @tenants_by_barcode.get("{wrapper.routing}{number}") else continue
+    is_own = item.tenant is :unnamed or named.has(item.tenant) or named.all(one => one is :unnamed)
+    if carriers.size == 1 and is_own { is_likely = true }
+    if carriers.filter(carrier => @knows(carrier, wrapper.routing)) == [item.carrier] {
+      is_certain = true
+    }
+  }
+
+  if not is_certain and not is_likely { return :no_match }
+  if @masters.has((item.carrier, number)) { return :master_label }
+  if is_certain { :received } else { :unsupported_pattern }
+}
+
+table verdict_of(outcome: Outcome) -> Verdict {
+  :received(_)                                    => :received
+  :tentative(_, :unsupported_pattern)             => :unsupported_pattern
+  :tentative(_, :master_label)                    => :master_label
+  :tentative(_, :circumstances(_, _)) or :missing => :no_match
+}
+
+fn finding_for(result: Reconciliation, day: [Item], id: Int) -> Finding {
+  number = Number { carrier: day[id].carrier.name, code: tracking(day, id) }
+  [finding] = result.findings.filter(found => found.parcel.number == number)
+    else panic("a listed parcel has one finding")
+  finding
+}
 
 test "a parcel is received just when its own label was scanned, bare or wrapped like two others" (
   day: Day,
 ) {
-  result = play(day)
+  (result, model) = (play(day), Model(day))
   expect result.findings.size == day.count(item => not item.is_unlisted)
   for id, item in day {
     if item.is_unlisted { continue }
-    [finding] = result.findings.filter(found => found.parcel.written == tracking(id))
-      else panic("a listed parcel has one finding")
-    support = day.count(other => {
-      other.carrier == item.carrier and not other.is_unlisted and other.was_scanned(:wrapped)
-    })
-
-    is_proved = item.was_scanned(:bare) or (item.was_scanned(:wrapped) and support >= 3)
-    expect (finding.outcome is :received(_)) == is_proved
-    expect (finding.outcome is :tentative(_, :unsupported_pattern))
-      == (item.was_scanned(:wrapped) and not is_proved)
+    expect verdict_of(finding_for(result, day, id).outcome)
+      == model.verdict(item, tracking(day, id))
   }
 }
 
 test "every scan is accounted for exactly once" (day: Day) {
   result = play(day)
   var all: List<Trail> = result.unlisted.map(unlisted => unlisted.trail)
-  all += result.shipments.filter_map(shipment => shipment.label)
   for finding in result.findings {
     if finding.outcome is :received(trail) | :tentative(trail, _) { all.push(trail) }
+  }
+
+  // A label that has a box's own number is shown with both the box and its shipment.
+  for shipment in result.shipments {
+    label = shipment.label else continue
+    if shipment.boxes.first_where(box => box.parcel.number == shipment.master) is some(lender) {
+      expect lender.outcome == :tentative(label, :master_label)
+    } else {
+      all.push(label)
+    }
   }
 
   positions = all.flat_map(trail => trail.sightings.map(seen => seen.position))
@@ -126,6 +227,7 @@ test "a guess keeps to its tenant and window, and no tenant's pair is left over"
     if finding.outcome is :tentative(trail, :circumstances(_, _)) {
       expect arrived <= trail.first_scan().time.at <= arrived + 2h
       for seen in trail.sightings {
+        expect arrived <= seen.scan.time.at
         expect tenant == "" or seen.scan.tenant.written == "" or seen.scan.tenant.written == tenant
       }
     }
@@ -134,6 +236,8 @@ test "a guess keeps to its tenant and window, and no tenant's pair is left over"
     for left in result.unlisted {
       if left.trail.subject is :unlisted(_) or left.trail.tenant().written != tenant { continue }
       if is_beside_own_parcel(left.trail, result) { continue }
+      reading = left.trail.sightings[0].reading
+      if reading is :doubtful(numbers) and not numbers.has(finding.parcel.number) { continue }
       expect not arrived <= left.trail.first_scan().time.at <= arrived + 2h
     }
   }
