@@ -30,8 +30,16 @@ pub fn Catalog.new(parcels: [Parcel]) -> Catalog {
     if parcel.master is some(master) { result.is_master(master.number) }
   }
 
+  claim every number: Number {
+    if result.lists(number) { is_listed(number, parcels) }
+  }
+
   var catalog = Catalog {}
   for parcel in parcels {
+    invariant every number: Number {
+      if catalog.lists(number) { is_listed(number, parcels) }
+    }
+
     if parcel.master is some(master) {
       catalog.add(master.number)
       catalog.masters.add(master.number)
@@ -44,7 +52,20 @@ pub fn Catalog.new(parcels: [Parcel]) -> Catalog {
   catalog
 }
 
+// The number is a parcel's own, or its master's.
+pub spec fn is_listed(number: Number, parcels: [Parcel]) -> Bool {
+  any parcel in parcels { parcel.number == number or parcel.master?.number == number }
+}
+
+pub spec fn Catalog.lists(self, number: Number) -> Bool {
+  @carriers.get(number.code) is some(carriers) and carriers.has(number.carrier)
+}
+
 fn Catalog.add(edit self, number: Number) {
+  claim every other: Number {
+    if @lists(other) { other == number or (old self).lists(other) }
+  }
+
   @carriers.get_or_insert(number.code, []).push_unique(number.carrier)
   @lengths.push_unique(number.code.size)
 }
@@ -54,6 +75,13 @@ pub fn Catalog.is_master(self, number: Number) -> Bool { @masters.has(number) }
 // A clear match is a barcode that wraps just one parcel's number, in just one place. A master label
 // isn't one, since it may be on a box that has already been counted.
 pub fn Catalog.clear_matches(self, log: [Scan]) -> List<Occurrence> {
+  claim every found in result {
+    @lists(found.number)
+      and not @is_master(found.number)
+      and found.layout.locates(found.number, found.barcode)
+      and any scan in log { scan.barcode == found.barcode }
+  }
+
   log.filter_map(scan => {
     [only] = @most_specific(@occurrences(scan.barcode)) else return none
     if only.number.code == scan.barcode or @is_master(only.number) { none } else { only }
@@ -94,6 +122,8 @@ fn Catalog.read(self, barcode: Str, named: [Name], learned: [Pattern]) -> Readin
 // Whether the barcode is this number, by itself or wrapped in one of its carrier's patterns.
 pub fn proves(barcode: Str, number: Number, learned: [Pattern]) -> Bool {
   claim if result { barcode == number.code or barcode.contains(number.code) }
+  claim result
+    == (barcode == number.code or any pattern in learned { pattern.wraps(number, barcode) })
 
   barcode == number.code or learned.any(pattern => pattern.unwrap(barcode) == number)
 }
@@ -112,6 +142,10 @@ fn read_unlisted(barcode: Str, learned: [Pattern]) -> Reading {
 }
 
 fn Catalog.occurrences(self, barcode: Str) -> List<Occurrence> {
+  claim every hit in result {
+    hit.barcode == barcode and @lists(hit.number) and hit.layout.locates(hit.number, barcode)
+  }
+
   var found = List<Occurrence>()
   for length in @lengths {
     spare = barcode.size - length
@@ -132,6 +166,8 @@ fn Catalog.occurrences(self, barcode: Str) -> List<Occurrence> {
 // Leaves out a number that's only part of a longer one, and a master's number beside a box's own.
 // Where the two are the same number, of different carriers, the label could be either.
 fn Catalog.most_specific(self, found: [Occurrence]) -> List<Occurrence> {
+  claim every hit in result { found.has(hit) }
+
   whole = found.filter(hit => not found.any(other => is_inside(hit.layout, other.layout)))
   own = whole.filter(hit => not @is_master(hit.number))
   if own.is_empty() { return whole }

@@ -7,6 +7,13 @@ pub const min_support = 3
 // Where the tracking number is in a barcode, in counts of characters.
 pub data Layout { carrier: Text, before: Size, length: Size, after: Size }
 
+// The barcode has the layout's length, and this number of the layout's carrier in its place.
+pub spec fn Layout.locates(self, number: Number, barcode: Str) -> Bool {
+  number.carrier == @carrier
+    and barcode.size == @before + @length + @after
+    and barcode.bytes[@before..@before + @length] == number.code.bytes
+}
+
 // A barcode, and a listed number that's in it.
 pub data Occurrence { barcode: Code, number: Number, layout: Layout }
 
@@ -19,11 +26,24 @@ pub type Pattern {
   pub readonly supporters: Set<Number>,
 }
   claim @supporters.size >= 3
+  claim @prefix.size == @layout.before and @suffix.size == @layout.after
 
 const varies: u8 = '?'
 
+// The barcode is this number between the pattern's routing characters.
+pub spec fn Pattern.wraps(self, number: Number, barcode: Str) -> Bool {
+  @layout.locates(number, barcode)
+    and matches_mask(barcode.bytes[..@layout.before], @prefix)
+    and matches_mask(barcode.bytes[@layout.before + @layout.length..], @suffix)
+}
+
+spec fn matches_mask(part: [u8], mask: [u8]) -> Bool {
+  mask.size == part.size and every at, wanted in mask { wanted == '?' or wanted == part[at] }
+}
+
 // Returns a pattern for each layout that enough different parcels have been seen in.
 pub fn learn(clear_matches: [Occurrence]) -> List<Pattern> {
+  proved require every found in clear_matches { found.layout.locates(found.number, found.barcode) }
   claim every pattern in result { is_supported_by(pattern, clear_matches) }
 
   var learned = List<Pattern>()
@@ -34,16 +54,29 @@ pub fn learn(clear_matches: [Occurrence]) -> List<Pattern> {
   learned
 }
 
-// Each of the pattern's supporters had a clear match in the pattern's own layout.
-spec fn is_supported_by(pattern: Pattern, clear_matches: [Occurrence]) -> Bool {
+// Each of the pattern's supporters had a clear match in the pattern's own layout and routing.
+pub spec fn is_supported_by(pattern: Pattern, clear_matches: [Occurrence]) -> Bool {
   every number: Number {
     if pattern.supporters.has(number) {
-      any found in clear_matches { found.number == number and found.layout == pattern.layout }
+      any found in clear_matches {
+        found.number == number
+          and found.layout == pattern.layout
+          and pattern.wraps(number, found.barcode)
+      }
     }
   }
 }
 
 fn generalize(layout: Layout, examples: [Occurrence]) -> Pattern? {
+  proved require every found in examples { layout.locates(found.number, found.barcode) }
+  claim if result is some(pattern) {
+    pattern.layout == layout and every number in pattern.supporters {
+      any found in examples {
+        found.number == number and pattern.wraps(number, found.barcode)
+      }
+    }
+  }
+
   supporters = Set.of(examples.map(found => found.number))
   if supporters.size < min_support { return none }
 
@@ -58,9 +91,20 @@ fn generalize(layout: Layout, examples: [Occurrence]) -> Pattern? {
 
 // The examples have one layout, so their barcodes are equally long.
 fn shared_characters(examples: [Occurrence]) -> List<u8> {
+  proved require examples.size > 0
+  proved require every found in examples { found.barcode.size == examples[0].barcode.size }
+  claim every found in examples { matches_mask(found.barcode.bytes, result) }
+
   var shared = copy examples[0].barcode.bytes
-  for found in examples {
+  for done, found in examples {
+    invariant shared.size == examples[0].barcode.size
+    invariant every earlier in examples[..done] { matches_mask(earlier.barcode.bytes, shared) }
+
     for at, character in found.barcode.bytes {
+      invariant shared.size == examples[0].barcode.size
+      invariant every earlier in examples[..done] { matches_mask(earlier.barcode.bytes, shared) }
+      invariant every i in 0..at { shared[i] == varies or shared[i] == found.barcode.bytes[i] }
+
       if shared[at] != character { shared[at] = varies }
     }
   }
@@ -73,6 +117,8 @@ pub fn Pattern.unwrap(self, barcode: Str) -> Number? {
   claim if result is some(number) {
     number.carrier == @layout.carrier and barcode.contains(number.code)
   }
+
+  claim every number: Number { (result == number) == @wraps(number, barcode) }
 
   end = @layout.before + @layout.length
   if barcode.size != end + @layout.after { return none }

@@ -2,7 +2,7 @@
 import ./barcodes { Catalog }
 import ./findings { Finding, Outcome }
 import ./leftovers
-import ./manifests { Cart, Parcel }
+import ./manifests { Cart, Number, Parcel }
 import ./neighbors { Neighbors }
 import ./patterns { Pattern }
 import ./scans { Scan }
@@ -58,6 +58,12 @@ pub fn reconcile(
     }
   }
 
+  // A pattern rests on at least three listed parcels, each of which was scanned in that pattern.
+  claim every pattern in result.patterns {
+    pattern.supporters.size >= 3
+      and every number in pattern.supporters { supports(number, pattern, parcels, all_scans) }
+  }
+
   log = all_scans.sorted_by(scan => scan.time.at)
   catalog = Catalog(parcels)
   learned = patterns.learn(catalog.clear_matches(log))
@@ -73,6 +79,13 @@ pub fn reconcile(
     unlisted: unpaired.map(trail => locate(trail, found, nearby, window)),
     neighbors: nearby,
   }
+}
+
+// The number is a listed parcel's and no master's, and some scan has it in this pattern.
+spec fn supports(number: Number, pattern: Pattern, parcels: [Parcel], log: [Scan]) -> Bool {
+  (any parcel in parcels { parcel.number == number })
+    and (every parcel in parcels { parcel.master?.number != number })
+    and any scan in log { pattern.wraps(number, scan.barcode) }
 }
 
 fn look_up(parcel: Parcel, gathered: Map<Subject, Trail>, catalog: Catalog) -> Outcome {
