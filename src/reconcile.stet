@@ -64,6 +64,17 @@ pub fn reconcile(
       and every number in pattern.supporters { supports(number, pattern, parcels, all_scans) }
   }
 
+  claim shipments.groups(result.shipments, result.findings)
+
+  // No shipment is complete while any parcel that names its master is still to be confirmed.
+  claim every shipment in result.shipments {
+    every finding in result.findings {
+      if shipment.status() is :complete and finding.parcel.master?.number == shipment.master {
+        finding.outcome is :received(_)
+      }
+    }
+  }
+
   log = all_scans.sorted_by(scan => scan.time.at)
   catalog = Catalog(parcels)
   learned = patterns.learn(catalog.clear_matches(log))

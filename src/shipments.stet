@@ -16,12 +16,53 @@ fn master_of(parcel: Parcel, catalog: Catalog) -> Number? {
   if catalog.is_master(parcel.number) { parcel.number } else { none }
 }
 
+// A box names its master, unless it's the one that lent the master its number.
+pub spec fn is_box_of(parcel: Parcel, master: Number) -> Bool {
+  if parcel.master is some(named) { named.number == master } else { parcel.number == master }
+}
+
+// Every master has just one shipment, which has all of its boxes and nothing else.
+pub spec fn groups(all: [Shipment], found: [Finding]) -> Bool {
+  all.all_distinct(shipment => shipment.master)
+    and (every finding in found {
+      if finding.parcel.master is some(master) {
+        any shipment in all { shipment.master == master.number }
+      }
+    })
+    and every shipment in all {
+      shipment.boxes == found.filter(finding => is_box_of(finding.parcel, shipment.master))
+    }
+}
+
 pub fn collect(
   found: [Finding],
   gathered: Map<Subject, Trail>,
   catalog: Catalog,
 ) -> List<Shipment> {
-  found.group_by(finding => master_of(finding.parcel, catalog)).filter_map((key, boxes) => {
+  proved require every finding in found {
+    if finding.parcel.master is some(master) { catalog.is_master(master.number) }
+  }
+
+  claim groups(result, found)
+  claim every shipment in result { shipment.label == gathered.get(:listed(shipment.master)) }
+
+  by_master = found.group_by(finding => master_of(finding.parcel, catalog))
+  prove every key, boxes in by_master {
+    if key is some(master) {
+      boxes == found.filter(finding => is_box_of(finding.parcel, master))
+    }
+  } by {
+    if key is some(master) {
+      prove catalog.is_master(master)
+      filter_same(
+        found,
+        finding => master_of(finding.parcel, catalog) == key,
+        finding => is_box_of(finding.parcel, master),
+      )
+    }
+  }
+
+  by_master.filter_map((key, boxes) => {
     master = try key
     Shipment { master, boxes, label: gathered.get(:listed(master)) }
   })
