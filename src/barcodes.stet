@@ -90,6 +90,12 @@ pub fn Catalog.clear_matches(self, log: [Scan]) -> List<Occurrence> {
 
 pub fn Catalog.read_all(self, log: [Scan], learned: [Pattern]) -> List<Sighting> {
   claim every seen in result { log.has(seen.scan) }
+  claim result.size == log.size
+  claim every at, seen in result { seen.position == at and seen.scan == log[at] }
+  claim every seen in result {
+    if seen.reading is :certain(number) | :likely(number) { @lists(number) }
+  }
+
   claim every seen in result {
     if seen.reading is :certain(number) { proves(seen.scan.barcode, number, learned) }
   }
@@ -105,6 +111,7 @@ pub fn Catalog.read_all(self, log: [Scan], learned: [Pattern]) -> List<Sighting>
 // `named` has the tenant from each scan of this barcode, so that they're all read the same way.
 fn Catalog.read(self, barcode: Str, named: [Name], learned: [Pattern]) -> Reading {
   claim if result is :certain(number) { proves(barcode, number, learned) }
+  claim if result is :certain(number) | :likely(number) { @lists(number) }
 
   found = @occurrences(barcode)
   trusted = numbers_in(@most_specific(found.filter(hit => proves(barcode, hit.number, learned))))
@@ -178,4 +185,10 @@ fn is_inside(inner: Layout, outer: Layout) -> Bool {
   inner.length < outer.length and inner.before >= outer.before and inner.after >= outer.after
 }
 
-fn numbers_in(found: [Occurrence]) -> List<Number> { Set.of(found.map(hit => hit.number)).keys() }
+fn numbers_in(found: [Occurrence]) -> List<Number> {
+  claim every number in result {
+    any hit in found { hit.number == number }
+  }
+
+  Set.of(found.map(hit => hit.number)).keys()
+}

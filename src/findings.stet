@@ -27,6 +27,17 @@ pub fn Evidence.rank(self) -> (Bool, Int, Int) {
 
 pub data Finding { parcel: Parcel, outcome: Outcome }
 
+pub spec fn Finding.trail(self) -> Trail? {
+  match @outcome {
+    :received(trail) | :tentative(trail, _) => trail
+    :missing => none
+  }
+}
+
+pub spec fn Finding.guessed_trail(self) -> Trail? {
+  if @outcome is :tentative(trail, :circumstances(_, _)) { trail } else { none }
+}
+
 // Decides what the scans that hold a parcel's number say about it.
 pub fn by_number(parcel: Parcel, take trail: Trail, is_master: Bool) -> Outcome {
   if is_master { return :tentative(trail, :master_label) }

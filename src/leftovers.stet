@@ -14,6 +14,9 @@ pub fn pair(
   nearby: Neighbors,
   window: Duration,
 ) -> List<Trail> {
+  proved require strays.all_distinct(trail => trail.subject)
+  proved require every finding in found { finding.guessed_trail() is none }
+  claim shares_out(strays, found, result)
   claim found.size == (old found).size
   claim every row, finding in found {
     finding == (old found)[row] or is_fair_guess((old found)[row], finding, window)
@@ -22,7 +25,17 @@ pub fn pair(
   options = candidates(found, strays, nearby, window)
   chosen = choose(options)
   tied = tied_rows(options, chosen)
-  for guess in chosen {
+  for done, guess in chosen {
+    invariant found.size == (old found).size
+    invariant every made in chosen[..done] { found[made.row].guessed_trail() == strays[made.stray] }
+    invariant every row, finding in found {
+      finding == (old found)[row] or is_fair_guess((old found)[row], finding, window)
+    }
+
+    invariant every row, finding in found {
+      finding.guessed_trail() is none or any made in chosen[..done] { made.row == row }
+    }
+
     basis = findings.Basis.circumstances(guess.evidence, tied.has(guess.row))
     found[guess.row].outcome = :tentative(strays[guess.stray], basis)
   }
@@ -30,10 +43,33 @@ pub fn pair(
   used = Set.of(chosen.map(guess => guess.stray))
   var unpaired = List<Trail>()
   for stray, trail in strays {
+    invariant unpaired.all_distinct(left => left.subject)
+    invariant every left in unpaired {
+      any at in 0..stray { strays[at] == left and not used.has(at) }
+    }
+
+    invariant every at in 0..stray { used.has(at) or unpaired.has(strays[at]) }
+
     if not used.has(stray) { unpaired.push(trail) }
   }
 
   unpaired
+}
+
+// Each stray is either one parcel's guess or else unpaired, once, and nothing else is either.
+pub spec fn shares_out(strays: [Trail], found: [Finding], unpaired: [Trail]) -> Bool {
+  (every stray in strays {
+    unpaired.has(stray) or any finding in found { finding.guessed_trail() == stray }
+  })
+    and (every left in unpaired { strays.has(left) })
+    and unpaired.all_distinct(left => left.subject)
+    and every row, finding in found {
+      if finding.guessed_trail() is some(trail) {
+        strays.has(trail)
+          and not unpaired.has(trail)
+          and every other in 0..row { found[other].guessed_trail() != trail }
+      }
+    }
 }
 
 // A guess only ever makes a missing parcel tentative.

@@ -23,15 +23,66 @@ pub fn Trail.tenant(self) -> Name {
   @sightings.last_where(seen => not seen.scan.tenant.is_blank())?.scan.tenant else Name("")
 }
 
+pub spec fn Trail.holds(self, position: Int) -> Bool {
+  any seen in @sightings { seen.position == position }
+}
+
+// Each sighting is the log's scan at its position, and they're in the log's order, with no repeats.
+pub spec fn Trail.is_from(self, log: [Scan]) -> Bool {
+  (every seen in @sightings {
+    0 <= seen.position < log.size and seen.scan == log[seen.position]
+  }) and @is_in_order()
+}
+
+pub spec fn Trail.is_in_order(self) -> Bool {
+  every later in 0..@sightings.size {
+    every earlier in 0..later { @sightings[earlier].position < @sightings[later].position }
+  }
+}
+
+// Each of the first `count` positions is in just one trail.
+pub spec fn partitions(gathered: Map<Subject, Trail>, count: Int) -> Bool {
+  (every position in 0..count {
+    any _, trail in gathered { trail.holds(position) }
+  })
+    and every position in 0..count {
+      every a, one in gathered {
+        every b, other in gathered {
+          if one.holds(position) and other.holds(position) { a == b }
+        }
+      }
+    }
+}
+
 // Returns the trails in order of their first scans.
 pub fn gather(sightings: [Sighting], window: Duration) -> Map<Subject, Trail> {
+  proved require every at, seen in sightings { seen.position == at }
   claim every _, trail in result {
     every seen in trail.sightings { sightings.has(seen) }
+  }
+
+  claim every subject, trail in result { trail.subject == subject and trail.is_in_order() }
+  claim partitions(result, sightings.size)
+  claim every subject, trail in result {
+    every seen in trail.sightings { is_subject_of(subject, seen) }
   }
 
   subjects = subjects_of(sightings, window)
   var gathered = Map<Subject, Trail>()
   for at, seen in sightings {
+    invariant every subject, trail in gathered { trail.subject == subject and trail.is_in_order() }
+    invariant every subject, trail in gathered {
+      every held in trail.sightings {
+        0 <= held.position < at
+          and sightings[held.position] == held
+          and subjects[held.position] == subject
+      }
+    }
+
+    invariant every position in 0..at {
+      gathered.get(subjects[position]) is some(trail) and trail.holds(position)
+    }
+
     subject = subjects[at]
     if edit gathered.get(subject) is some(trail) {
       trail.sightings.push(seen)
@@ -43,7 +94,18 @@ pub fn gather(sightings: [Sighting], window: Duration) -> Map<Subject, Trail> {
   gathered
 }
 
+// A scan is of a listed number just when its barcode was read as that number.
+pub spec fn is_subject_of(subject: Subject, seen: Sighting) -> Bool {
+  match seen.reading {
+    :certain(number) | :likely(number) => subject == :listed(number)
+    else => subject is not :listed(_)
+  }
+}
+
 fn subjects_of(sightings: [Sighting], window: Duration) -> List<Subject> {
+  claim result.size == sightings.size
+  claim every at, seen in sightings { is_subject_of(result[at], seen) }
+
   var unlisted = Map<Code, Number>()
   for seen in sightings {
     if seen.reading is :unlisted(number) { unlisted[number.code] = number }
