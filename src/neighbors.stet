@@ -15,6 +15,8 @@ pub type Neighbors { by_row: List<List<Int>>, by_scan: List<List<Int>>, by_time:
 data FirstScan { row: Int, at: Moment, position: Int }
 
 pub fn Neighbors.new(found: [Finding], scan_count: Size) -> Neighbors {
+  claim result.by_row.size == found.size and result.by_scan.size == scan_count
+
   var rows = List<Int?>(), scans = List<Int?>.filled(scan_count, none)
   var by_time = List<FirstScan>()
   for row, finding in found {
@@ -65,6 +67,8 @@ pub fn could_be_from(cart: Cart, scanned: Moment, window: Duration) -> Bool {
 }
 
 fn nearest_on_each_side(marks: [Int?]) -> List<List<Int>> {
+  claim result.size == marks.size
+
   var nearest = List.filled(marks.size, List<Int>())
   var before: Int? = none, after: Int? = none
   for at, mark in marks {

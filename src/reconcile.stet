@@ -5,6 +5,7 @@ import ./leftovers
 import ./manifests { Cart, Number, Parcel }
 import ./neighbors { Neighbors }
 import ./patterns { Pattern }
+import ./places
 import ./scans { Scan }
 import ./shipments { Shipment }
 import ./trails { Subject, Trail }
@@ -32,6 +33,8 @@ pub fn reconcile(
   all_scans: [Scan],
   window: Duration = default_window,
 ) -> Reconciliation {
+  proved require parcels.all_distinct(parcel => parcel.number)
+
   // Every parcel has one finding.
   claim result.findings.size == parcels.size
   claim every row, finding in result.findings { finding.parcel == parcels[row] }
@@ -42,6 +45,13 @@ pub fn reconcile(
       any scan in all_scans {
         barcodes.proves(scan.barcode, finding.parcel.number, result.patterns)
       }
+    }
+  }
+
+  // That scan is among the parcel's own, so it's no other parcel's.
+  claim every finding in result.findings {
+    if finding.outcome is :received(trail) {
+      trail.has_proof_of(finding.parcel.number, result.patterns)
     }
   }
 
@@ -75,21 +85,82 @@ pub fn reconcile(
     }
   }
 
-  log = all_scans.sorted_by(scan => scan.time.at)
+  // Each scan is in exactly one place: with a parcel, as a shipment's master label, or unlisted.
+  claim places.drops_no_scan(result, in_time_order(all_scans))
+  claim places.uses_no_scan_twice(result, in_time_order(all_scans))
+  claim places.invents_no_scan(result, in_time_order(all_scans))
+
+  log = in_time_order(all_scans)
   catalog = Catalog(parcels)
   learned = patterns.learn(catalog.clear_matches(log))
+  prove every pattern in learned {
+    every number in pattern.supporters { supports(number, pattern, parcels, log) }
+  }
+
+  prove every scan in log { all_scans.has(scan) }
+  prove every pattern in learned {
+    every number in pattern.supporters { supports(number, pattern, parcels, all_scans) }
+  }
+
   gathered = trails.gather(catalog.read_all(log, learned), window)
+  prove every _, trail in gathered { trail.is_from(log) }
+  prove every subject, trail in gathered {
+    if subject is :listed(number) { barcodes.is_listed(number, parcels) }
+  } by {
+    prove trails.is_subject_of(subject, trail.sightings[0])
+  }
+
   var found = parcels.map(parcel => Finding { parcel, outcome: look_up(parcel, gathered, catalog) })
+  prove every finding in found {
+    if finding.outcome is :received(trail) {
+      any seen in trail.sightings {
+        all_scans.has(seen.scan)
+          and barcodes.proves(seen.scan.barcode, finding.parcel.number, learned)
+      }
+    }
+  }
+
+  prove every finding in found {
+    if finding.outcome is :received(trail) {
+      trail.has_proof_of(finding.parcel.number, learned) and any scan in all_scans {
+        barcodes.proves(scan.barcode, finding.parcel.number, learned)
+      }
+    }
+  }
+
   nearby = Neighbors(found, log.size)
   strays = gathered.filter_map((subject, trail) => if subject is :listed(_) { none } else { trail })
   unpaired = leftovers.pair(edit found, strays, nearby, window)
-  Reconciliation {
+  reconciled = Reconciliation {
     patterns: learned,
     findings: found,
     shipments: shipments.collect(found, gathered, catalog),
     unlisted: unpaired.map(trail => locate(trail, found, nearby, window)),
     neighbors: nearby,
   }
+
+  prove every parcel in parcels {
+    any finding in reconciled.findings { finding.parcel == parcel }
+  }
+
+  prove every number: Number {
+    if barcodes.is_listed(number, parcels) {
+      (any finding in reconciled.findings { finding.parcel.number == number })
+        or any shipment in reconciled.shipments { shipment.master == number }
+    }
+  }
+
+  proof places.each_scan_has_one_place(reconciled, log, gathered, strays, unpaired)
+  reconciled
+}
+
+fn in_time_order(all_scans: [Scan]) -> List<Scan> {
+  claim is_permutation(result, all_scans)
+  claim every later in 0..result.size {
+    every earlier in 0..later { result[earlier].time.at <= result[later].time.at }
+  }
+
+  all_scans.sorted_by(scan => scan.time.at)
 }
 
 // The number is a listed parcel's and no master's, and some scan has it in this pattern.
@@ -100,11 +171,20 @@ spec fn supports(number: Number, pattern: Pattern, parcels: [Parcel], log: [Scan
 }
 
 fn look_up(parcel: Parcel, gathered: Map<Subject, Trail>, catalog: Catalog) -> Outcome {
+  claim Finding { parcel, outcome: result }.trail() == gathered.get(:listed(parcel.number))
+  claim result is not :tentative(_, :circumstances(_, _))
+  claim if result is :received(trail) {
+    not catalog.is_master(parcel.number)
+      and any seen in trail.sightings { seen.reading == :certain(parcel.number) }
+  }
+
   trail = gathered.get(:listed(parcel.number)) else return :missing
   findings.by_number(parcel, trail, catalog.is_master(parcel.number))
 }
 
 fn locate(trail: Trail, found: [Finding], nearby: Neighbors, window: Duration) -> Unlisted {
+  claim result.trail == trail
+
   var carts = nearby.of_trail(trail, found, window).map(row => found[row].parcel.cart)
   if carts.size == 2 and carts[0].is_same(carts[1]) { carts.truncate(1) }
   twin = nearby.second_label_on(trail, found)

@@ -2,6 +2,7 @@
 import ./barcodes { Sighting }
 import ./cells { Code, Name }
 import ./manifests { Number }
+import ./patterns { Pattern }
 import ./scans { Scan }
 
 // What a scan is taken to be a scan of.
@@ -37,6 +38,13 @@ pub spec fn Trail.is_from(self, log: [Scan]) -> Bool {
 pub spec fn Trail.is_in_order(self) -> Bool {
   every later in 0..@sightings.size {
     every earlier in 0..later { @sightings[earlier].position < @sightings[later].position }
+  }
+}
+
+pub spec fn Trail.has_proof_of(self, number: Number, learned: [Pattern]) -> Bool {
+  any seen in @sightings {
+    seen.scan.barcode == number.code
+      or any pattern in learned { pattern.wraps(number, seen.scan.barcode) }
   }
 }
 
