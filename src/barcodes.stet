@@ -90,7 +90,7 @@ pub fn Catalog.clear_matches(self, log: [Scan]) -> List<Occurrence> {
 
 pub fn Catalog.read_all(self, log: [Scan], learned: [Pattern]) -> List<Sighting> {
   claim every seen in result { log.has(seen.scan) }
-  claim result.size == log.size
+  claim result.size == log.size and are_read_alike(result)
   claim every at, seen in result { seen.position == at and seen.scan == log[at] }
   claim every seen in result {
     if seen.reading is :certain(number) | :likely(number) { @lists(number) }
@@ -106,6 +106,12 @@ pub fn Catalog.read_all(self, log: [Scan], learned: [Pattern]) -> List<Sighting>
     scan = log[position]
     Sighting { scan, position, reading: @read(scan.barcode, named[scan.barcode], learned) }
   })
+}
+
+pub spec fn are_read_alike(sightings: [Sighting]) -> Bool {
+  every a in sightings {
+    every b in sightings { a.scan.barcode != b.scan.barcode or a.reading == b.reading }
+  }
 }
 
 // `named` has the tenant from each scan of this barcode, so that they're all read the same way.

@@ -68,6 +68,20 @@ pub fn reconcile(
     }
   }
 
+  // None of a guess's scans is from before the cart came.
+  claim every finding in result.findings {
+    if finding.guessed_trail() is some(trail) {
+      every seen in trail.sightings { finding.parcel.cart.arrived.at <= seen.scan.time.at }
+    }
+  }
+
+  // If a barcode was matched by its number, every scan of it goes to that same parcel.
+  claim every finding in result.findings {
+    if finding.trail() is some(trail) and finding.guessed_trail() is none {
+      trail.has_every_repeat(in_time_order(all_scans))
+    }
+  }
+
   // A pattern rests on at least three listed parcels, each of which was scanned in that pattern.
   claim every pattern in result.patterns {
     pattern.supporters.size >= 3
@@ -102,8 +116,14 @@ pub fn reconcile(
     every number in pattern.supporters { supports(number, pattern, parcels, all_scans) }
   }
 
-  gathered = trails.gather(catalog.read_all(log, learned), window)
+  sightings = catalog.read_all(log, learned)
+  gathered = trails.gather(sightings, window)
+  proof trails.repeats_stay_together(gathered, sightings, log)
   prove every _, trail in gathered { trail.is_from(log) }
+  prove every _, trail in gathered {
+    every seen in trail.sightings { trail.sightings[0].scan.time.at <= seen.scan.time.at }
+  }
+
   prove every subject, trail in gathered {
     if subject is :listed(number) { barcodes.is_listed(number, parcels) }
   } by {

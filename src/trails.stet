@@ -41,6 +41,12 @@ pub spec fn Trail.is_in_order(self) -> Bool {
   }
 }
 
+pub spec fn Trail.has_every_repeat(self, log: [Scan]) -> Bool {
+  every seen in @sightings {
+    every position, scan in log { scan.barcode != seen.scan.barcode or @holds(position) }
+  }
+}
+
 pub spec fn Trail.has_proof_of(self, number: Number, learned: [Pattern]) -> Bool {
   any seen in @sightings {
     seen.scan.barcode == number.code
@@ -107,6 +113,23 @@ pub spec fn is_subject_of(subject: Subject, seen: Sighting) -> Bool {
   match seen.reading {
     :certain(number) | :likely(number) => subject == :listed(number)
     else => subject is not :listed(_)
+  }
+}
+
+pub proof fn repeats_stay_together(
+  gathered: Map<Subject, Trail>,
+  sightings: [Sighting],
+  log: [Scan],
+) {
+  require sightings.size == log.size,
+    every at, seen in sightings { seen.position == at and seen.scan == log[at] }
+  require barcodes.are_read_alike(sightings), partitions(gathered, log.size)
+  require every subject, trail in gathered {
+    every seen in trail.sightings { sightings.has(seen) and is_subject_of(subject, seen) }
+  }
+
+  claim every subject, trail in gathered {
+    subject is not :listed(_) or trail.has_every_repeat(log)
   }
 }
 
