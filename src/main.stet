@@ -70,16 +70,30 @@ fn reconcile_files(options: Options) -> reconcile.Reconciliation {
   reconcile.reconcile(parcels, log, options.window)
 }
 
-fn main() -> u8 {
-  options = cli.read<Options>("mailroom") catch e { return cli.report(e) }
-  result = reconcile_files(options) catch e {
+fn run(options: Options) -> u8 {
+  // The exit codes 0 and 1 mean that the whole report was printed, and say whether all is well.
+  claim if result <= 1 {
+    any reconcile.reconcile returned reconciled {
+      io.printed() == report.render(reconciled, options.all)
+        and (result == 0) == reconciled.needs_no_attention()
+    }
+  }
+
+  reconciled = reconcile_files(options) catch e {
     return io.report(2, "mailroom: {system.unquoted_line(e.message)}")
   }
 
-  text = report.render(result, options.all)
+  text = report.render(reconciled, options.all)
   io.with_stdout(add => add(text)) catch e {
     return io.report(3, "mailroom: the report is incomplete: {e}")
   }
 
-  if result.is_clean() { 0 } else { 1 }
+  if reconciled.is_clean() { 0 } else { 1 }
+}
+
+fn main() -> u8 {
+  claim every run returned code { result == code }
+
+  options = cli.read<Options>("mailroom") catch e { return cli.report(e) }
+  run(options)
 }

@@ -44,6 +44,16 @@ test "an unlisted parcel exits with 1, and its label can't control the terminal"
   })
 }
 
+test "every manifest and every log is read" with scenarios {
+  with_scans("2027-01-04 09:10,1Z0001,,", () => {
+    scenarios.write_file("m2", "carrier,cart,arrived,tracking\nDHL,8,2027-01-04 09:00,JD0002\n")
+    scenarios.write_file("s2", "scanned,barcode\n2027-01-04 09:05,JD0002\n")
+    summary = "2 parcels signed for: 2 received, 0 tentative, 0 missing.\n"
+    expect run_command("m m2 -s s -s s2") == CommandResult { stdout: summary }
+    expect run_command(each("m m2 -s s", "m2 m -s s2", "m -s s2 -s s")).exit_code == 1
+  })
+}
+
 fn refused(message: Str) -> CommandResult {
   CommandResult { exit_code: 2, stderr: "mailroom: {message}\n" }
 }

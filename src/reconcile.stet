@@ -211,8 +211,21 @@ fn locate(trail: Trail, found: [Finding], nearby: Neighbors, window: Duration) -
   Unlisted { trail, carts, second_label_on: twin.map(row => found[row].parcel) }
 }
 
+// Every parcel was received, no shipment has more boxes than were listed, and nothing is unlisted.
+pub spec fn Reconciliation.needs_no_attention(self) -> Bool {
+  (every finding in @findings { finding.outcome is :received(_) })
+    and (every shipment in @shipments {
+      every box in shipment.boxes {
+        box.outcome is :received(_) and (box.parcel.master?.boxes else 1) <= shipment.boxes.size
+      }
+    })
+    and @unlisted.size == 0
+}
+
 // Whether there's nothing for anyone to look into.
 pub fn Reconciliation.is_clean(self) -> Bool {
+  claim result == @needs_no_attention()
+
   @findings.all(finding => finding.outcome is :received(_))
     and @shipments.all(shipment => shipment.status() is :complete)
     and @unlisted.is_empty()

@@ -23,6 +23,11 @@ printf 'scanned,barcode\n2027-01-04 09:10,1Z0001\n' > scans.csv
 expect_exit 0 "$PROGRAM" manifest.csv --scans scans.csv
 expect_text out '1 received'
 
+if [ -w /dev/full ]; then
+  expect_exit 3 sh -c '"$PROGRAM" manifest.csv --scans scans.csv > /dev/full'
+  expect_text err 'the report is incomplete'
+fi
+
 expect_exit 2 "$PROGRAM" missing.csv --scans scans.csv
 expect_text err 'no such file or folder'
 
