@@ -251,3 +251,84 @@ fn outline(result: Reconciliation) -> Text {
 test "scanning everything three times changes nothing" (day: Day) {
   expect outline(play(day, times_scanned: 3)) == outline(play(day))
 }
+
+// The entries under a title of the printed report, each as its lines joined by "|".
+fn entries_under(title: Str, text: Str) -> List<Text> {
+  var entries = List<Text>(), is_under = false
+  for line in text.lines() {
+    if not line.starts_with(" ") {
+      is_under = line.starts_with("{title} (")
+    } else if is_under and line.starts_with("    ") {
+      entries[entries.size - 1] += "|{line.trim()}"
+    } else if is_under {
+      entries.push(line.trim())
+    }
+  }
+
+  entries
+}
+
+fn expected_cart(item: Item) -> Text {
+  if item.relisting is some(again) and again.arrived > item.arrived {
+    return "cart 2 ({item.carrier.name}, 2027-01-04 {again.arrived}:00)"
+  }
+
+  "cart 1 ({item.carrier.name}, 2027-01-04 {item.arrived}:00)"
+}
+
+test "each parcel is printed once, under its outcome and with its latest cart" (day: Day) {
+  result = play(day)
+  text = report.render(result, true)
+  sections = ["MISSING", "TENTATIVE MATCHES", "RECEIVED"].map(title => entries_under(title, text))
+  (missing, tentative, received) = (sections[0].size, sections[1].size, sections[2].size)
+  count = day.count(item => not item.is_unlisted)
+  expect missing + tentative + received == count
+  expect text.starts_with("{count} parcel")
+  expect text.contains(": {received} received, {tentative} tentative, {missing} missing.\n")
+  expect entries_under("UNLISTED", text).size == result.unlisted.size
+  for id, item in day {
+    if item.is_unlisted { continue }
+    (section, wording) = match finding_for(result, day, id).outcome {
+      :missing => (0, "Should have come on")
+      :tentative(_, _) => (1, "Listed on")
+      :received(_) => (2, "Listed on")
+    }
+
+    tenant = if item.tenant is :unnamed { "" } else { " for {item.tenant.written}" }
+    start = "{item.carrier.name} {tracking(day, id)}{tenant}|{wording} {expected_cart(item)}."
+    expect sections[section].count(entry => entry.starts_with(start)) == 1
+  }
+}
+
+test "a shipment is printed, with all of its boxes, unless they were all received" (day: Day) {
+  (result, model) = (play(day), Model(day))
+  text = report.render(result, false)
+  for carrier in Carrier.all {
+    number = master(day, carrier)
+    var lines = List<Text>(), received = 0, title = "UNCONFIRMED SHIPMENTS"
+    for id, item in day {
+      if item.is_unlisted or item.carrier != carrier { continue }
+      if not model.masters.has((carrier, number)) { continue }
+      if not item.is_box and tracking(day, id) != number { continue }
+      outcome = finding_for(result, day, id).outcome
+      if outcome is :received(_) { received += 1 }
+      if outcome is :missing { title = "INCOMPLETE SHIPMENTS" }
+      word = match outcome {
+        :received(_) => "received"
+        :tentative(_, _) => "tentative"
+        :missing => "missing"
+      }
+
+      lines.push("|{tracking(day, id)}: {word}, listed on {expected_cart(item)}.")
+    }
+
+    for section in ["INCOMPLETE SHIPMENTS", "UNCONFIRMED SHIPMENTS"] {
+      printed = entries_under(section, text).filter(entry => entry.starts_with(carrier.name))
+      expect printed.size == Int(section == title and received < lines.size)
+      for entry in printed {
+        expect entry.contains(number) and entry.contains(": {received} of {lines.size} box")
+        expect lines.all(line => entry.contains(line))
+      }
+    }
+  }
+}

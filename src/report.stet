@@ -11,51 +11,188 @@ import ./trails { Trail }
 
 data Entry { heading: Text, details: List<Text> = [] }
 
-pub fn render(result: Reconciliation, lists_received: Bool) -> Text {
+// The entries under each title.
+data Outline {
+  missing: List<Entry>,
+  incomplete: List<Entry>,
+  unconfirmed: List<Entry>,
+  tentative: List<Entry>,
+  unlisted: List<Entry>,
+  received: List<Entry>,
+  patterns: List<Entry>,
+}
+
+pub fn render(reconciled: Reconciliation, lists_received: Bool) -> Text {
+  claim any outline returned parts {
+    is_outline_of(parts, reconciled)
+      and result
+        == summary(parts)
+          + section("MISSING", parts.missing)
+          + section("INCOMPLETE SHIPMENTS", parts.incomplete)
+          + section("UNCONFIRMED SHIPMENTS", parts.unconfirmed)
+          + section("TENTATIVE MATCHES", parts.tentative)
+          + section("UNLISTED", parts.unlisted)
+          + (if lists_received { section("RECEIVED", parts.received) } else { "" })
+          + section("BARCODE PATTERNS", parts.patterns)
+  }
+
+  parts = outline(reconciled)
+  var text = summary(parts)
+  text += section("MISSING", parts.missing)
+  text += section("INCOMPLETE SHIPMENTS", parts.incomplete)
+  text += section("UNCONFIRMED SHIPMENTS", parts.unconfirmed)
+  text += section("TENTATIVE MATCHES", parts.tentative)
+  text += section("UNLISTED", parts.unlisted)
+  if lists_received { text += section("RECEIVED", parts.received) }
+  text + section("BARCODE PATTERNS", parts.patterns)
+}
+
+fn outline(reconciled: Reconciliation) -> Outline {
+  claim is_outline_of(result, reconciled)
+
   var missing = List<Entry>(), tentative = List<Entry>(), received = List<Entry>()
-  for row, finding in result.findings {
+  for row, finding in reconciled.findings {
+    invariant lists(missing, reconciled.findings[..row].filter(done => done.outcome is :missing))
+    invariant lists(
+      tentative,
+      reconciled.findings[..row].filter(done => done.outcome is :tentative(_, _)),
+    )
+    invariant lists(
+      received,
+      reconciled.findings[..row].filter(done => done.outcome is :received(_)),
+    )
+
+    invariant every entry in tentative { is_marked_tentative(entry) }
+
     match finding.outcome {
-      :missing => missing.push(missing_entry(result, row))
+      :missing => missing.push(missing_entry(reconciled, row))
       :tentative(trail, basis) => tentative.push(tentative_entry(finding.parcel, trail, basis))
       :received(trail) => received.push(received_entry(finding.parcel, trail))
     }
   }
 
-  var text = "{result.findings.size.with_noun("parcel", "parcels")} signed for: "
-  text += "{received.size.with_commas()} received, {tentative.size.with_commas()} tentative, "
-  text += "{missing.size.with_commas()} missing.\n"
-  text += section("MISSING", missing)
-  text += section("INCOMPLETE SHIPMENTS", shipment_entries(result, :incomplete))
-  text += section("UNCONFIRMED SHIPMENTS", shipment_entries(result, :unconfirmed))
-  text += section("TENTATIVE MATCHES", tentative)
-  text += section("UNLISTED", result.unlisted.map(unlisted_entry))
-  if lists_received { text += section("RECEIVED", received) }
-  text + section("BARCODE PATTERNS", result.patterns.map(pattern_entry))
+  Outline {
+    missing,
+    incomplete: shipment_entries(reconciled, :incomplete),
+    unconfirmed: shipment_entries(reconciled, :unconfirmed),
+    tentative,
+    unlisted: reconciled.unlisted.map(unlisted_entry),
+    received,
+    patterns: reconciled.patterns.map(pattern_entry),
+  }
+}
+
+// Each parcel, unsettled shipment and unlisted parcel has one entry, under the title for its
+// outcome.
+spec fn is_outline_of(parts: Outline, reconciled: Reconciliation) -> Bool {
+  found = reconciled.findings
+  lists(parts.missing, found.filter(done => done.outcome is :missing))
+    and lists(parts.tentative, found.filter(done => done.outcome is :tentative(_, _)))
+    and lists(parts.received, found.filter(done => done.outcome is :received(_)))
+    and lists_shipments(
+      parts.incomplete,
+      reconciled.shipments.filter(one => one.status() == :incomplete),
+    )
+    and lists_shipments(
+      parts.unconfirmed,
+      reconciled.shipments.filter(one => one.status() == :unconfirmed),
+    )
+    and (every entry in parts.tentative { is_marked_tentative(entry) })
+    and parts.unlisted.size == reconciled.unlisted.size
+    and every at, entry in parts.unlisted { names_unlisted(entry, reconciled.unlisted[at]) }
+}
+
+spec fn lists(entries: [Entry], found: [Finding]) -> Bool {
+  entries.size == found.size
+    and every at, entry in entries { names_parcel(entry, found[at].parcel) }
+}
+
+// The heading has the parcel's number, and the first line has its cart.
+spec fn names_parcel(entry: Entry, parcel: Parcel) -> Bool {
+  opaque
+  entry.heading.contains(parcel.written)
+    and entry.details.size > 0
+    and names_cart(entry.details[0], parcel.cart)
+}
+
+spec fn is_marked_tentative(entry: Entry) -> Bool {
+  entry.details.last() is some(line) and line.starts_with("Tentative: ")
+}
+
+spec fn names_cart(line: Str, cart: Cart) -> Bool {
+  line.contains("cart {cart.name.written} ({cart.carrier.written}, {cart.arrived.written})")
+}
+
+spec fn lists_shipments(entries: [Entry], all: [Shipment]) -> Bool {
+  entries.size == all.size and every at, entry in entries { names_shipment(entry, all[at]) }
+}
+
+// The heading has the master's number, and each box has a line with its number and its cart.
+spec fn names_shipment(entry: Entry, shipment: Shipment) -> Bool {
+  opaque
+  entry.heading.contains(shipment.master.code)
+    and entry.details.size >= shipment.boxes.size
+    and every at, box in shipment.boxes {
+      entry.details[at].starts_with(box.parcel.written)
+        and names_cart(entry.details[at], box.parcel.cart)
+    }
+}
+
+// The heading has the barcode, and the second line has the carts that it may have come on.
+spec fn names_unlisted(entry: Entry, unlisted: Unlisted) -> Bool {
+  opaque
+  scan = unlisted.trail.sightings[0].scan
+  (scan.barcode == "" or entry.heading.contains(scan.written))
+    and entry.details.size >= 2
+    and every cart in unlisted.carts { names_cart(entry.details[1], cart) }
+}
+
+fn summary(parts: Outline) -> Text {
+  (received, tentative, missing) = (parts.received.size, parts.tentative.size, parts.missing.size)
+  var text = "{(received + tentative + missing).with_noun("parcel", "parcels")} signed for: "
+  text += "{received.with_commas()} received, {tentative.with_commas()} tentative, "
+  text + "{missing.with_commas()} missing.\n"
 }
 
 fn section(title: Str, entries: [Entry]) -> Text {
-  if entries.is_empty() { return "" }
+  claim result
+    == if entries.size == 0 {
+      ""
+    } else {
+      "\n{title} ({entries.size.with_commas()})\n" + entries.map(entry => entry.text()).join("")
+    }
 
-  // A label can hold anything, including line breaks and a terminal's escape codes.
-  var text = "\n{title} ({entries.size.with_commas()})\n"
-  for entry in entries {
-    text += "  {printf.replace_control_chars(entry.heading)}\n"
-    for detail in entry.details { text += "    {printf.replace_control_chars(detail)}\n" }
+  if entries.is_empty() { return "" }
+  "\n{title} ({entries.size.with_commas()})\n" + entries.map(entry => entry.text()).join("")
+}
+
+fn Entry.text(self) -> Text {
+  // Each line is printed, and nothing in a label can pass for another line.
+  claim result.starts_with("  {printf.replace_control_chars(@heading)}\n")
+  claim every detail in @details {
+    result.contains("    {printf.replace_control_chars(detail)}\n")
   }
 
+  claim result.bytes.count(byte => byte == '\n') == 1 + @details.size
+
+  // A label can hold anything, including line breaks and a terminal's escape codes.
+  var text = "  {printf.replace_control_chars(@heading)}\n"
+  for detail in @details { text += "    {printf.replace_control_chars(detail)}\n" }
   text
 }
 
-fn missing_entry(result: Reconciliation, row: Int) -> Entry {
-  parcel = result.findings[row].parcel
+fn missing_entry(reconciled: Reconciliation, row: Int) -> Entry {
+  claim names_parcel(result, reconciled.findings[row].parcel)
+
+  parcel = reconciled.findings[row].parcel
   var details: List<Text> = ["Should have come on {describe_cart(parcel.cart)}."]
-  nearby = result.neighbors.of_row(row)
+  nearby = reconciled.neighbors.of_row(row)
   if nearby.is_empty() {
     details.push("Nothing on that cart was confirmed as received.")
   }
 
   for other in nearby {
-    neighbor = result.findings[other]
+    neighbor = reconciled.findings[other]
     :received(trail) = neighbor.outcome else panic("only a received parcel is a neighbor")
     unloaded = when_and_where(trail.first_scan())
     details.push("Listed near {neighbor.parcel.written}, which came off it {unloaded}.")
@@ -64,11 +201,13 @@ fn missing_entry(result: Reconciliation, row: Int) -> Entry {
   Entry { heading: describe(parcel), details }
 }
 
-fn shipment_entries(result: Reconciliation, status: shipments.Status) -> List<Entry> {
-  result.shipments.filter(shipment => shipment.status() == status).map(shipment_entry)
+fn shipment_entries(reconciled: Reconciliation, status: shipments.Status) -> List<Entry> {
+  reconciled.shipments.filter(shipment => shipment.status() == status).map(shipment_entry)
 }
 
 fn shipment_entry(shipment: Shipment) -> Entry {
+  claim names_shipment(result, shipment)
+
   var details = shipment.boxes.map(box_line)
   unlisted = shipment.box_count() - shipment.boxes.size
   if unlisted > 0 {
@@ -101,6 +240,9 @@ fn box_line(box: Finding) -> Text {
 }
 
 fn tentative_entry(parcel: Parcel, trail: Trail, basis: Basis) -> Entry {
+  claim names_parcel(result, parcel)
+  claim is_marked_tentative(result)
+
   var entry = received_entry(parcel, trail)
   entry.details.push("Tentative: {explain(basis)}.")
   entry
@@ -132,6 +274,8 @@ fn clues(evidence: Evidence) -> List<Text> {
 }
 
 fn received_entry(parcel: Parcel, trail: Trail) -> Entry {
+  claim names_parcel(result, parcel)
+
   Entry {
     heading: describe(parcel),
     details: [
@@ -143,6 +287,8 @@ fn received_entry(parcel: Parcel, trail: Trail) -> Entry {
 }
 
 fn unlisted_entry(unlisted: Unlisted) -> Entry {
+  claim names_unlisted(result, unlisted)
+
   trail = unlisted.trail
   var details: List<Text> = [history(trail), origin(unlisted.carts)]
   if unlisted.second_label_on is some(parcel) {
@@ -162,6 +308,8 @@ fn unlisted_entry(unlisted: Unlisted) -> Entry {
 }
 
 fn origin(carts: [Cart]) -> Text {
+  claim every cart in carts { names_cart(result, cart) }
+
   if carts.is_empty() { return "No nearby scan says which cart it came on." }
   "Probably came on {carts.map(describe_cart).join(" or ")}."
 }
