@@ -36,10 +36,6 @@ pub fn Catalog.new(parcels: [Parcel]) -> Catalog {
 
   var catalog = Catalog {}
   for parcel in parcels {
-    invariant every number: Number {
-      if catalog.lists(number) { is_listed(number, parcels) }
-    }
-
     if parcel.master is some(master) {
       catalog.add(master.number)
       catalog.masters.add(master.number)

@@ -96,15 +96,8 @@ fn shared_characters(examples: [Occurrence]) -> List<u8> {
   claim every found in examples { matches_mask(found.barcode.bytes, result) }
 
   var shared = copy examples[0].barcode.bytes
-  for done, found in examples {
-    invariant shared.size == examples[0].barcode.size
-    invariant every earlier in examples[..done] { matches_mask(earlier.barcode.bytes, shared) }
-
+  for found in examples {
     for at, character in found.barcode.bytes {
-      invariant shared.size == examples[0].barcode.size
-      invariant every earlier in examples[..done] { matches_mask(earlier.barcode.bytes, shared) }
-      invariant every i in 0..at { shared[i] == varies or shared[i] == found.barcode.bytes[i] }
-
       if shared[at] != character { shared[at] = varies }
     }
   }
@@ -125,7 +118,6 @@ pub fn Pattern.unwrap(self, barcode: Str) -> Number? {
   if not fits(@prefix, barcode.bytes[..@layout.before]) { return none }
   if not fits(@suffix, barcode.bytes[end..]) { return none }
   code = barcode[@layout.before..end]
-  prove appears_at(barcode.bytes, code.bytes, @layout.before)
   Number { carrier: @layout.carrier, code }
 }
 

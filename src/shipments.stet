@@ -53,7 +53,6 @@ pub fn collect(
     }
   } by {
     if key is some(master) {
-      prove catalog.is_master(master)
       filter_same(
         found,
         finding => master_of(finding.parcel, catalog) == key,

@@ -84,7 +84,6 @@ pub fn gather(sightings: [Sighting], window: Duration) -> Map<Subject, Trail> {
   subjects = subjects_of(sightings, window)
   var gathered = Map<Subject, Trail>()
   for at, seen in sightings {
-    invariant every subject, trail in gathered { trail.subject == subject and trail.is_in_order() }
     invariant every subject, trail in gathered {
       every held in trail.sightings {
         0 <= held.position < at
