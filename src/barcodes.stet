@@ -93,7 +93,7 @@ pub fn Catalog.read_all(self, log: [Scan], learned: [Pattern]) -> List<Sighting>
   }
 
   claim every seen in result {
-    if seen.reading is :certain(number) { proves(seen.scan.barcode, number, learned) }
+    if seen.reading is :certain(number) { is_label_of(seen.scan.barcode, number, learned) }
   }
 
   var named = Map<Code, List<Name>>()
@@ -112,7 +112,7 @@ pub spec fn are_read_alike(sightings: [Sighting]) -> Bool {
 
 // `named` has the tenant from each scan of this barcode, so that they're all read the same way.
 fn Catalog.read(self, barcode: Str, named: [Name], learned: [Pattern]) -> Reading {
-  claim if result is :certain(number) { proves(barcode, number, learned) }
+  claim if result is :certain(number) { is_label_of(barcode, number, learned) }
   claim if result is :certain(number) | :likely(number) { @lists(number) }
 
   found = @occurrences(barcode)
@@ -129,10 +129,13 @@ fn Catalog.read(self, barcode: Str, named: [Name], learned: [Pattern]) -> Readin
 }
 
 // Whether the barcode is this number, by itself or wrapped in one of its carrier's patterns.
-pub fn proves(barcode: Str, number: Number, learned: [Pattern]) -> Bool {
+pub spec fn is_label_of(barcode: Str, number: Number, learned: [Pattern]) -> Bool {
+  barcode == number.code or any pattern in learned { pattern.wraps(number, barcode) }
+}
+
+fn proves(barcode: Str, number: Number, learned: [Pattern]) -> Bool {
   claim if result { barcode == number.code or barcode.contains(number.code) }
-  claim result
-    == (barcode == number.code or any pattern in learned { pattern.wraps(number, barcode) })
+  claim result == is_label_of(barcode, number, learned)
 
   barcode == number.code or learned.any(pattern => pattern.unwrap(barcode) == number)
 }

@@ -1,4 +1,6 @@
 // Pairs the manifests with the scans.
+part proofs/reconcile
+
 import ./barcodes { Catalog }
 import ./findings { Finding, Outcome }
 import ./leftovers
@@ -43,7 +45,7 @@ pub fn reconcile(
   claim every finding in result.findings {
     if finding.outcome is :received(_) {
       any scan in all_scans {
-        barcodes.proves(scan.barcode, finding.parcel.number, result.patterns)
+        barcodes.is_label_of(scan.barcode, finding.parcel.number, result.patterns)
       }
     }
   }
@@ -107,49 +109,13 @@ pub fn reconcile(
   log = in_time_order(all_scans)
   catalog = Catalog(parcels)
   learned = patterns.learn(catalog.clear_matches(log))
-  prove every pattern in learned {
-    every number in pattern.supporters { supports(number, pattern, parcels, log) }
-  }
-
-  prove every scan in log { all_scans.has(scan) }
-  prove every pattern in learned {
-    every number in pattern.supporters { supports(number, pattern, parcels, all_scans) }
-  }
-
-  sightings = catalog.read_all(log, learned)
-  gathered = trails.gather(sightings, window)
-  proof trails.repeats_stay_together(gathered, sightings, log)
-  prove every _, trail in gathered { trail.is_from(log) }
-  prove every _, trail in gathered {
-    every seen in trail.sightings { trail.sightings[0].scan.time.at <= seen.scan.time.at }
-  }
-
-  prove every subject, trail in gathered {
-    if subject is :listed(number) { barcodes.is_listed(number, parcels) }
-  } by {
-    prove trails.is_subject_of(subject, trail.sightings[0])
-  }
-
+  gathered = gather_trails(log, catalog, learned, window)
   var found = parcels.map(parcel => Finding { parcel, outcome: look_up(parcel, gathered, catalog) })
-  prove every finding in found {
-    if finding.outcome is :received(trail) {
-      any seen in trail.sightings {
-        all_scans.has(seen.scan)
-          and barcodes.proves(seen.scan.barcode, finding.parcel.number, learned)
-      }
-    }
-  }
-
-  prove every finding in found {
-    if finding.outcome is :received(trail) {
-      trail.has_proof_of(finding.parcel.number, learned) and any scan in all_scans {
-        barcodes.proves(scan.barcode, finding.parcel.number, learned)
-      }
-    }
-  }
+  proof supporters_were_scanned(learned, parcels, log, all_scans)
+  proof received_were_scanned(found, learned, log, all_scans)
 
   nearby = Neighbors(found, log.size)
-  strays = gathered.filter_map((subject, trail) => if subject is :listed(_) { none } else { trail })
+  strays = strays_in(gathered)
   unpaired = leftovers.pair(edit found, strays, nearby, window)
   reconciled = Reconciliation {
     patterns: learned,
@@ -159,28 +125,67 @@ pub fn reconcile(
     neighbors: nearby,
   }
 
-  prove every parcel in parcels {
-    any finding in reconciled.findings { finding.parcel == parcel }
-  }
-
-  prove every number: Number {
-    if barcodes.is_listed(number, parcels) {
-      (any finding in reconciled.findings { finding.parcel.number == number })
-        or any shipment in reconciled.shipments { shipment.master == number }
-    }
-  }
-
+  proof listed_numbers_have_places(reconciled, parcels)
   proof places.each_scan_has_one_place(reconciled, log, gathered, strays, unpaired)
   reconciled
 }
 
 fn in_time_order(all_scans: [Scan]) -> List<Scan> {
   claim is_permutation(result, all_scans)
-  claim every later in 0..result.size {
-    every earlier in 0..later { result[earlier].time.at <= result[later].time.at }
-  }
+  claim is_chronological(result)
 
   all_scans.sorted_by(scan => scan.time.at)
+}
+
+spec fn is_chronological(log: [Scan]) -> Bool {
+  every later in 0..log.size {
+    every earlier in 0..later { log[earlier].time.at <= log[later].time.at }
+  }
+}
+
+fn gather_trails(
+  log: [Scan],
+  catalog: Catalog,
+  learned: [Pattern],
+  window: Duration,
+) -> Map<Subject, Trail> {
+  proved require is_chronological(log)
+  claim trails.partitions(result, log.size)
+  claim every subject, trail in result { trail.subject == subject and trail.is_from(log) }
+  claim every _, trail in result {
+    every seen in trail.sightings { trail.sightings[0].scan.time.at <= seen.scan.time.at }
+  }
+
+  claim every subject, trail in result {
+    if subject is :listed(number) { catalog.lists(number) and trail.has_every_repeat(log) }
+  }
+
+  claim every _, trail in result {
+    every seen in trail.sightings {
+      if seen.reading is :certain(number) {
+        barcodes.is_label_of(seen.scan.barcode, number, learned)
+      }
+    }
+  }
+
+  sightings = catalog.read_all(log, learned)
+  gathered = trails.gather(sightings, window)
+  proof trails.repeats_stay_together(gathered, sightings, log)
+  prove every _, trail in gathered { trail.is_from(log) }
+  prove every subject, trail in gathered { trails.is_subject_of(subject, trail.sightings[0]) }
+  gathered
+}
+
+// The trails that no listed number ties to a parcel or a shipment.
+fn strays_in(gathered: Map<Subject, Trail>) -> List<Trail> {
+  proved require every subject, trail in gathered { trail.subject == subject }
+  claim result.all_distinct(trail => trail.subject)
+  claim every subject, trail in gathered { subject is :listed(_) or result.has(trail) }
+  claim every trail in result {
+    gathered.get(trail.subject) == trail and trail.subject is not :listed(_)
+  }
+
+  gathered.filter_map((subject, trail) => if subject is :listed(_) { none } else { trail })
 }
 
 // The number is a listed parcel's and no master's, and some scan has it in this pattern.

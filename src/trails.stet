@@ -48,10 +48,7 @@ pub spec fn Trail.has_every_repeat(self, log: [Scan]) -> Bool {
 }
 
 pub spec fn Trail.has_proof_of(self, number: Number, learned: [Pattern]) -> Bool {
-  any seen in @sightings {
-    seen.scan.barcode == number.code
-      or any pattern in learned { pattern.wraps(number, seen.scan.barcode) }
-  }
+  any seen in @sightings { barcodes.is_label_of(seen.scan.barcode, number, learned) }
 }
 
 // Each of the first `count` positions is in just one trail.

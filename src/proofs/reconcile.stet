@@ -1,0 +1,60 @@
+// The lemmas behind the claims of `reconcile`.
+part of reconcile
+
+proof fn supporters_were_scanned(
+  learned: [Pattern],
+  parcels: [Parcel],
+  log: [Scan],
+  all_scans: [Scan],
+) {
+  require is_permutation(log, all_scans)
+  require every pattern in learned {
+    every number in pattern.supporters { supports(number, pattern, parcels, log) }
+  }
+
+  claim every pattern in learned {
+    every number in pattern.supporters { supports(number, pattern, parcels, all_scans) }
+  }
+
+  prove every scan in log { all_scans.has(scan) }
+}
+
+proof fn received_were_scanned(
+  found: [Finding],
+  learned: [Pattern],
+  log: [Scan],
+  all_scans: [Scan],
+) {
+  require is_permutation(log, all_scans)
+  require every finding in found {
+    if finding.outcome is :received(trail) {
+      trail.is_from(log) and trail.has_proof_of(finding.parcel.number, learned)
+    }
+  }
+
+  claim every finding in found {
+    if finding.outcome is :received(_) {
+      any scan in all_scans {
+        barcodes.is_label_of(scan.barcode, finding.parcel.number, learned)
+      }
+    }
+  }
+
+  prove every scan in log { all_scans.has(scan) }
+}
+
+proof fn listed_numbers_have_places(reconciled: Reconciliation, parcels: [Parcel]) {
+  require reconciled.findings.size == parcels.size
+  require every row, finding in reconciled.findings { finding.parcel == parcels[row] }
+  require shipments.groups(reconciled.shipments, reconciled.findings)
+  claim every number: Number {
+    if barcodes.is_listed(number, parcels) {
+      (any finding in reconciled.findings { finding.parcel.number == number })
+        or any shipment in reconciled.shipments { shipment.master == number }
+    }
+  }
+
+  prove every parcel in parcels {
+    any finding in reconciled.findings { finding.parcel == parcel }
+  }
+}
