@@ -182,7 +182,7 @@ fn Catalog.most_specific(self, found: [Occurrence]) -> List<Occurrence> {
 
   whole = found.filter(hit => not found.any(other => is_inside(hit.layout, other.layout)))
   own = whole.filter(hit => not @is_master(hit.number))
-  if own.is_empty() { return whole }
+  if own.is_empty() or own.size == whole.size { return whole }
   whole.filter(hit => own.any(other => other.number.code == hit.number.code))
 }
 
