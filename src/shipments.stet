@@ -83,6 +83,10 @@ pub fn Shipment.status(self) -> Status {
     box.outcome is :received(_) and (box.parcel.master?.boxes else 1) <= @boxes.size
   }
 
+  claim (result is :incomplete) == any box in @boxes {
+    box.outcome is :missing or (box.parcel.master?.boxes else 1) > @boxes.size
+  }
+
   if @box_count() > @boxes.size or @boxes.any(box => box.outcome is :missing) { return :incomplete }
   if @boxes.all(box => box.outcome is :received(_)) { :complete } else { :unconfirmed }
 }
