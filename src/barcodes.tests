@@ -53,3 +53,24 @@ test "a master label, a bare number and an ambiguous barcode aren't clear matche
   barcode = each("420MASTER", "AAAAA1", "AAAAA1BBBBB2", "AAAAA1AAAAA1")
   expect catalog.clear_matches(scanned(["09:10,{barcode}"])).is_empty()
 }
+
+test "a number that's only part of a longer listed one is passed over" {
+  rows = cart("1", "09:00", ["DDDDD4", "DDDDD45"])
+  expect read_after_learning(rows, "9DDDDD45") == :likely(usps("DDDDD45"))
+}
+
+// What the last of these barcodes holds, where six parcels are listed.
+fn read_last(barcodes: [Str]) -> Reading {
+  numbers: [Str] = ["AAAAA1", "BBBBB2", "CCCCC3", "DDDDD4", "EEEEE5", "FFFFF6"]
+  catalog = Catalog(listed(cart("1", "09:00", numbers)))
+  rows = barcodes.map(barcode => "09:10,{barcode}")
+  log = scanned(rows.map(row => row[..]))
+  catalog.read_all(log, patterns.learn(catalog.clear_matches(log)))[log.size - 1].reading
+}
+
+test "an unlisted number isn't read by a pattern with no fixed routing, or if two patterns fit" {
+  expect read_last(["1AAAAA1", "2BBBBB2", "3CCCCC3", "1ZZZZZ9"]) == :unknown
+  expect read_last(["1AAAAA1", "1BBBBB2", "1CCCCC3", "1ZZZZZ9"]) == :unlisted(usps("ZZZZZ9"))
+  expect read_last(["1AAAAA1", "1BBBBB2", "1CCCCC3", "DDDDD49", "EEEEE59", "FFFFF69", "1ZZZZZ9"])
+    == :unknown
+}

@@ -105,3 +105,7 @@ test "a barcode with just one listed number is one parcel, whichever other tenan
   expect scanned_for(cart("1", "09:00", ["AAAAA1,Ann"]), ["10:00,96AAAAA1,Bo", "10:01,96AAAAA1,Cy"])
     == ["missing", "unlisted Bo,Cy"]
 }
+
+test "of two scans at the same time, the earlier one in the log is paired" {
+  expect guesses(cart("1", "09:00", ["A,Ann"]), ["09:10,Y,Ann", "09:10,X,Ann"]) == "A=Y?"
+}

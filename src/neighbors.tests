@@ -27,3 +27,9 @@ test "a cart that hadn't come yet, or came too long ago, isn't suggested" {
   expect carts_of_unlisted(["09:10,A", "09:11,X,Zed", "10:12,E"]) == ["1"]
   expect carts_of_unlisted(["09:10,A", "2027-01-05 09:01,X,Zed"]).is_empty()
 }
+
+test "carts that came at the same time are told apart by their names and carriers" {
+  other = each(cart("2", "09:00", ["B"]), cart("1", "09:00", ["B"], "DHL"))
+  result = reconcile.reconcile(listed(cart("1", "09:00", ["A"]) + other), scanned(["09:10,B"]))
+  expect result.neighbors.of_row(0).is_empty() and result.neighbors.of_row(1).is_empty()
+}

@@ -35,3 +35,8 @@ test "days later, another label is still a repeat, unless several tenants' parce
 test "scans with no barcode aren't repeats of each other" {
   expect groups(["09:10,,Ann", "09:11,,Ann"]) == [[0], [1]]
 }
+
+test "a shared label is a repeat up to the very end of the window" {
+  expect groups(["09:10,ZIP,Ann", "09:11,ZIP,Bo", "2027-01-05 09:10,ZIP,Ann"]) == [[0, 2], [1]]
+  expect groups(["09:10,ZIP,Ann", "09:11,ZIP,Bo", "2027-01-05 09:10:01,ZIP,Ann"]) == [[0], [1], [2]]
+}
