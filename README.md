@@ -51,18 +51,36 @@ Write times as `2027-01-04 09:30` or `2027-01-04T09:30:15-05:00`. Either all hav
    The tenant counts most, then position, and then the shortest wait.
 
 ## What's proved, and what's tested
-Proved, for the parcels and scans that were read:
-- Each parcel gets exactly one outcome, and keeps its cart.
-- A parcel is received only if some scan is its number, or holds it in a learned pattern of its carrier.
-  Comparing a barcode with the pattern's routing characters is only tested.
-- A pattern has clear matches from at least three different tracking numbers. Finding the clear
-  matches is only tested.
-- A parcel whose number is a shipment's master is never received. A shipment is complete just when all
-  its boxes are received and no row counts more. Grouping boxes into shipments is only tested.
-- A leftover is only paired with a barcode that was first scanned within the window, and whose latest
-  tenant isn't someone else. The chosen pairs share no parcel and no group of repeated scans. Grouping
-  the scans and finding their latest tenant are only tested.
+Proved, for the rows that were read, in any run that finishes:
+- **Parcels.** No manifest row is lost. Rows with the same carrier and number make one parcel, and
+  merging two of them keeps the later cart. Each parcel gets exactly one outcome, and keeps its cart.
+- **Received.** A parcel is received only if one of its own scans is its number, bare or between the
+  routing characters of a learned pattern of its carrier.
+- **Patterns.** Each rests on at least three different listed parcels of its carrier, none with a
+  master's number, and each of their numbers was really scanned in that pattern. That those barcodes
+  held no other listed number is only tested.
+- **Scans.** Each scan is in exactly one place: with one parcel, as one shipment's master label, or
+  unlisted. If a parcel has the master's number, the label's place is with that parcel. When a barcode
+  is matched to a parcel by number, so is every repeat of it. Grouping any other repeats is only tested.
+- **Shipments.** Each master has one shipment, with every parcel that names it. A parcel whose number
+  is a master of its carrier is never received. A shipment is complete just when all its boxes are
+  received and none of them counts more, and incomplete just when one is missing or counts more.
+- **Guesses.** When a leftover is paired, none of its scans names another tenant than the parcel's, or
+  is from before the cart came, and the first is within the window. A match by number isn't a guess, so
+  it can have such scans.
+- **The report.** Each missing or tentative parcel, and with `--all` each received one, has one entry,
+  under the title for its outcome, with its number and its cart. A tentative one has a line that says
+  so. Each incomplete or unconfirmed shipment has one entry, with every box and its cart, and each
+  unlisted parcel has one, with its barcode and any carts that were found for it. Nothing in a label can
+  add a line. The counts in the first line and the rest of the wording are only tested.
+- **Exit codes.** Apart from `--help`, 0 and 1 mean that the whole report was printed. It's 0 just when
+  every parcel was received, no shipment counts more boxes than are listed, and nothing is unlisted.
 
-Only tested: reading the files, comparing spellings, that a well-scanned parcel is in fact received,
-that repeats count once, that no scan is dropped, which guess is the best, where things were last seen,
-and the report's wording. A year of 200,000 parcels takes about two seconds and 900 MB.
+The proofs don't say that anything is matched at all. So these are only tested: that a well-scanned
+parcel is in fact received, which guess is the best, that a likely second label is left unpaired, which
+cart an unlisted parcel came on, and where things were last seen. So are reading the files and their
+cells, passing them all on, and comparing spellings. Generated days compare the matches by number with
+a plain model, and read the printed report back. They have mistyped tenants, numbers that two carriers
+share, and parcels that are listed twice.
+
+A year of 200,000 parcels takes about two seconds and 900 MB.
