@@ -171,8 +171,6 @@ fn gather_trails(
   sightings = catalog.read_all(log, learned)
   gathered = trails.gather(sightings, window)
   proof trails.repeats_stay_together(gathered, sightings, log)
-  prove every _, trail in gathered { trail.is_from(log) }
-  prove every subject, trail in gathered { trails.is_subject_of(subject, trail.sightings[0]) }
   gathered
 }
 

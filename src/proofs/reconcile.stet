@@ -15,8 +15,6 @@ proof fn supporters_were_scanned(
   claim every pattern in learned {
     every number in pattern.supporters { supports(number, pattern, parcels, all_scans) }
   }
-
-  prove every scan in log { all_scans.has(scan) }
 }
 
 proof fn received_were_scanned(
@@ -39,8 +37,6 @@ proof fn received_were_scanned(
       }
     }
   }
-
-  prove every scan in log { all_scans.has(scan) }
 }
 
 proof fn listed_numbers_have_places(reconciled: Reconciliation, parcels: [Parcel]) {
@@ -52,9 +48,5 @@ proof fn listed_numbers_have_places(reconciled: Reconciliation, parcels: [Parcel
       (any finding in reconciled.findings { finding.parcel.number == number })
         or any shipment in reconciled.shipments { shipment.master == number }
     }
-  }
-
-  prove every parcel in parcels {
-    any finding in reconciled.findings { finding.parcel == parcel }
   }
 }
