@@ -70,3 +70,14 @@ test "one carrier's master label doesn't confirm another's parcel that has the s
   expect outcomes(carts, ["10:00,12345678,Ann"]) == "MMU"
   expect outcomes(carts, ["10:00,12345678,Bo"]) == "MT"
 }
+
+test "short numbers that turn up in product labels, months away, teach no pattern" {
+  carts = cart("1", "09:00", ["111111,Ann", "222222,Bo", "333333,Cy"])
+  tenant = each("Zed", "")
+  rows = [
+    "2027-03-01 10:00,036111111452,{tenant}",
+    "2027-05-01 10:00,741222222903,{tenant}",
+    "2027-07-01 10:00,885333333017,{tenant}",
+  ]
+  expect outcomes(carts, rows.map(row => row[..])) == if tenant == "" { "TTT" } else { "MMMUUU" }
+}
