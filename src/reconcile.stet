@@ -86,8 +86,9 @@ pub fn reconcile(
 
   // A pattern rests on at least three listed parcels, each of which was scanned in that pattern.
   claim every pattern in result.patterns {
-    pattern.supporters.size >= 3
-      and every number in pattern.supporters { supports(number, pattern, parcels, all_scans) }
+    pattern.supporters.size >= 3 and every number in pattern.supporters {
+      supports(number, pattern, parcels, all_scans, window)
+    }
   }
 
   claim shipments.groups(result.shipments, result.findings)
@@ -111,7 +112,7 @@ pub fn reconcile(
   learned = patterns.learn(catalog.clear_matches(log))
   gathered = gather_trails(log, catalog, learned, window)
   var found = parcels.map(parcel => Finding { parcel, outcome: look_up(parcel, gathered, catalog) })
-  proof supporters_were_scanned(learned, parcels, log, all_scans)
+  proof supporters_were_scanned(learned, parcels, log, all_scans, window)
   proof received_were_scanned(found, learned, log, all_scans)
 
   nearby = Neighbors(found, log.size)
@@ -186,11 +187,29 @@ fn strays_in(gathered: Map<Subject, Trail>) -> List<Trail> {
   gathered.filter_map((subject, trail) => if subject is :listed(_) { none } else { trail })
 }
 
-// The number is a listed parcel's and no master's, and some scan has it in this pattern.
-spec fn supports(number: Number, pattern: Pattern, parcels: [Parcel], log: [Scan]) -> Bool {
-  (any parcel in parcels { parcel.number == number })
-    and (every parcel in parcels { parcel.master?.number != number })
-    and any scan in log { pattern.wraps(number, scan.barcode) }
+// The number is a listed parcel's and no master's, and a scan that points to that parcel has it in
+// this pattern.
+spec fn supports(
+  number: Number,
+  pattern: Pattern,
+  parcels: [Parcel],
+  log: [Scan],
+  window: Duration,
+) -> Bool {
+  (every parcel in parcels { parcel.master?.number != number }) and any parcel in parcels {
+    parcel.number == number and any scan in log {
+      pattern.wraps(number, scan.barcode) and points_to(scan, parcel, window)
+    }
+  }
+}
+
+// More than its digits ties the scan to the parcel: the tenant if both have one, or else the time.
+spec fn points_to(scan: Scan, parcel: Parcel, window: Duration) -> Bool {
+  if scan.tenant.key != "" and parcel.tenant.key != "" {
+    return scan.tenant.key == parcel.tenant.key
+  }
+
+  0s <= scan.time.at - parcel.cart.arrived.at <= window
 }
 
 fn look_up(parcel: Parcel, gathered: Map<Subject, Trail>, catalog: Catalog) -> Outcome {

@@ -6,14 +6,15 @@ proof fn supporters_were_scanned(
   parcels: [Parcel],
   log: [Scan],
   all_scans: [Scan],
+  window: Duration,
 ) {
   require is_permutation(log, all_scans)
   require every pattern in learned {
-    every number in pattern.supporters { supports(number, pattern, parcels, log) }
+    every number in pattern.supporters { supports(number, pattern, parcels, log, window) }
   }
 
   claim every pattern in learned {
-    every number in pattern.supporters { supports(number, pattern, parcels, all_scans) }
+    every number in pattern.supporters { supports(number, pattern, parcels, all_scans, window) }
   }
 }
 
