@@ -22,7 +22,16 @@ pub type Catalog {
   carriers: Map<Code, List<Text>> = Map(),
   lengths: List<Size> = [],
   masters: Set<Number> = Set(),
-  tenants: Map<Number, Name> = Map(),
+  pub readonly deliveries: Map<Number, Delivery> = Map(),
+}
+
+// Who a parcel is for, and when its cart came.
+pub data Delivery { tenant: Name, arrived: Moment }
+
+// Whether there's a reason to expect this scan, whatever its barcode holds.
+pub fn Delivery.explains(self, scan: Scan, window: Duration) -> Bool {
+  if scan.tenant.conflicts_with(@tenant) { return false }
+  scan.tenant.agrees_with(@tenant) or 0s <= scan.time.at - @arrived <= window
 }
 
 pub fn Catalog.new(parcels: [Parcel]) -> Catalog {
@@ -34,6 +43,14 @@ pub fn Catalog.new(parcels: [Parcel]) -> Catalog {
     if result.lists(number) { is_listed(number, parcels) }
   }
 
+  claim every number, delivery in result.deliveries {
+    any parcel in parcels {
+      parcel.number == number
+        and parcel.tenant == delivery.tenant
+        and parcel.cart.arrived.at == delivery.arrived
+    }
+  }
+
   var catalog = Catalog {}
   for parcel in parcels {
     if parcel.master is some(master) {
@@ -42,7 +59,10 @@ pub fn Catalog.new(parcels: [Parcel]) -> Catalog {
     }
 
     catalog.add(parcel.number)
-    catalog.tenants[parcel.number] = parcel.tenant
+    catalog.deliveries[parcel.number] = Delivery {
+      tenant: parcel.tenant,
+      arrived: parcel.cart.arrived.at,
+    }
   }
 
   catalog
@@ -68,20 +88,32 @@ fn Catalog.add(edit self, number: Number) {
 
 pub fn Catalog.is_master(self, number: Number) -> Bool { @masters.has(number) }
 
-// A clear match is a barcode that wraps just one parcel's number, in just one place. A master label
-// isn't one, since it may be on a box that has already been counted.
-pub fn Catalog.clear_matches(self, log: [Scan]) -> List<Occurrence> {
+// A clear match is a barcode that wraps just one parcel's number, in just one place, and whose
+// tenant or time says that it's not there by chance. A master label isn't one, since it may be on a
+// box that has already been counted.
+pub fn Catalog.clear_matches(self, log: [Scan], window: Duration) -> List<Occurrence> {
   claim every found in result {
-    @lists(found.number)
-      and not @is_master(found.number)
+    not @is_master(found.number)
       and found.layout.locates(found.number, found.barcode)
-      and any scan in log { scan.barcode == found.barcode }
+      and @deliveries.get(found.number) is some(delivery)
+      and any scan in log {
+        scan.barcode == found.barcode and delivery.explains(scan, window)
+      }
   }
 
+  named = tenants_by_barcode(log)
   log.filter_map(scan => {
     [only] = @most_specific(@occurrences(scan.barcode)) else return none
-    if only.number.code == scan.barcode or @is_master(only.number) { none } else { only }
+    if only.number.code == scan.barcode or @is_master(only.number) { return none }
+    if @is_for_someone_else(only.number, named[scan.barcode]) { return none }
+    if @deliveries[only.number].explains(scan, window) { only } else { none }
   })
+}
+
+fn tenants_by_barcode(log: [Scan]) -> Map<Code, List<Name>> {
+  var named = Map<Code, List<Name>>()
+  for scan in log { named.get_or_insert(scan.barcode, []).push(scan.tenant) }
+  named
 }
 
 pub fn Catalog.read_all(self, log: [Scan], learned: [Pattern]) -> List<Sighting> {
@@ -96,8 +128,7 @@ pub fn Catalog.read_all(self, log: [Scan], learned: [Pattern]) -> List<Sighting>
     if seen.reading is :certain(number) { is_label_of(seen.scan.barcode, number, learned) }
   }
 
-  var named = Map<Code, List<Name>>()
-  for scan in log { named.get_or_insert(scan.barcode, []).push(scan.tenant) }
+  named = tenants_by_barcode(log)
   List.filled_by(log.size, position => {
     scan = log[position]
     Sighting { scan, position, reading: @read(scan.barcode, named[scan.barcode], learned) }
@@ -141,7 +172,7 @@ fn proves(barcode: Str, number: Number, learned: [Pattern]) -> Bool {
 }
 
 fn Catalog.is_for_someone_else(self, number: Number, named: [Name]) -> Bool {
-  tenant = @tenants.get(number) else return false
+  tenant = @deliveries.get(number)?.tenant else return false
   named.any(name => name.conflicts_with(tenant)) and not named.any(name => name.agrees_with(tenant))
 }
 

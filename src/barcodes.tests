@@ -6,7 +6,7 @@ fn usps(code: Str) -> Number { Number { carrier: "usps", code } }
 fn read_after_learning(more_rows: Str, scan: Str) -> Reading {
   catalog = Catalog(listed(cart("1", "09:00", ["AAAAA1", "BBBBB2", "CCCCC3"]) + more_rows))
   log = scanned(["09:10,420AAAAA17", "09:11,420BBBBB28", "09:12,420CCCCC39", "09:13,{scan}"])
-  catalog.read_all(log, patterns.learn(catalog.clear_matches(log)))[3].reading
+  catalog.read_all(log, patterns.learn(catalog.clear_matches(log, 24h)))[3].reading
 }
 
 test "a listed number is certain by itself or in a learned pattern, and otherwise only likely" {
@@ -51,7 +51,7 @@ test "a box's own number outranks the master's in the same barcode" {
 test "a master label, a bare number and an ambiguous barcode aren't clear matches" {
   catalog = Catalog(listed(cart("1", "09:00", ["AAAAA1,,MASTER", "BBBBB2,,MASTER"])))
   barcode = each("420MASTER", "AAAAA1", "AAAAA1BBBBB2", "AAAAA1AAAAA1")
-  expect catalog.clear_matches(scanned(["09:10,{barcode}"])).is_empty()
+  expect catalog.clear_matches(scanned(["09:10,{barcode}"]), 24h).is_empty()
 }
 
 test "a number that's only part of a longer listed one is passed over" {
@@ -65,7 +65,7 @@ fn read_last(barcodes: [Str]) -> Reading {
   catalog = Catalog(listed(cart("1", "09:00", numbers)))
   rows = barcodes.map(barcode => "09:10,{barcode}")
   log = scanned(rows.map(row => row[..]))
-  catalog.read_all(log, patterns.learn(catalog.clear_matches(log)))[log.size - 1].reading
+  catalog.read_all(log, patterns.learn(catalog.clear_matches(log, 24h)))[log.size - 1].reading
 }
 
 test "an unlisted number isn't read by a pattern with no fixed routing, or if two patterns fit" {

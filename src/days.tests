@@ -94,19 +94,22 @@ fn play(day: [Item], times_scanned: Int = 1) -> Reconciliation {
 
 // A plain model of matching by number, from the rules in README.md and NOTES.md.
 data Model {
-  parcels: Set<(Carrier, Text)> = Set(),
+  parcels: Map<(Carrier, Text), Item> = Map(),
   masters: Set<(Carrier, Text)> = Set(),
-  tenants_by_barcode: Map<Text, List<Tenant>> = Map(),
+  scans_by_barcode: Map<Text, List<ModelScan>> = Map(),
 }
+
+data ModelScan { tenant: Tenant, minute: Int }
 
 fn Model.new(day: [Item]) -> Model {
   var model = Model {}
   for id, item in day {
-    if not item.is_unlisted { model.parcels.add((item.carrier, tracking(day, id))) }
+    if not item.is_unlisted { model.parcels[(item.carrier, tracking(day, id))] = item }
     if names_master(day, id) { model.masters.add((item.carrier, master(day, item.carrier))) }
     for capture in item.captures {
       tenant = capture.mistyped_tenant else item.tenant
-      model.tenants_by_barcode.get_or_insert(barcode(day, id, capture.label), []).push(tenant)
+      scan = ModelScan { tenant, minute: capture.hour * 60 + id }
+      model.scans_by_barcode.get_or_insert(barcode(day, id, capture.label), []).push(scan)
     }
   }
 
@@ -123,12 +126,24 @@ fn Model.carriers_of(self, number: Text) -> List<Carrier> {
 }
 
 fn Model.knows(self, carrier: Carrier, routing: Str) -> Bool {
-  3 <= @parcels.count(((owner, number)) => {
+  3 <= @parcels.count(((owner, number), item) => {
+    scans = @scans_by_barcode.get("{routing}{number}") else return false
     owner == carrier
-      and @tenants_by_barcode.has("{routing}{number}")
+      and item.may_own(scans)
+      and scans.any(scan => item.expects(scan))
       and not @masters.has((owner, number))
       and @carriers_of(number).size == 1
   })
+}
+
+fn Item.may_own(self, scans: [ModelScan]) -> Bool {
+  named = scans.map(scan => scan.tenant)
+  @tenant is :unnamed or named.has(@tenant) or named.all(one => one is :unnamed)
+}
+
+fn Item.expects(self, scan: ModelScan) -> Bool {
+  if @tenant is not :unnamed and scan.tenant is not :unnamed { return scan.tenant == @tenant }
+  0 <= scan.minute - 60 * max(@arrived, @relisting?.arrived else @arrived) <= 120
 }
 
 type Verdict = received | unsupported_pattern | master_label | no_match
@@ -136,11 +151,10 @@ type Verdict = received | unsupported_pattern | master_label | no_match
 // A barcode's routing may be the other carrier's, if it's on an unlisted parcel with this number.
 fn Model.verdict(self, item: Item, number: Text) -> Verdict {
   carriers = @carriers_of(number)
-  var is_certain = carriers.size == 1 and @tenants_by_barcode.has(number), is_likely = false
+  var is_certain = carriers.size == 1 and @scans_by_barcode.has(number), is_likely = false
   for wrapper in Carrier.all {
-    named = @tenants_by_barcode.get("{wrapper.routing}{number}") else continue
-    is_own = item.tenant is :unnamed or named.has(item.tenant) or named.all(one => one is :unnamed)
-    if carriers.size == 1 and is_own { is_likely = true }
+    scans = @scans_by_barcode.get("{wrapper.routing}{number}") else continue
+    if carriers.size == 1 and item.may_own(scans) { is_likely = true }
     if carriers.filter(carrier => @knows(carrier, wrapper.routing)) == [item.carrier] {
       is_certain = true
     }

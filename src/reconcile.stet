@@ -109,7 +109,7 @@ pub fn reconcile(
 
   log = in_time_order(all_scans)
   catalog = Catalog(parcels)
-  learned = patterns.learn(catalog.clear_matches(log))
+  learned = patterns.learn(catalog.clear_matches(log, window))
   gathered = gather_trails(log, catalog, learned, window)
   var found = parcels.map(parcel => Finding { parcel, outcome: look_up(parcel, gathered, catalog) })
   proof supporters_were_scanned(learned, parcels, log, all_scans, window)

@@ -81,3 +81,23 @@ test "short numbers that turn up in product labels, months away, teach no patter
   ]
   expect outcomes(carts, rows.map(row => row[..])) == if tenant == "" { "TTT" } else { "MMMUUU" }
 }
+
+test "a third parcel supports a pattern by its tenant, or if there's none, by its time" {
+  carts = cart("1", "09:00", ["AAAAA1", "BBBBB2", "CCCCC3,Cy"])
+  (time, tenant, expected) = each(
+    ("09:00", "", "RRR"),
+    ("2027-01-05 09:00", "", "RRR"),
+    ("2027-01-09 09:00", "Cy", "RRR"),
+    ("08:59:59", "", "TTT"),
+    ("2027-01-05 09:00:01", "", "TTT"),
+    ("09:12", "Zed", "TTMU"),
+  )
+  expect outcomes(carts, ["09:10,420AAAAA1", "09:11,420BBBBB2", "{time},420CCCCC3,{tenant}"])
+    == expected
+}
+
+test "another tenant's barcode supports no pattern, even if a repeat names nobody" {
+  carts = cart("1", "09:00", ["AAAAA1", "BBBBB2", "CCCCC3,Cy"])
+  rows = ["09:10,420AAAAA1", "09:11,420BBBBB2", "09:12,420CCCCC3,Zed", "10:00,420CCCCC3"]
+  expect outcomes(carts, rows) == "TTMU"
+}
