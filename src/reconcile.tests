@@ -101,3 +101,10 @@ test "another tenant's barcode supports no pattern, even if a repeat names nobod
   rows = ["09:10,420AAAAA1", "09:11,420BBBBB2", "09:12,420CCCCC3,Zed", "10:00,420CCCCC3"]
   expect outcomes(carts, rows) == "TTMU"
 }
+
+test "a courier's number in another carrier's routing digits doesn't block that pattern" {
+  carts =
+    cart("1", "09:00", ["9400111", "9400222", "9400333"]) + cart("2", "09:05", ["100019"], "Bike")
+  rows = ["09:10,420100019400111", "09:11,420100019400222", "09:12,420100019400333"]
+  expect outcomes(carts, rows) == "RRRM"
+}
