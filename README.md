@@ -40,8 +40,8 @@ Both kinds of file are CSV in UTF-8, with a header. Other columns are ignored.
 Write times as `2027-01-04 09:30` or `2027-01-04T09:30:15-05:00`. Either all have an offset or none do.
 
 ## How it matches
-1. **It learns patterns.** A barcode that wraps just one listed number is a clear match, if it was
-   scanned for that parcel's tenant or, where either has none, within the window. Once three
+1. **It learns patterns.** A barcode's longest listed number is a clear match, if there's just one, and
+   it was scanned for that parcel's tenant or, where either has none, within the window. Once three
    different parcels of a carrier have their numbers in the same place, that's a pattern. The report
    shows its routing characters, with `?` for those that vary.
 2. **It matches by number.** A parcel is received if its own number was scanned, bare or in a pattern.
@@ -59,8 +59,8 @@ Proved, for the rows that were read, in any run that finishes:
   routing characters of a learned pattern of its carrier.
 - **Patterns.** Each rests on at least three different listed parcels of its carrier, none with a
   master's number, and each of their numbers was really scanned in that pattern: for its own tenant
-  or, where either has none, within the window. That those barcodes held no other listed number is
-  only tested.
+  or, where either has none, within the window. That it was the longest listed number in its barcode
+  is only tested.
 - **Scans.** Each scan is in exactly one place: with one parcel, as one shipment's master label, or
   unlisted. If a parcel has the master's number, the label's place is with that parcel. When a barcode
   is matched to a parcel by number, so is every repeat of it. Grouping any other repeats is only tested.

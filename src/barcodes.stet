@@ -88,9 +88,9 @@ fn Catalog.add(edit self, number: Number) {
 
 pub fn Catalog.is_master(self, number: Number) -> Bool { @masters.has(number) }
 
-// A clear match is a barcode that wraps just one parcel's number, in just one place, and whose
-// tenant or time says that it's not there by chance. A master label isn't one, since it may be on a
-// box that has already been counted.
+// A clear match is a parcel's number that's wrapped in just one place, is longer than any other in
+// the barcode, and was scanned for a tenant or at a time that says it's not there by chance. A
+// master label isn't one, since it may be on a box that has already been counted.
 pub fn Catalog.clear_matches(self, log: [Scan], window: Duration) -> List<Occurrence> {
   claim every found in result {
     not @is_master(found.number)
@@ -103,7 +103,7 @@ pub fn Catalog.clear_matches(self, log: [Scan], window: Duration) -> List<Occurr
 
   named = tenants_by_barcode(log)
   log.filter_map(scan => {
-    [only] = @most_specific(@occurrences(scan.barcode)) else return none
+    [only] = longest(@most_specific(@occurrences(scan.barcode))) else return none
     if only.number.code == scan.barcode or @is_master(only.number) { return none }
     if @is_for_someone_else(only.number, named[scan.barcode]) { return none }
     if @deliveries[only.number].explains(scan, window) { only } else { none }
@@ -215,6 +215,11 @@ fn Catalog.most_specific(self, found: [Occurrence]) -> List<Occurrence> {
   own = whole.filter(hit => not @is_master(hit.number))
   if own.is_empty() or own.size == whole.size { return whole }
   whole.filter(hit => own.any(other => other.number.code == hit.number.code))
+}
+
+fn longest(found: [Occurrence]) -> List<Occurrence> {
+  length = found.map(hit => hit.layout.length).max()
+  found.filter(hit => hit.layout.length == length)
 }
 
 fn is_inside(inner: Layout, outer: Layout) -> Bool {
