@@ -109,3 +109,15 @@ test "a barcode with just one listed number is one parcel, whichever other tenan
 test "of two scans at the same time, the earlier one in the log is paired" {
   expect guesses(cart("1", "09:00", ["A,Ann"]), ["09:10,Y,Ann", "09:10,X,Ann"]) == "A=Y?"
 }
+
+test "an unlisted label that fits two carriers' patterns is one parcel, and hides no missing one" {
+  carts = cart("1", "09:00", ["AAAAA1", "BBBBB2", "CCCCC3", "GGGGG7,Ann"])
+    + cart("2", "09:00", ["DDDDD4", "EEEEE5", "FFFFF6"], "UPS")
+  rows = [
+    "09:10,420AAAAA1", "09:11,420BBBBB2", "09:12,420CCCCC3",
+    "09:13,420DDDDD4", "09:14,420EEEEE5", "09:15,420FFFFF6",
+    "09:20,420ZZZZZ9,Ann", "09:30,ZZZZZ9,Ann",
+  ]
+  expect guesses(carts, rows) == ""
+  expect scanned_for(carts, rows).last() == "unlisted Ann,Ann"
+}

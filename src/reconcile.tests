@@ -108,3 +108,13 @@ test "a courier's number in another carrier's routing digits doesn't block that 
   rows = ["09:10,420100019400111", "09:11,420100019400222", "09:12,420100019400333"]
   expect outcomes(carts, rows) == "RRRM"
 }
+
+test "an unlisted parcel isn't taken for a repeat of a short number that's in its label" {
+  carts = cart("1", "09:00", ["94000001", "94000002", "94000003"])
+    + cart("2", "09:05", ["123456"], "Bike")
+  rows = [
+    "09:10,42094000001", "09:11,42094000002", "09:12,42094000003", "09:13,42094123456",
+    "09:20,123456",
+  ]
+  expect outcomes(carts, rows) == "RRRRU"
+}
