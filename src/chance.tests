@@ -32,3 +32,38 @@ test "well-scanned parcels are received, and no others, whichever short numbers 
     play(carts, teaching_scans()).findings.filter(finding => finding.outcome is :received(_))
   expect received.map(finding => finding.parcel.written[..]) == numbers
 }
+
+type Role = parcel | master
+type Tenant = ann | bo | unnamed
+
+// A short number that's listed for Ann.
+data Bystander { piece: Piece, role: Role, is_scanned: Bool }
+
+test "a pattern's label with an unlisted number is one unlisted parcel, whatever else is listed" (
+  bystander: Bystander?,
+  is_pattern_shared: Bool,
+  is_rescanned_bare: Bool,
+  tenant: Tenant,
+) {
+  stranger = "9405536207565275376438"
+  var carts = cart("1", "09:00", numbers) + cart("1", "09:00", ["LOST,Ann"])
+  var rows = teaching_scans()
+  if is_pattern_shared {
+    others = numbers.map(number => "92612{number[5..]}")
+    carts += cart("2", "09:00", others.map(row => row[..]), "UPS")
+    rows += others.map(number => "09:05,{routing}{number}")
+  }
+
+  if bystander is some(other) {
+    short = other.piece.cut_from(routing + stranger)
+    row = if other.role is :master { "BOX,Ann,{short}" } else { "{short},Ann" }
+    carts += cart("3", "09:00", [row], "Bike")
+    if other.is_scanned { rows.push("09:15,{short}") }
+  }
+
+  var labels: List<Text> = [routing + stranger]
+  if is_rescanned_bare { labels.push(stranger) }
+  rows += labels.map(label => "09:20,{label},{if tenant is :unnamed { "" } else { tenant.name }}")
+  unlisted = play(carts, rows).unlisted
+  expect unlisted.map(left => left.trail.sightings.map(seen => seen.scan.barcode)) == [labels]
+}
