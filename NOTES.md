@@ -37,7 +37,9 @@
   So is a bare number that two carriers list. It counts as one parcel for each tenant it's scanned for.
 - A master label supports no pattern, and a box's own number outranks it in the same barcode. If
   another carrier lists the master's number for a parcel, it's a number that two carriers list.
-- A barcode with a pattern's fixed routing characters and an unlisted number is never paired.
+- A barcode with a pattern's fixed routing characters and an unlisted number is never paired, even if
+  several patterns fit it. A listed number elsewhere in it is taken for chance, unless that has ten or
+  more characters or is longer than the pattern's.
 - Neighbors are received parcels, in the order of their first scans across all the logs.
 - A tie goes to the earlier scan and the earlier row, and the report says that it was a tie.
 - A wrong label within a minute of the same tenant's received parcel stays unlisted, with a hint that

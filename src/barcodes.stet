@@ -7,11 +7,14 @@ import ./scans { Scan }
 // A shorter number turns up inside long barcodes by chance, so it has to be the whole barcode.
 const min_embedded_length = 6
 
+// Over a year of scans, some numbers of up to this length still do.
+const max_chance_length = 9
+
 pub type Reading =
   | certain(Number)         // A listed number, by itself or in a learned pattern.
   | likely(Number)          // The only listed number in the barcode, but in no learned pattern.
   | doubtful(List<Number>)  // Several listed numbers, or a likely one that's another tenant's.
-  | unlisted(Number)        // A learned pattern fits, and no manifest has the number in it.
+  | unlisted(List<Number>)  // What each pattern that fits reads in it, which no manifest has.
   | unknown
 
 // A scan, its position in the log, and what its barcode holds.
@@ -129,9 +132,14 @@ pub fn Catalog.read_all(self, log: [Scan], learned: [Pattern]) -> List<Sighting>
   }
 
   named = tenants_by_barcode(log)
+  unlisted = @unlisted_labels(log, learned)
   List.filled_by(log.size, position => {
     scan = log[position]
-    Sighting { scan, position, reading: @read(scan.barcode, named[scan.barcode], learned) }
+    Sighting {
+      scan,
+      position,
+      reading: @read(scan.barcode, named[scan.barcode], learned, unlisted),
+    }
   })
 }
 
@@ -142,7 +150,13 @@ pub spec fn are_read_alike(sightings: [Sighting]) -> Bool {
 }
 
 // `named` has the tenant from each scan of this barcode, so that they're all read the same way.
-fn Catalog.read(self, barcode: Str, named: [Name], learned: [Pattern]) -> Reading {
+fn Catalog.read(
+  self,
+  barcode: Str,
+  named: [Name],
+  learned: [Pattern],
+  unlisted: Map<Code, List<Number>>,
+) -> Reading {
   claim if result is :certain(number) { is_label_of(barcode, number, learned) }
   claim if result is :certain(number) | :likely(number) { @lists(number) }
 
@@ -151,9 +165,13 @@ fn Catalog.read(self, barcode: Str, named: [Name], learned: [Pattern]) -> Readin
   if trusted is [number] { return :certain(number) }
   if not trusted.is_empty() { return :doubtful(trusted) }
 
+  if unlisted.get(barcode) is some(own) and found.all(hit => is_chance(hit.number, own)) {
+    return :unlisted(own)
+  }
+
   numbers = numbers_in(@most_specific(found))
   match numbers {
-    [] => read_unlisted(barcode, learned)
+    [] => :unknown
     [number] if not @is_for_someone_else(number, named) => :likely(number)
     else => :doubtful(numbers)
   }
@@ -176,12 +194,26 @@ fn Catalog.is_for_someone_else(self, number: Number, named: [Name]) -> Bool {
   named.any(name => name.conflicts_with(tenant)) and not named.any(name => name.agrees_with(tenant))
 }
 
-fn read_unlisted(barcode: Str, learned: [Pattern]) -> Reading {
-  numbers = learned.filter_map(pattern => {
-    if pattern.is_distinctive() { pattern.unwrap(barcode) } else { none }
-  })
+// The barcodes that have a pattern's fixed routing around a number that no carrier lists, and those
+// numbers by themselves, each with what the patterns read. Carriers may share a pattern.
+fn Catalog.unlisted_labels(self, log: [Scan], learned: [Pattern]) -> Map<Code, List<Number>> {
+  var labels = Map<Code, List<Number>>()
+  for scan in log {
+    numbers = learned.filter_map(pattern => {
+      if pattern.is_distinctive() { pattern.unwrap(scan.barcode) } else { none }
+    })
 
-  if numbers is [number] { :unlisted(number) } else { :unknown }
+    if numbers.is_empty() or numbers.any(number => @carriers.has(number.code)) { continue }
+    labels[scan.barcode] = numbers
+    for number in numbers { labels[number.code] = numbers }
+  }
+
+  labels
+}
+
+// Whether a listed number is only part of a label whose own number is one of `own`.
+fn is_chance(listed: Number, own: [Number]) -> Bool {
+  listed.code.size <= max_chance_length and own.any(number => listed.code.size <= number.code.size)
 }
 
 fn Catalog.occurrences(self, barcode: Str) -> List<Occurrence> {

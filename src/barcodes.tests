@@ -33,7 +33,7 @@ test "two numbers that no pattern chooses between are doubtful" {
 }
 
 test "a learned pattern finds the number of an unlisted parcel" {
-  expect read_after_learning("", "420ZZZZZ90") == :unlisted(usps("ZZZZZ9"))
+  expect read_after_learning("", "420ZZZZZ90") == :unlisted([usps("ZZZZZ9")])
   expect read_after_learning("", each("421ZZZZZ90", "")) == :unknown
 }
 
@@ -68,9 +68,25 @@ fn read_last(barcodes: [Str]) -> Reading {
   catalog.read_all(log, patterns.learn(catalog.clear_matches(log, 24h)))[log.size - 1].reading
 }
 
-test "an unlisted number isn't read by a pattern with no fixed routing, or if two patterns fit" {
+test "an unlisted number is read by each pattern that fits, unless it has no fixed routing" {
   expect read_last(["1AAAAA1", "2BBBBB2", "3CCCCC3", "1ZZZZZ9"]) == :unknown
-  expect read_last(["1AAAAA1", "1BBBBB2", "1CCCCC3", "1ZZZZZ9"]) == :unlisted(usps("ZZZZZ9"))
+  expect read_last(["1AAAAA1", "1BBBBB2", "1CCCCC3", "1ZZZZZ9"]) == :unlisted([usps("ZZZZZ9")])
   expect read_last(["1AAAAA1", "1BBBBB2", "1CCCCC3", "DDDDD49", "EEEEE59", "FFFFF69", "1ZZZZZ9"])
-    == :unknown
+    == :unlisted([usps("ZZZZZ9"), usps("1ZZZZZ")])
+}
+
+test "in a pattern's label, a listed number is chance only if it's short, and no longer than the pattern's" {
+  expect read_after_learning(cart("1", "09:00", ["DDDDD40"]), "420DDDDD40") is :likely(_)
+  expect read_after_learning(cart("1", "09:00", ["DDDD40"]), "420DDDDD40") is :unlisted(_)
+
+  part = each("234567890", "1234567890")
+  catalog =
+    Catalog(listed(cart("1", "09:00", ["AAAAAAAAAAA1", "BBBBBBBBBBB2", "CCCCCCCCCCC3", part])))
+  log = scanned([
+    "09:10,420AAAAAAAAAAA1", "09:11,420BBBBBBBBBBB2", "09:12,420CCCCCCCCCCC3",
+    "09:13,420921234567890",
+  ])
+  reading = catalog.read_all(log, patterns.learn(catalog.clear_matches(log, 24h)))[3].reading
+  expect reading
+    == if part.size == 10 { :likely(usps(part)) } else { :unlisted([usps("921234567890")]) }
 }

@@ -295,8 +295,10 @@ fn unlisted_entry(unlisted: Unlisted) -> Entry {
     details.push("Tentative: it may only be another label on {describe(parcel)}.")
   }
 
-  if trail.subject is :unlisted(number) {
-    details.push("By the {number.carrier.upper_ascii()} pattern, its number is {number.code}.")
+  if trail.subject is :unlisted(numbers) {
+    for number in numbers {
+      details.push("By the {number.carrier.upper_ascii()} pattern, its number is {number.code}.")
+    }
   }
 
   if trail.sightings[0].reading is :doubtful(numbers) {

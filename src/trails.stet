@@ -8,7 +8,7 @@ import ./scans { Scan }
 // What a scan is taken to be a scan of.
 pub type Subject =
   | listed(Number)
-  | unlisted(Number)
+  | unlisted(List<Number>)
   | doubtful(Code, tenant: Text)
   | other_label(first_position: Int)  // A product's label, say, or none at all.
 
@@ -133,21 +133,15 @@ fn subjects_of(sightings: [Sighting], window: Duration) -> List<Subject> {
   claim result.size == sightings.size
   claim every at, seen in sightings { is_subject_of(result[at], seen) }
 
-  var unlisted = Map<Code, Number>()
-  for seen in sightings {
-    if seen.reading is :unlisted(number) { unlisted[number.code] = number }
-  }
-
   var others = OtherLabels(sightings), subjects = List<Subject>()
   for seen in sightings {
     barcode = seen.scan.barcode
     subjects.push(match seen.reading {
       :certain(number) | :likely(number) => :listed(number)
-      :unlisted(number) => :unlisted(number)
+      :unlisted(numbers) => :unlisted(numbers)
       :doubtful([_]) => :doubtful(barcode, "")
       // Each of the numbers may be on a parcel of its own, as when two carriers use the same one.
       :doubtful(_) => :doubtful(barcode, others.tenant_of(seen.scan))
-      :unknown if unlisted.has(barcode) => :unlisted(unlisted[barcode])
       :unknown => :other_label(others.first_position(seen, window))
     })
   }
