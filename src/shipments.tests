@@ -33,3 +33,10 @@ test "boxes that no manifest lists leave a shipment incomplete" {
 test "a single parcel that's its own master isn't a shipment" {
   expect statuses(cart("1", "09:00", ["BOX001,Ann,BOX001,1"]), []).is_empty()
 }
+
+test "another tenant's barcode that happens to hold a master's number is reported" {
+  parcels = listed(cart("1", "09:00", ["BOX001,Ann,123456", "BOX002,Ann,123456"]))
+  result =
+    reconcile.reconcile(parcels, scanned(["09:10,BOX001", "09:11,BOX002", "09:30,99912345699,Bo"]))
+  expect result.unlisted.size == 1 and result.shipments[0].label is none
+}
