@@ -1,6 +1,6 @@
 // Short numbers, such as a courier's, that turn up by chance in other barcodes.
 import ./reconcile
-import ./samples { cart, listed, scanned }
+import ./samples { Tenant, cart, listed, scanned }
 
 const routing = "42010001"
 
@@ -34,7 +34,6 @@ test "well-scanned parcels are received, and no others, whichever short numbers 
 }
 
 type Role = parcel | master
-type Tenant = ann | bo | unnamed
 
 // A short number that's listed for Ann.
 data Bystander { piece: Piece, role: Role, is_scanned: Bool }
@@ -63,7 +62,25 @@ test "a pattern's label with an unlisted number is one unlisted parcel, whatever
 
   var labels: List<Text> = [routing + stranger]
   if is_rescanned_bare { labels.push(stranger) }
-  rows += labels.map(label => "09:20,{label},{if tenant is :unnamed { "" } else { tenant.name }}")
+  rows += labels.map(label => "09:20,{label},{tenant.written}")
   unlisted = play(carts, rows).unlisted
   expect unlisted.map(left => left.trail.sightings.map(seen => seen.scan.barcode)) == [labels]
+}
+
+test "a barcode in no pattern is unlisted just when the number in it is only other tenants'" (
+  role: Role,
+  owner: Tenant,
+  second_owner: Tenant,
+  tenant: Tenant,
+) {
+  rows: List<Text> = match role {
+    :parcel => ["123456,{owner.written}"]
+    :master => ["BOX1,{owner.written},123456", "BOX2,{second_owner.written},123456"]
+  }
+
+  is_strangers = tenant is not :unnamed
+    and [owner, second_owner][..rows.size].all(one => one is not :unnamed and one != tenant)
+  result =
+    play(cart("1", "09:00", rows.map(row => row[..])), ["09:30,99912345699,{tenant.written}"])
+  expect result.unlisted.size == Int(is_strangers)
 }

@@ -3,18 +3,12 @@ import ./findings { Finding, Outcome }
 import ./manifests { Number }
 import ./reconcile { Reconciliation }
 import ./report
-import ./samples { cart, listed, scanned }
+import ./samples { Tenant, cart, listed, scanned }
 import ./trails { Trail }
 
 table Carrier | routing: Str {
   usps        | "42010001"
   fedex       | "9622"
-}
-
-table Tenant | written: Str {
-  ann        | "Ann"
-  bo         | "Bo"
-  unnamed    | ""
 }
 
 type Hour = Int where 10 <= it <= 13

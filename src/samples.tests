@@ -2,6 +2,12 @@
 import ./manifests { Listing, Parcel }
 import ./scans { Scan }
 
+pub table Tenant | written: Str {
+  ann            | "Ann"
+  bo             | "Bo"
+  unnamed        | ""
+}
+
 // The rows of one cart, each written as "tracking,tenant,master,boxes" or the start of that.
 pub fn cart(name: Str, time: Str, rows: [Str], carrier: Str = "USPS") -> Text {
   rows.map(row => "{carrier},{name},{dated(time)},{padded(row)}\n").join("")
