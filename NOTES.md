@@ -33,6 +33,7 @@
 - A number of under six characters only matches a whole barcode.
 - A scan of a parcel's number counts whenever it was made, even outside the window.
 - A number in no learned pattern isn't matched if that barcode was only scanned for other tenants.
+  A master's tenants are those of its boxes.
 - A barcode with several listed numbers, where no pattern decides, is a leftover for just those parcels.
   So is a bare number that two carriers list. It counts as one parcel for each tenant it's scanned for.
 - A master label supports no pattern, and a box's own number outranks it in the same barcode. If

@@ -24,7 +24,7 @@ pub data Sighting { scan: Scan, position: Int, reading: Reading }
 pub type Catalog {
   carriers: Map<Code, List<Text>> = Map(),
   lengths: List<Size> = [],
-  masters: Set<Number> = Set(),
+  masters: Map<Number, List<Name>> = Map(),  // With their boxes' tenants.
   pub readonly deliveries: Map<Number, Delivery> = Map(),
 }
 
@@ -58,7 +58,7 @@ pub fn Catalog.new(parcels: [Parcel]) -> Catalog {
   for parcel in parcels {
     if parcel.master is some(master) {
       catalog.add(master.number)
-      catalog.masters.add(master.number)
+      catalog.masters.get_or_insert(master.number, []).push_unique(parcel.tenant)
     }
 
     catalog.add(parcel.number)
@@ -190,7 +190,11 @@ fn proves(barcode: Str, number: Number, learned: [Pattern]) -> Bool {
 }
 
 fn Catalog.is_for_someone_else(self, number: Number, named: [Name]) -> Bool {
-  tenant = @deliveries.get(number)?.tenant else return false
+  if @deliveries.get(number) is some(delivery) { return names_only_others(named, delivery.tenant) }
+  @masters[number].all(tenant => names_only_others(named, tenant))
+}
+
+fn names_only_others(named: [Name], tenant: Name) -> Bool {
   named.any(name => name.conflicts_with(tenant)) and not named.any(name => name.agrees_with(tenant))
 }
 
