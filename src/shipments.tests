@@ -40,3 +40,19 @@ test "another tenant's barcode that happens to hold a master's number is reporte
     reconcile.reconcile(parcels, scanned(["09:10,BOX001", "09:11,BOX002", "09:30,99912345699,Bo"]))
   expect result.unlisted.size == 1 and result.shipments[0].label is none
 }
+
+test "a box that moves doesn't bring its old shipment's count" {
+  carts = cart("1", "09:00", ["A,,M,5"]) + cart("2", "10:00", ["A,,N", "B,,N,2"])
+  expect statuses(carts, ["A", "B"]) == [:complete]
+}
+
+test "a box that moves doesn't take away its old shipment's count" {
+  carts = cart("1", "09:00", ["A,,M,3", "B,,M"]) + cart("2", "10:00", ["A,,N,1"])
+  expect statuses(carts, ["A", "B"]) == [:incomplete, :complete]
+}
+
+test "a shipment's count doesn't depend on the order of the manifests" {
+  (moved, back) = (cart("2", "10:00", ["A,,N,2"]), cart("3", "11:00", ["A,,M,2", "B,,M,2"]))
+  carts = cart("1", "09:00", ["A,,M,3"]) + each(moved + back, back + moved)
+  expect statuses(carts, ["A", "B"]) == [:incomplete]
+}
