@@ -1,3 +1,4 @@
+import ./reconcile
 import ./sheet { InvalidRow }
 
 fn parcels_of(rows: [Str]) -> List<Parcel> {
@@ -68,4 +69,34 @@ test "a box that's listed twice keeps its shipment's larger count, in either ord
 test "a box that's listed under two masters goes with the later cart's" {
   parcels = parcels_of(["UPS,2,2027-01-05 09:00,A,,N,2", "UPS,1,2027-01-04 09:00,A,,M,3"])
   expect parcels.size == 1 and parcels[0].master?.written == "N" and parcels[0].master?.boxes == 2
+}
+
+type Letter = a | b
+type Hour = Int where 10 <= it <= 13
+type SmallCount = Int where 1 <= it <= 5
+data Shipped { master: Letter, boxes: SmallCount? }
+data BoxRow { tracking: Letter, hour: Hour, shipped: Shipped? }
+
+fn BoxRow.master(self) -> Text? { @shipped.map(shipped => "M{Int(shipped.master)}") }
+
+fn BoxRow.line(self) -> Text {
+  boxes = if @shipped?.boxes is some(count) { "{count}" } else { "" }
+  "UPS,1,2027-01-04 {@hour}:00,{@tracking.name},,{@master() else ""},{boxes}"
+}
+
+test "a box has the last master named for it, and a shipment the largest count that any row gives it" (
+  rows: List<BoxRow>,
+) {
+  lines = rows.map(row => row.line())
+  parcels = parcels_of(lines.map(line => line[..]))
+  for parcel in parcels {
+    named = rows.filter(row => row.tracking.name == parcel.written and row.shipped is not none)
+    expect parcel.master?.written == named.min_by(row => -row.hour)?.master()
+  }
+
+  for shipment in reconcile.reconcile(parcels, []).shipments {
+    named = rows.filter(row => row.master() == shipment.master.code)
+    declared = named.filter_map(row => row.shipped?.boxes).max() else 1
+    expect shipment.box_count() == max(shipment.boxes.size, declared)
+  }
 }
