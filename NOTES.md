@@ -13,7 +13,8 @@
   Within a minute, it's taken for a second label. So if it really was on their other parcel, that one
   is called missing. Someone then looks for a parcel that's there, which is the safer mistake.
 - **What if a box is listed twice, under different masters?** The later cart's row is taken as the
-  carrier's correction, so the box leaves the earlier shipment.
+  carrier's correction, so the box leaves the earlier shipment. That keeps its count, so it's
+  incomplete until another box is listed for it.
 - **What do the real files look like?** The spec gives no format, so README.md defines one.
 
 ## Rules that must always hold
@@ -46,5 +47,6 @@
 - A wrong label within a minute of the same tenant's received parcel stays unlisted, with a hint that
   names the nearest such parcel. The minute is between their first scans.
 - A number that a carrier lists twice is one parcel, on the later cart. If the rows name different
-  tenants, the input is refused. If they count a shipment's boxes differently, the larger count holds.
+  tenants, the input is refused.
+- A shipment has the largest count of boxes that any row gives for its master.
 - One bad row stops the run, and so does a number that a spreadsheet rounded, such as 9.40011E+21.

@@ -8,8 +8,14 @@ pub data Number { carrier: Text, code: Code }
 // One delivery that the mailroom signed for. A cart's name may be used again for a later one.
 pub data Cart { name: Name, carrier: Name, arrived: Stamp }
 
-// The multi-box shipment that a row belongs to, and how many boxes the row says that it has.
-pub data Master { number: Number, written: Text, boxes: BoxCount? }
+// The multi-box shipment that a parcel belongs to, and how many boxes it's said to have.
+pub data Master {
+  number: Number,
+  written: Text,
+  boxes: BoxCount?,
+  named_at: Moment,  // The arrival time in the row that names it.
+}
+
 pub type BoxCount = Int where it >= 1
 
 pub data Parcel {
@@ -26,7 +32,11 @@ pub fn Cart.is_same(self, other: Cart) -> Bool { @sort_key() == other.sort_key()
 fn Cart.sort_key(self) -> (Moment, Str, Str) { (@arrived.at, @carrier.key, @name.key) }
 
 // The rows of all the manifests that have been read, with one for each parcel.
-pub type Listing { rows: Map<Number, Parcel>, rows_read: Int = 0 }
+pub type Listing {
+  rows: Map<Number, Parcel>,
+  box_counts: Map<Number, BoxCount> = Map(),  // The largest that any row gives each master.
+  rows_read: Int = 0,
+}
   claim every number, parcel in @rows { parcel.number == number }
 
 pub fn Listing.new() -> Listing { Listing { rows: Map() } }
@@ -38,10 +48,24 @@ pub fn Listing.add_manifest(edit self, text: Str) {
     every parse_parcel returned parcel { @rows.has(parcel.number) }
   }
 
+  // Nor is a count of a shipment's boxes, even if its row's box moves to another.
+  claim every master, count in old @box_counts { @has_at_least(master, count) }
+  claim if succeeds {
+    every parse_parcel returned parcel {
+      if parcel.master is some(master) and master.boxes is some(count) {
+        @has_at_least(master.number, count)
+      }
+    }
+  }
+
   var rows = Sheet(text, ["carrier", "cart", "arrived", "tracking"])
   while rows.next() {
     @rows_read += 1
     var parcel = parse_parcel(rows, @rows_read)
+    if parcel.master is some(master) and master.boxes is some(count) {
+      @box_counts[master.number] = max(count, @box_counts.get(master.number) else count)
+    }
+
     if @rows.get(parcel.number) is some(listed) {
       // Merging these would hide one tenant's parcel, as when every row says "N/A".
       if listed.tenant.conflicts_with(parcel.tenant) {
@@ -55,38 +79,53 @@ pub fn Listing.add_manifest(edit self, text: Str) {
   }
 }
 
+spec fn Listing.has_at_least(self, master: Number, count: Int) -> Bool {
+  @box_counts.get(master) is some(kept) and kept >= count
+}
+
 // Returns the parcels cart by cart in order of arrival, and within a cart in the manifest's order.
 pub fn Listing.parcels(self) -> List<Parcel> {
-  claim is_permutation(result, @rows.values())
+  claim is_permutation(result, @rows.values().map(parcel => @with_box_count(parcel)))
   claim result.all_distinct(parcel => parcel.number)
+  claim every parcel in result {
+    if parcel.master is some(master) { master.boxes == @box_counts.get(master.number) }
+  }
 
-  @rows.values().sorted_by(parcel => (parcel.cart.sort_key(), parcel.row))
+  var parcels = @rows.values().map(parcel => @with_box_count(parcel))
+  parcels.sort_by(parcel => (parcel.cart.sort_key(), parcel.row))
+  parcels
+}
+
+fn Listing.with_box_count(self, parcel: Parcel) -> Parcel {
+  claim result == Parcel { ..parcel, master: result.master }
+  claim result.master?.number == parcel.master?.number
+
+  master = parcel.master else return parcel
+  Parcel { ..parcel, master: Master { ..master, boxes: @box_counts.get(master.number) } }
 }
 
 // A parcel that's listed again missed its first delivery, so it should have come on the later cart.
 fn merge(a: Parcel, b: Parcel) -> Parcel {
   claim result.cart == a.cart or result.cart == b.cart
   claim result.cart.arrived.at == max(a.cart.arrived.at, b.cart.arrived.at)
+  claim result.master == a.master or result.master == b.master
   claim keeps_shipment(a, result) and keeps_shipment(b, result)
 
   (earlier, later) = if a.cart.arrived.at < b.cart.arrived.at { (a, b) } else { (b, a) }
   tenant = if later.tenant.is_blank() { earlier.tenant } else { later.tenant }
-  Parcel { ..later, tenant, master: merge_masters(earlier.master, later.master) }
+  Parcel { ..later, tenant, master: later_master(a.master, b.master) }
 }
 
-// A box is still a box, and unless it has moved to another shipment, that has no fewer of them.
+// A box is still a box, and only leaves its shipment for one that was named no earlier.
 spec fn keeps_shipment(row: Parcel, merged: Parcel) -> Bool {
   listed = row.master else return true
-  kept = merged.master else return false
-  kept.number != listed.number or (kept.boxes else 1) >= (listed.boxes else 1)
+  merged.master is some(kept) and kept.named_at >= listed.named_at
 }
 
-fn merge_masters(earlier: Master?, later: Master?) -> Master? {
-  master = later else return earlier
-  declared = earlier?.boxes else return master
-  count = master.boxes else declared
-  is_same = earlier?.number == master.number
-  Master { ..master, boxes: if is_same { max(count, declared) } else { count } }
+fn later_master(a: Master?, b: Master?) -> Master? {
+  first = a else return b
+  second = b else return a
+  if first.named_at < second.named_at { second } else { first }
 }
 
 fn parse_parcel(row: Sheet, position: Int) -> Parcel {
@@ -105,7 +144,7 @@ fn parse_parcel(row: Sheet, position: Int) -> Parcel {
     written: row.text("tracking"),
     tenant,
     cart,
-    master: parse_master(row, number),
+    master: parse_master(row, number, cart.arrived.at),
     row: position,
   }
 }
@@ -116,16 +155,16 @@ fn required_name(row: Sheet, column: Str) -> Name {
   name
 }
 
-fn parse_master(row: Sheet, own: Number) -> Master? {
+fn parse_master(row: Sheet, own: Number, named_at: Moment) -> Master? {
   boxes = parse_box_count(row)
   code = row.code("master")
   if not code.is_empty() and code != own.code {
-    return Master { number: Number { ..own, code }, written: row.text("master"), boxes }
+    return Master { number: Number { ..own, code }, written: row.text("master"), boxes, named_at }
   }
 
   // Some carriers make every single parcel its own master, which doesn't make it a shipment.
   if boxes is none or boxes == 1 { return none }
-  Master { number: own, written: row.text("tracking"), boxes }
+  Master { number: own, written: row.text("tracking"), boxes, named_at }
 }
 
 fn parse_box_count(row: Sheet) -> BoxCount? {
