@@ -54,6 +54,14 @@ test "every manifest and every log is read" with scenarios {
   })
 }
 
+test "a scan with no barcode that's in two logs stands for one parcel" with scenarios {
+  with_scans("2027-01-04 09:10,,Ann,Dock", () => {
+    scenarios.write_file("m", "{manifest}UPS,7,2027-01-04 09:00,1Z0002,Ann\n")
+    expect run_command("m -s s -s s").stdout.lines()[0]
+      == "2 parcels signed for: 0 received, 1 tentative, 1 missing."
+  })
+}
+
 fn refused(message: Str) -> CommandResult {
   CommandResult { exit_code: 2, stderr: "mailroom: {message}\n" }
 }
