@@ -62,6 +62,45 @@ test "a scan with no barcode that's in two logs stands for one parcel" with scen
   })
 }
 
+// Few enough choices that a log often has two equal rows of its own.
+data LogRow { is_later: Bool, has_barcode: Bool, has_tenant: Bool, has_location: Bool }
+
+fn LogRow.line(self) -> Text {
+  barcode = if @has_barcode { "1Z0001" } else { "" }
+  tenant = if @has_tenant { "Ann" } else { "" }
+  location = if @has_location { "Dock" } else { "" }
+  "2027-01-04 09:1{Int(@is_later)},{barcode},{tenant},{location}\n"
+}
+
+fn write_log(name: Str, rows: [LogRow]) {
+  scenarios.write_file(
+    name,
+    "scanned,barcode,tenant,location\n" + rows.map(row => row.line()).join(""),
+  )
+}
+
+test "an earlier export of a log changes nothing, whether it's named first or last" (
+  earlier: List<LogRow>,
+  since: List<LogRow>,
+) with scenarios {
+  with_scans("", () => {
+    write_log("part", earlier)
+    write_log("s", earlier + since)
+    alone = run_command("m -a -s s")
+    expect run_command("m -a -s part -s s") == alone
+    expect run_command("m -a -s s -s part") == alone
+  })
+}
+
+test "rows that differ in any cell are two scans, even in two logs" (a: LogRow, b: LogRow)
+    with scenarios {
+  with_scans(if a == b { a.line() } else { a.line() + b.line() }, () => {
+    write_log("a", [a])
+    write_log("b", [b])
+    expect run_command("m -a -s a -s b") == run_command("m -a -s s")
+  })
+}
+
 fn refused(message: Str) -> CommandResult {
   CommandResult { exit_code: 2, stderr: "mailroom: {message}\n" }
 }
