@@ -49,4 +49,5 @@
 - A number that a carrier lists twice is one parcel, on the later cart. If the rows name different
   tenants, the input is refused.
 - A shipment has the largest count of boxes that any row gives for its master.
+- Logs may overlap. A row that's written alike in two logs is one scan, but twice in one log, it's two.
 - One bad row stops the run, and so does a number that a spreadsheet rounded, such as 9.40011E+21.

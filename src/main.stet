@@ -44,13 +44,13 @@ fn read_parcels(files: [cli.File]) -> List<Parcel> {
 }
 
 fn read_scans(files: [cli.File]) -> List<Scan> {
-  var log = List<Scan>()
+  var logs = List<List<Scan>>()
   for file in files {
     text = read_text(file)
-    log.append(scans.parse(text) catch e { fail bad_row(file, e) })
+    logs.push(scans.parse(text) catch e { fail bad_row(file, e) })
   }
 
-  log
+  scans.combine(logs)
 }
 
 // A local time could be hours away from one with an offset, and nothing says how many.

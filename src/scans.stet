@@ -19,3 +19,21 @@ pub fn parse(text: Str) -> List<Scan> {
 
   log
 }
+
+// Exports may overlap, so a row counts only as often as it's in any one log.
+pub fn combine(take logs: List<List<Scan>>) -> List<Scan> {
+  if logs.size == 1 { return logs.remove(0) }
+
+  var combined = List<Scan>(), kept = Map<Scan, Int>()
+  for log in take logs {
+    var seen = Map<Scan, Int>()
+    for scan in take log {
+      seen.increment(scan)
+      if seen[scan] <= (kept.get(scan) else 0) { continue }
+      kept.increment(scan)
+      combined.push(scan)
+    }
+  }
+
+  combined
+}
