@@ -72,3 +72,12 @@ test "a guess says what it rests on, and whether it was a tie" {
   expect report_on(carts, ["09:10,A", "09:11,B", "09:12,X,Ann", "09:13,Y,Ann"])
     .contains("{start}, next to its neighbor on the manifest; another pairing fits as well.\n")
 }
+
+test "a neighbor doesn't come off a cart before that cart came" {
+  carts = cart("1", "09:00", ["A"]) + cart("2", "2027-01-06 09:00", ["A", "B"])
+  expect report_on(carts, ["09:10,A,,North dock", "2027-01-06 09:10,A,,South dock"])
+    .contains("Listed near A, which came off it 2027-01-06 09:10 at South dock.\n")
+  expect report_on(carts, ["09:10,A,,North dock"]).contains(
+    "Listed near A, which was only scanned outside the window, first 2027-01-04 09:10 at North dock.\n"
+  )
+}
