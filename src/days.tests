@@ -340,3 +340,28 @@ test "a shipment is printed, with all of its boxes, unless they were all receive
     }
   }
 }
+
+test "a neighbor is said to have come off a cart at its first scan in the window, if any" (
+  day: Day,
+) {
+  result = play(day)
+  entries = entries_under("MISSING", report.render(result, false))
+  for at, lost in result.findings.filter(finding => finding.outcome is :missing) {
+    arrived = lost.parcel.cart.arrived.at
+    for other in result.findings {
+      :received(trail) = other.outcome else continue
+      if not other.parcel.cart.is_same(lost.parcel.cart) { continue }
+      (_, some(said)) = entries[at].cut_text("near {other.parcel.written}, which ") else continue
+      times = trail.sightings
+        .map(seen => seen.scan.time)
+        .filter(time => arrived <= time.at <= arrived + 2h)
+      expected = if times.min_by(time => time.at) is some(first) {
+        "came off it {first.written}."
+      } else {
+        "was only scanned outside"
+      }
+
+      expect said.starts_with(expected)
+    }
+  }
+}
