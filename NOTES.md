@@ -43,6 +43,7 @@
   several patterns fit it. A listed number elsewhere in it is taken for chance, unless that has ten or
   more characters or is longer than the pattern's.
 - Neighbors are received parcels, in the order of their first scans across all the logs.
+- A missing parcel's neighbor came off their cart at its first scan within the window, if it has one.
 - A tie goes to the earlier scan and the earlier row, and the report says that it was a tie.
 - A wrong label within a minute of the same tenant's received parcel stays unlisted, with a hint that
   names the nearest such parcel. The minute is between their first scans.

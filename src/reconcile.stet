@@ -27,6 +27,7 @@ pub data Reconciliation {
   shipments: List<Shipment>,
   unlisted: List<Unlisted>,
   neighbors: Neighbors,
+  window: Duration,
 }
 
 // The parcels are as `Listing.parcels` returns them, and the scans may be in any order.
@@ -124,6 +125,7 @@ pub fn reconcile(
     shipments: shipments.collect(found, gathered, catalog),
     unlisted: unpaired.map(trail => locate(trail, found, nearby, window)),
     neighbors: nearby,
+    window,
   }
 
   proof listed_numbers_have_places(reconciled, parcels)

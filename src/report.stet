@@ -3,6 +3,7 @@ import printf
 import ./cells { Name }
 import ./findings { Basis, Evidence, Finding }
 import ./manifests { Cart, Parcel }
+import ./neighbors { could_be_from }
 import ./patterns { Pattern }
 import ./reconcile { Reconciliation, Unlisted }
 import ./scans { Scan }
@@ -194,11 +195,17 @@ fn missing_entry(reconciled: Reconciliation, row: Int) -> Entry {
   for other in nearby {
     neighbor = reconciled.findings[other]
     :received(trail) = neighbor.outcome else panic("only a received parcel is a neighbor")
-    unloaded = when_and_where(trail.first_scan())
-    details.push("Listed near {neighbor.parcel.written}, which came off it {unloaded}.")
+    unloaded = describe_unloading(trail, parcel.cart, reconciled.window)
+    details.push("Listed near {neighbor.parcel.written}, which {unloaded}.")
   }
 
   Entry { heading: describe(parcel), details }
+}
+
+fn describe_unloading(trail: Trail, cart: Cart, window: Duration) -> Text {
+  first = trail.sightings.first_where(seen => could_be_from(cart, seen.scan.time.at, window))
+    else return "was only scanned outside the window, first {when_and_where(trail.first_scan())}"
+  "came off it {when_and_where(first.scan)}"
 }
 
 fn shipment_entries(reconciled: Reconciliation, status: shipments.Status) -> List<Entry> {
