@@ -100,3 +100,8 @@ test "a box has the last master named for it, and a shipment the largest count t
     expect shipment.box_count() == max(shipment.boxes.size, declared)
   }
 }
+
+test "a rounded number is refused with a decimal comma, or with no plus sign" {
+  row = "UPS,1,2027-01-04 09:00,{each("\"9,40011E+21\"", "9.40011E21")},,,"
+  expect parcels_of([row, row, row]) fails InvalidRow { line: 2, .. }
+}
