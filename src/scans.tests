@@ -13,3 +13,14 @@ test "a bad log is refused with its line" {
   expect parse("scanned,barcode\n2027-01-04 09:10,1,2") fails InvalidRow { line: 2, .. }
   expect parse("scanned,barcode\n2027-01-04 09:10,4.20100E+29") fails InvalidRow { line: 2, .. }
 }
+
+test "a number in scientific notation is refused however it's spelled" {
+  rounded = "9{each(".", ",")}{each("4", "40011")}{each("E", "e")}{each("+", "")}{each("9", "021")}"
+  barcode = each(rounded, "9E+21")
+  expect parse("scanned,barcode\n2027-01-04 09:10,\"{barcode}\"") fails InvalidRow { line: 2, .. }
+}
+
+test "a barcode that only has an E or a point in it is read" {
+  barcode = each("12345E678", "1Z48X2E303", "99.60.131482", "99.60", "1.2E3A", "E+")
+  expect parse("scanned,barcode\n2027-01-04 09:10,{barcode}")[0].written == barcode
+}
