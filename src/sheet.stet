@@ -49,8 +49,11 @@ pub fn Sheet.code(self, column: Str) -> Code {
 }
 
 // A spreadsheet turns long numbers into the likes of 9.40011E+21, which many parcels would share.
+// Digits around a bare E may be a real number.
 fn is_rounded(written: Str) -> Bool {
-  written.upper_ascii().contains("E+") and written.to_float() is not none
+  (mantissa, some(exponent)) = written.upper_ascii().cut('E') else return false
+  is_marked = mantissa.has('.') or mantissa.has(',') or exponent.starts_with("+")
+  is_marked and written.replace(",", ".").to_float() is not none
 }
 
 pub fn Sheet.stamp(self, column: Str) -> Stamp {
