@@ -24,3 +24,7 @@ test "a barcode that only has an E or a point in it is read" {
   barcode = each("12345E678", "1Z48X2E303", "99.60.131482", "99.60", "1.2E3A", "E+")
   expect parse("scanned,barcode\n2027-01-04 09:10,{barcode}")[0].written == barcode
 }
+
+test "two columns that are ignored may have the same heading" {
+  expect parse("note,scanned,barcode,Note\nx,2027-01-04 09:10,1Z,y")[0].barcode == "1Z"
+}
