@@ -28,3 +28,24 @@ test "a barcode that only has an E or a point in it is read" {
 test "two columns that are ignored may have the same heading" {
   expect parse("note,scanned,barcode,Note\nx,2027-01-04 09:10,1Z,y")[0].barcode == "1Z"
 }
+
+type Column = scanned | barcode | tenant | location | note | clerk
+
+test "a heading may be repeated just when its column is ignored" (
+  before: List<Column>,
+  after: List<Column>,
+) {
+  columns = before + [:scanned, :barcode] + after
+  cells = columns.map(column => if column is :scanned { "2027-01-04 09:10" } else { column.name })
+  text = "{columns.map(column => column.name).join(",")}\n{cells.join(",")}"
+  used = columns.filter(column => column is not :note | :clerk)
+  if Set.of(used).size < used.size {
+    expect parse(text) fails InvalidRow { line: 1, .. }
+    return
+  }
+
+  scan = parse(text)[0]
+  expect scan.written == "barcode"
+  expect scan.tenant.written == if used.has(:tenant) { "tenant" } else { "" }
+  expect scan.location == if used.has(:location) { "location" } else { "" }
+}
