@@ -58,7 +58,7 @@ pub fn Listing.add_manifest(edit self, text: Str) {
     }
   }
 
-  var rows = Sheet(text, ["carrier", "cart", "arrived", "tracking"])
+  var rows = Sheet(text, ["carrier", "cart", "arrived", "tracking"], ["tenant", "master", "boxes"])
   while rows.next() {
     @rows_read += 1
     var parcel = parse_parcel(rows, @rows_read)

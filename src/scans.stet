@@ -6,7 +6,7 @@ import ./sheet { Sheet }
 pub data Scan { time: Stamp, written: Text, barcode: Code, tenant: Name, location: Text }
 
 pub fn parse(text: Str) -> List<Scan> {
-  var rows = Sheet(text, ["scanned", "barcode"]), log = List<Scan>()
+  var rows = Sheet(text, ["scanned", "barcode"], ["tenant", "location"]), log = List<Scan>()
   while rows.next() {
     log.push(Scan {
       time: rows.stamp("scanned"),

@@ -5,19 +5,31 @@ import ./cells { Code, Stamp, to_code }
 
 pub data InvalidRow { line: Int, problem: Text }
 
-pub type Sheet { reader: csv.Reader }
+pub type Sheet { reader: csv.Reader, columns: List<Column>, width: Size }
+
+// A column that's read, and its position if the file has it.
+data Column { name: Text, at: Int? }
 
 // Headings may be in any case and any order, and other columns are ignored.
-pub fn Sheet.new(text: Str, required_columns: [Str]) -> Sheet {
-  var reader = csv.named_reader(text, ',') catch e { fail malformed(e) }
-  reader.rename_columns(name => name.trim().lower_ascii()) catch e { fail malformed(e) }
-  for column in required_columns {
-    if not reader.names.any(name => name == column) {
-      fail InvalidRow { line: 1, problem: "there is no column named {column}" }
+pub fn Sheet.new(text: Str, required: [Str], optional: [Str]) -> Sheet {
+  var reader = csv.reader(text, ',')
+  _ = reader.next() catch e { fail malformed(e) }
+  headings = reader.row.map(name => name.trim().lower_ascii())
+  var columns = List<Column>()
+  for name in required + optional {
+    count = headings.count(heading => heading == name)
+    if count > 1 {
+      fail InvalidRow { line: reader.line, problem: "two columns are named {name}" }
     }
+
+    if count == 0 and required.has(name) {
+      fail InvalidRow { line: reader.line, problem: "there is no column named {name}" }
+    }
+
+    columns.push(Column { name, at: headings.find_where(heading => heading == name) })
   }
 
-  Sheet { reader }
+  Sheet { reader, columns, width: headings.size }
 }
 
 fn malformed(e: csv.ParseError) -> InvalidRow {
@@ -28,7 +40,10 @@ fn malformed(e: csv.ParseError) -> InvalidRow {
 pub fn Sheet.next(edit self) -> Bool {
   loop {
     has_row = @reader.next() catch e { fail malformed(e) }
-    if not has_row or @reader.row.any(cell => not cell.is_blank()) { return has_row }
+    if not has_row { return false }
+    if @reader.row.all(cell => cell.is_blank()) { continue }
+    if @reader.row.size == @width { return true }
+    fail @invalid("a row has a different number of cells than the header")
   }
 }
 
@@ -37,7 +52,11 @@ pub fn Sheet.invalid(self, problem: Str) -> InvalidRow {
 }
 
 // A column that the file doesn't have reads as blank.
-pub fn Sheet.text(self, column: Str) -> Text { unicode.trim(@reader.get(column) else "") }
+pub fn Sheet.text(self, column: Str) -> Text {
+  known = @columns.first_where(one => one.name == column) else panic("it was named to `new`")
+  at = known.at else return ""
+  unicode.trim(@reader.row[at])
+}
 
 pub fn Sheet.code(self, column: Str) -> Code {
   written = @text(column)
