@@ -12,9 +12,26 @@
 - **Is a wrong label beside the same tenant's received parcel a second label, or their other parcel?**
   Within a minute, it's taken for a second label. So if it really was on their other parcel, that one
   is called missing. Someone then looks for a parcel that's there, which is the safer mistake.
+  A wrong label that's caught later, at the shelf, isn't noticed, and can be paired with the other one.
 - **What if a box is listed twice, under different masters?** The later cart's row is taken as the
   carrier's correction, so the box leaves the earlier shipment. That keeps its count, so it's
   incomplete until another box is listed for it.
+- **Does an old scan confirm a number that's listed again?** Yes. So if a parcel is scanned, goes back,
+  and is lost from a second cart, it's called received. Asking for a scan since the later cart came
+  would catch that, but would raise an alarm whenever a carrier merely repeats a row.
+- **Are equal rows on one cart several boxes?** No, they're one parcel. So if a carrier puts the master
+  number in every box's `tracking`, and gives no `boxes`, one scan of it leaves nothing to report. They
+  could be counted as boxes, or refused.
+- **Is a pattern a place in the barcode, or particular routing characters?** A place. So one clear match
+  with other routing turns those characters to `?`, and is received with the rest. If none stays fixed,
+  the pattern stops reading unlisted numbers. Each routing could be made to need its own three parcels.
+- **Should a tentative match by number be a neighbor?** It isn't. So an unlisted parcel that's scanned
+  among such matches is put on the cart of the nearest received parcel, which may be hours older.
+- **Are two scans with no barcode the same parcel?** No, since nothing says so. So rescanning an
+  unreadable label counts it again. They could be one parcel for each tenant and window, like a ZIP label.
+- **Is a short number a match in any barcode, at any time?** In one that no pattern fits, yes, unless it
+  was scanned for another tenant. So with no tenants, a wrong label can pass for a repeat of a parcel
+  from months before, and go unreported. Keeping to the window would call late-scanned parcels missing.
 - **What do the real files look like?** The spec gives no format, so README.md defines one.
 
 ## Rules that must always hold
@@ -23,6 +40,7 @@
    marked as tentative.
 3. A barcode pattern is used only after at least three different parcels support it.
 4. Scanning a parcel again never makes it count twice, and one scan never stands for two parcels.
+   The open questions name the repeats that can't be told from a second parcel.
 5. A master label never proves that a shipment's boxes arrived.
 6. A guess never gives one tenant's scan to another tenant's parcel, or uses a scan from before the
    cart came.
@@ -34,7 +52,7 @@
 - A number of under six characters only matches a whole barcode.
 - A scan of a parcel's number counts whenever it was made, even outside the window.
 - A number in no learned pattern isn't matched if that barcode was only scanned for other tenants.
-  A master's tenants are those of its boxes.
+  It's never paired with another parcel either. A master's tenants are those of its boxes.
 - A barcode with several listed numbers, where no pattern decides, is a leftover for just those parcels.
   So is a bare number that two carriers list. It counts as one parcel for each tenant it's scanned for.
 - A master label supports no pattern, and a box's own number outranks it in the same barcode. If

@@ -18,7 +18,7 @@ That prints [example/report.txt](example/report.txt), which begins:
 Name as many manifests as you like, and repeat `--scans` for each log. `--all` lists the received
 parcels too. `--window 72h` sets how long a cart may wait to be scanned, which is otherwise 24 hours.
 The exit code is 0 if there's nothing to look into, 1 if there is (even a tentative match), 2 for bad
-input, and 3 if the report couldn't be written.
+input, and 3 if the report couldn't be written, or 141 if that's because its pipe was closed.
 
 ## Input
 Both kinds of file are CSV in UTF-8, with a header. Other columns are ignored.
@@ -55,12 +55,13 @@ Write times as `2027-01-04 09:30` or `2027-01-04T09:30:15-05:00`. Either all hav
 Proved, for the rows that were read, in any run that finishes:
 - **Parcels.** No manifest row is lost. Rows with the same carrier and number make one parcel, and
   merging two of them keeps the later cart. Each parcel gets exactly one outcome, and keeps its cart.
+  A box counts no fewer boxes in its shipment than any row with that master does.
 - **Received.** A parcel is received only if one of its own scans is its number, bare or between the
   routing characters of a learned pattern of its carrier.
 - **Patterns.** Each rests on at least three different listed parcels of its carrier, none with a
   master's number, and each of their numbers was really scanned in that pattern: for its own tenant
   or, where either has none, within the window. That it was the longest listed number in its barcode
-  is only tested.
+  is only tested, and so is that a pattern has `?` only where its clear matches differ.
 - **Scans.** Each scan is in exactly one place: with one parcel, as one shipment's master label, or
   unlisted. If a parcel has the master's number, the label's place is with that parcel. When a barcode
   is matched to a parcel by number, so is every repeat of it. Grouping any other repeats is only tested.
@@ -83,6 +84,8 @@ parcel is in fact received, which guess is the best, that a likely second label 
 cart an unlisted parcel came on, and where things were last seen. So are reading the files and their
 cells, passing them all on, and comparing spellings. Generated days compare the matches by number with
 a plain model, and read the printed report back. They have mistyped tenants, numbers that two carriers
-share, and parcels that are listed twice.
+share, and parcels that are listed twice. Other generated tests put short numbers inside long barcodes,
+move boxes between masters, and overlap the logs.
 
-A year of 200,000 parcels takes about two seconds and 900 MB.
+A year of 200,000 parcels takes about two seconds and 900 MB. Leftovers that could all be each other's
+cost the square of their number: 4,000 wrong labels for one tenant in one window take about as much.
