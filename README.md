@@ -87,5 +87,5 @@ a plain model, and read the printed report back. They have mistyped tenants, num
 share, and parcels that are listed twice. Other generated tests put short numbers inside long barcodes,
 move boxes between masters, and overlap the logs.
 
-A year of 200,000 parcels takes about two seconds and 900 MB. Leftovers that could all be each other's
-cost the square of their number: 4,000 wrong labels for one tenant in one window take about as much.
+A year of 200,000 parcels takes two or three seconds and 900 MB. Pairing weighs every plausible pair,
+so 4,000 wrong labels for one tenant in one window take about as much.

@@ -7,7 +7,7 @@ import ./scans { Scan }
 // A shorter number turns up inside long barcodes by chance, so it has to be the whole barcode.
 const min_embedded_length = 6
 
-// Over a year of scans, some numbers of up to this length still do.
+// Over a year of scans, a few numbers of up to this length turn up by chance too.
 const max_chance_length = 9
 
 pub type Reading =
