@@ -51,11 +51,10 @@ pub fn reconcile(
     }
   }
 
-  // That scan is among the parcel's own, so it's no other parcel's.
+  // That scan is among the parcel's own, so it's no other parcel's, and it was made no earlier than
+  // an hour before the parcel's cart came.
   claim every finding in result.findings {
-    if finding.outcome is :received(trail) {
-      trail.has_proof_of(finding.parcel.number, result.patterns)
-    }
+    if finding.outcome is :received(trail) { trail.has_proof_of(finding.parcel, result.patterns) }
   }
 
   // No parcel is received on the strength of a master's number.

@@ -1,7 +1,7 @@
 // Gathers the repeated scans of each parcel, so that it counts once.
 import ./barcodes { Sighting }
 import ./cells { Code, Name }
-import ./manifests { Number }
+import ./manifests { Number, Parcel }
 import ./patterns { Pattern }
 import ./scans { Scan }
 
@@ -47,8 +47,11 @@ pub spec fn Trail.has_every_repeat(self, log: [Scan]) -> Bool {
   }
 }
 
-pub spec fn Trail.has_proof_of(self, number: Number, learned: [Pattern]) -> Bool {
-  any seen in @sightings { barcodes.is_label_of(seen.scan.barcode, number, learned) }
+pub spec fn Trail.has_proof_of(self, parcel: Parcel, learned: [Pattern]) -> Bool {
+  any seen in @sightings {
+    barcodes.is_label_of(seen.scan.barcode, parcel.number, learned)
+      and seen.scan.time.at - parcel.cart.arrived.at >= -1h
+  }
 }
 
 // Each of the first `count` positions is in just one trail.

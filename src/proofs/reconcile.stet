@@ -27,7 +27,7 @@ proof fn received_were_scanned(
   require is_permutation(log, all_scans)
   require every finding in found {
     if finding.outcome is :received(trail) {
-      trail.is_from(log) and trail.has_proof_of(finding.parcel.number, learned)
+      trail.is_from(log) and trail.has_proof_of(finding.parcel, learned)
     }
   }
 
