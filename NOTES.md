@@ -16,9 +16,6 @@
 - **What if a box is listed twice, under different masters?** The later cart's row is taken as the
   carrier's correction, so the box leaves the earlier shipment. That keeps its count, so it's
   incomplete until another box is listed for it.
-- **Does an old scan confirm a number that's listed again?** Yes. So if a parcel is scanned, goes back,
-  and is lost from a second cart, it's called received. Asking for a scan since the later cart came
-  would catch that, but would raise an alarm whenever a carrier merely repeats a row.
 - **Are equal rows on one cart several boxes?** No, they're one parcel. So if a carrier puts the master
   number in every box's `tracking`, and gives no `boxes`, one scan of it leaves nothing to report. They
   could be counted as boxes, or refused.
@@ -36,8 +33,8 @@
 
 ## Rules that must always hold
 1. Every parcel that we signed for is reported once, as received, tentative or missing, with its cart.
-2. A parcel is called received only if its own tracking number was scanned. Any other match is
-   marked as tentative.
+2. A parcel is called received only if its own tracking number was scanned, no earlier than an hour
+   before its cart came. Any other match is marked as tentative.
 3. A barcode pattern is used only after at least three different parcels support it.
 4. Scanning a parcel again never makes it count twice, and one scan never stands for two parcels.
    The open questions name the repeats that can't be told from a second parcel.
@@ -50,7 +47,8 @@
 - Numbers and barcodes are compared by their letters and digits alone, in any case.
 - Names ignore case, accents, spaces and punctuation. "A. Lee" and "Ann Lee" are different tenants.
 - A number of under six characters only matches a whole barcode.
-- A scan of a parcel's number counts whenever it was made, even outside the window.
+- A scan of a parcel's number counts however late it was made. One that's too early stays with the
+  parcel and can teach a pattern. If they're all too early, that's the only reason that the report gives.
 - A number in no learned pattern isn't matched if that barcode was only scanned for other tenants.
   It's never paired with another parcel either. A master's tenants are those of its boxes.
 - A barcode with several listed numbers, where no pattern decides, is a leftover for just those parcels.

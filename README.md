@@ -44,9 +44,10 @@ Write times as `2027-01-04 09:30` or `2027-01-04T09:30:15-05:00`. Either all hav
    it was scanned for that parcel's tenant or, where either has none, within the window. Once three
    different parcels of a carrier have their numbers in the same place, that's a pattern. The report
    shows its routing characters, with `?` for those that vary.
-2. **It matches by number.** A parcel is received if its own number was scanned, bare or in a pattern.
-   A number that's found anywhere else in a barcode is a tentative match. Patterns also read the
-   numbers of unlisted parcels.
+2. **It matches by number.** A parcel is received if its own number was scanned, bare or in a pattern,
+   no earlier than an hour before its cart came. If it's listed twice, that's the later cart. An earlier
+   scan, or a number that's found anywhere else in a barcode, is a tentative match. Patterns also read
+   the numbers of unlisted parcels.
 3. **It pairs the leftovers,** always tentatively. The scan has to be within the window, and not for
    another tenant. It has to name the same tenant, or be next to the parcel's neighbor on the manifest.
    The tenant counts most, then position, and then the shortest wait.
@@ -57,7 +58,8 @@ Proved, for the rows that were read, in any run that finishes:
   merging two of them keeps the later cart. Each parcel gets exactly one outcome, and keeps its cart.
   A box counts no fewer boxes in its shipment than any row with that master does.
 - **Received.** A parcel is received only if one of its own scans is its number, bare or between the
-  routing characters of a learned pattern of its carrier.
+  routing characters of a learned pattern of its carrier, and that scan was made no earlier than an
+  hour before its cart came.
 - **Patterns.** Each rests on at least three different listed parcels of its carrier, none with a
   master's number, and each of their numbers was really scanned in that pattern: for its own tenant
   or, where either has none, within the window. That it was the longest listed number in its barcode

@@ -137,32 +137,41 @@ fn Item.may_own(self, scans: [ModelScan]) -> Bool {
 
 fn Item.expects(self, scan: ModelScan) -> Bool {
   if @tenant is not :unnamed and scan.tenant is not :unnamed { return scan.tenant == @tenant }
-  0 <= scan.minute - 60 * max(@arrived, @relisting?.arrived else @arrived) <= 120
+  0 <= @minutes_until(scan) <= 120
 }
 
-type Verdict = received | unsupported_pattern | master_label | no_match
+fn Item.minutes_until(self, scan: ModelScan) -> Int {
+  scan.minute - 60 * max(@arrived, @relisting?.arrived else @arrived)
+}
+
+type Verdict = received | unsupported_pattern | master_label | scanned_too_early | no_match
 
 // A barcode's routing may be the other carrier's, if it's on an unlisted parcel with this number.
 fn Model.verdict(self, item: Item, number: Text) -> Verdict {
   carriers = @carriers_of(number)
-  var is_certain = carriers.size == 1 and @scans_by_barcode.has(number), is_likely = false
+  var certain = List<ModelScan>(), likely = List<ModelScan>()
+  if carriers.size == 1 and @scans_by_barcode.get(number) is some(scans) { certain += scans }
   for wrapper in Carrier.all {
     scans = @scans_by_barcode.get("{wrapper.routing}{number}") else continue
-    if carriers.size == 1 and item.may_own(scans) { is_likely = true }
+    if carriers.size == 1 and item.may_own(scans) { likely += scans }
     if carriers.filter(carrier => @knows(carrier, wrapper.routing)) == [item.carrier] {
-      is_certain = true
+      certain += scans
     }
   }
 
-  if not is_certain and not is_likely { return :no_match }
+  if certain.is_empty() and likely.is_empty() { return :no_match }
+  certain.retain(scan => item.minutes_until(scan) >= -60)
+  likely.retain(scan => item.minutes_until(scan) >= -60)
+  if certain.is_empty() and likely.is_empty() { return :scanned_too_early }
   if @masters.has((item.carrier, number)) { return :master_label }
-  if is_certain { :received } else { :unsupported_pattern }
+  if certain.is_empty() { :unsupported_pattern } else { :received }
 }
 
 table verdict_of(outcome: Outcome) -> Verdict {
   :received(_)                                    => :received
   :tentative(_, :unsupported_pattern)             => :unsupported_pattern
   :tentative(_, :master_label)                    => :master_label
+  :tentative(_, :scanned_too_early)               => :scanned_too_early
   :tentative(_, :circumstances(_, _)) or :missing => :no_match
 }
 
@@ -173,7 +182,7 @@ fn finding_for(result: Reconciliation, day: [Item], id: Int) -> Finding {
   finding
 }
 
-test "a parcel is received just when its own label was scanned, bare or wrapped like two others" (
+test "a parcel is received just when its own label was scanned in time, bare or wrapped like two others" (
   day: Day,
 ) {
   (result, model) = (play(day), Model(day))
@@ -196,7 +205,9 @@ test "every scan is accounted for exactly once" (day: Day) {
   for shipment in result.shipments {
     label = shipment.label else continue
     if shipment.boxes.first_where(box => box.parcel.number == shipment.master) is some(lender) {
-      expect lender.outcome == :tentative(label, :master_label)
+      is_early = label.last_scan().time.at < lender.parcel.cart.arrived.at - 1h
+      expect lender.outcome
+        == :tentative(label, if is_early { :scanned_too_early } else { :master_label })
     } else {
       all.push(label)
     }

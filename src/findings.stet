@@ -1,6 +1,10 @@
 // What became of one listed parcel.
 import ./manifests { Parcel }
+import ./scans { Scan }
 import ./trails { Trail }
+
+// The mailroom sometimes scans a cart before it signs for it.
+const max_head_start = 1h
 
 pub type Outcome = received(Trail) | tentative(Trail, Basis) | missing
 
@@ -8,6 +12,7 @@ pub type Outcome = received(Trail) | tentative(Trail, Basis) | missing
 pub type Basis =
   | unsupported_pattern  // Its number is in the barcode, but not in a learned pattern.
   | master_label         // Its number is also the master's, which may have been on any box.
+  | scanned_too_early    // Its number was only scanned before this cart, perhaps off another.
   | circumstances(Evidence, is_tied: Bool)
 
 // Why a scan may be of a parcel, apart from its tracking number.
@@ -40,7 +45,18 @@ pub spec fn Finding.guessed_trail(self) -> Trail? {
 
 // Decides what the scans that hold a parcel's number say about it.
 pub fn by_number(parcel: Parcel, take trail: Trail, is_master: Bool) -> Outcome {
+  if trail.sightings.all(seen => is_too_early(seen.scan, parcel)) {
+    return :tentative(trail, :scanned_too_early)
+  }
+
   if is_master { return :tentative(trail, :master_label) }
-  is_certain = trail.sightings.any(seen => seen.reading == :certain(parcel.number))
+  is_certain = trail.sightings.any(seen => {
+    seen.reading == :certain(parcel.number) and not is_too_early(seen.scan, parcel)
+  })
+
   if is_certain { :received(trail) } else { :tentative(trail, :unsupported_pattern) }
+}
+
+fn is_too_early(scan: Scan, parcel: Parcel) -> Bool {
+  parcel.cart.arrived.at - scan.time.at > max_head_start
 }

@@ -217,8 +217,9 @@ fn look_up(parcel: Parcel, gathered: Map<Subject, Trail>, catalog: Catalog) -> O
   claim Finding { parcel, outcome: result }.trail() == gathered.get(:listed(parcel.number))
   claim result is not :tentative(_, :circumstances(_, _))
   claim if result is :received(trail) {
-    not catalog.is_master(parcel.number)
-      and any seen in trail.sightings { seen.reading == :certain(parcel.number) }
+    not catalog.is_master(parcel.number) and any seen in trail.sightings {
+      seen.reading == :certain(parcel.number) and seen.scan.time.at - parcel.cart.arrived.at >= -1h
+    }
   }
 
   trail = gathered.get(:listed(parcel.number)) else return :missing

@@ -259,6 +259,7 @@ fn explain(basis: Basis) -> Text {
   match basis {
     :unsupported_pattern => "its number is in the barcode, but not in a learned pattern"
     :master_label => "its number is also the master's, which may have been on another box"
+    :scanned_too_early => "it was only scanned before this cart came"
     :circumstances(evidence, is_tied) => {
       warning = if is_tied { "; another pairing fits as well" } else { "" }
       "not matched by number; {clues(evidence).join(", ")}{warning}"

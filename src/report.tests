@@ -77,7 +77,9 @@ test "a neighbor doesn't come off a cart before that cart came" {
   carts = cart("1", "09:00", ["A"]) + cart("2", "2027-01-06 09:00", ["A", "B"])
   expect report_on(carts, ["09:10,A,,North dock", "2027-01-06 09:10,A,,South dock"])
     .contains("Listed near A, which came off it 2027-01-06 09:10 at South dock.\n")
-  expect report_on(carts, ["09:10,A,,North dock"]).contains(
+  expect report_on(carts, ["09:10,A,,North dock"])
+    .contains("Nothing on that cart was confirmed as received.\n")
+  expect report_on(carts, ["09:10,A,,North dock", "2027-01-06 08:10,A,,South dock"]).contains(
     "Listed near A, which was only scanned outside the window, first 2027-01-04 09:10 at North dock.\n"
   )
 }
