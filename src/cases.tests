@@ -80,3 +80,57 @@ test "only a scan from an hour before the cart, or later, makes a parcel receive
     """
   expect_report([manifest], log, report, 1, "--all")
 }
+
+test "three rows under a shipment's one number are three boxes" with scenarios {
+  manifest = """
+    DHL,A,2027-01-04 09:00,4815162342,Halden LLP,,
+    DHL,A,2027-01-04 09:00,4815162342,Halden LLP,4815162342,
+    DHL,A,2027-01-04 09:00,4815162342,Halden LLP,,
+    """
+  log = """
+    2027-01-04 09:30,4815162342,Halden LLP,Dock
+    """
+  report = """
+    1 parcel signed for: 0 received, 1 tentative, 0 missing.
+
+    INCOMPLETE SHIPMENTS (1)
+      DHL 4815162342 for Halden LLP: 0 of 3 boxes received
+        4815162342: tentative, listed on cart A (DHL, 2027-01-04 09:00).
+        2 more boxes: not listed on any manifest.
+        Master label, which confirms no box, last scanned 2027-01-04 09:30 at Dock.
+
+    TENTATIVE MATCHES (1)
+      DHL 4815162342 for Halden LLP
+        Listed on cart A (DHL, 2027-01-04 09:00).
+        Paired with barcode 4815162342.
+        Scanned 2027-01-04 09:30 at Dock.
+        Tentative: its number is also the master's, which may have been on another box.
+
+    """
+  expect_report([manifest], log, report, 1)
+}
+
+test "rows in two files, on two carts or under another master are repeats" with scenarios {
+  manifest = """
+    UPS,A,2027-01-04 09:00,1Z999AA10123456784,Ann Lee,,
+    UPS,A,2027-01-04 09:00,1Z48X2E30391000011,Halden LLP,1Z48X2E30391000002,2
+    UPS,A,2027-01-04 09:00,1Z48X2E30391000011,Halden LLP,1Z48X2E30391000002,2
+    UPS,A,2027-01-04 09:00,1Z48X2E30391000020,Halden LLP,1Z48X2E30391000002,2
+    UPS,A,2027-01-04 09:00,1Z999AA10123456793,Bo Diaz,,
+    UPS,A,2027-01-04 14:00,1Z999AA10123456793,Bo Diaz,,
+    """
+  second_manifest = """
+    UPS,A,2027-01-04 09:00,1Z999AA10123456784,Ann Lee,,
+    """
+  log = """
+    2027-01-04 09:30,1Z999AA10123456784,Ann Lee,Dock
+    2027-01-04 09:31,1Z48X2E30391000011,Halden LLP,Dock
+    2027-01-04 09:32,1Z48X2E30391000020,Halden LLP,Dock
+    2027-01-04 14:20,1Z999AA10123456793,Bo Diaz,Dock
+    """
+  report = """
+    4 parcels signed for: 4 received, 0 tentative, 0 missing.
+
+    """
+  expect_report([manifest, second_manifest], log, report, 0)
+}
