@@ -1,4 +1,6 @@
 import ./reconcile
+import ./report
+import ./samples { scanned }
 import ./sheet { InvalidRow }
 
 fn parcels_of(rows: [Str]) -> List<Parcel> {
@@ -104,4 +106,71 @@ test "a box has the last master named for it, and a shipment the largest count t
 test "a rounded number is refused with a decimal comma, or with no plus sign" {
   row = "UPS,1,2027-01-04 09:00,{each("\"9,40011E+21\"", "9.40011E21")},,,"
   expect parcels_of([row, row, row]) fails InvalidRow { line: 2, .. }
+}
+
+// Each cart differs from the first in just one way.
+table Trip   | cells: Str {
+  first      | "UPS,A,2027-01-04 09:00"
+  other_name | "UPS,B,2027-01-04 09:00"
+  later      | "UPS,A,2027-01-04 10:00"
+  other_firm | "DHL,A,2027-01-04 09:00"
+}
+
+// With master and tracking drawn from the same letters, a row may be its own master.
+data FileRow {
+  trip: Trip,
+  tracking: Letter,
+  master: Letter?,
+  boxes: SmallCount?,
+  is_respelled: Bool,
+}
+
+type FileRows = List<FileRow> where it.size <= 12
+type Files = List<FileRows> where it.size <= 3
+
+// How many boxes the rows like this one stand for, apart from what their `boxes` say.
+fn FileRow.boxes_in(self, file: [FileRow]) -> Int {
+  equal = file.filter(row => row.trip == @trip and row.tracking == @tracking)
+  if equal.all(row => (row.master else @tracking) == @tracking) { equal.size } else { 1 }
+}
+
+fn FileRow.line(self, least_boxes: Int) -> Text {
+  boxes = if @boxes is none and least_boxes == 1 { "" } else { "{max(@boxes else 1, least_boxes)}" }
+  line = "{@trip.cells},{@tracking.name},,{@master.map(letter => letter.name) else ""},{boxes}\n"
+  if @is_respelled { line.upper_ascii().replace(":00,", ":00:00,") } else { line }
+}
+
+fn reconcile_files(files: [Text], rows: [Str]) -> reconcile.Reconciliation {
+  var listing = Listing()
+  for file in files {
+    listing.add_manifest("carrier,cart,arrived,tracking,tenant,master,boxes\n{file}")
+  }
+
+  reconcile.reconcile(listing.parcels(), scanned(rows))
+}
+
+test "equal rows are reported as if `boxes` gave their count, and no other rows add up" (
+  files: Files,
+) {
+  as_sent = files.map(file => file.map(row => row.line(1)).join(""))
+
+  // With each row in a file of its own, only `boxes` can give a count.
+  counted = files.flat_map(file => file.map(row => row.line(row.boxes_in(file))))
+  log = ["11:00,a", "11:01,b"][..each(0..=2)]
+  expect report.render(reconcile_files(as_sent, log), true)
+    == report.render(reconcile_files(counted, log), true)
+}
+
+test "no scan clears several boxes under one number, whatever else their manifest lists" (
+  before: FileRows,
+  between: FileRows,
+  boxes: SmallCount,
+) {
+  box = "UPS,A,2027-01-04 09:00,N,,,\n"
+  others = [before, between].map(rows => rows.map(row => row.line(1)).join(""))
+  file = others[0] + box + others[1] + box.repeat(boxes)
+  result = reconcile_files([file], ["09:30,N", "09:31,N"][..each(1, 2)])
+  own = result.shipments.filter(shipment => shipment.master.code == "N")
+  expect own.map(shipment => (shipment.status(), shipment.box_count()))
+    == [(:incomplete, boxes + 1)]
 }
