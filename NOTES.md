@@ -16,9 +16,6 @@
 - **What if a box is listed twice, under different masters?** The later cart's row is taken as the
   carrier's correction, so the box leaves the earlier shipment. That keeps its count, so it's
   incomplete until another box is listed for it.
-- **Are equal rows on one cart several boxes?** No, they're one parcel. So if a carrier puts the master
-  number in every box's `tracking`, and gives no `boxes`, one scan of it leaves nothing to report. They
-  could be counted as boxes, or refused.
 - **Is a pattern a place in the barcode, or particular routing characters?** A place. So one clear match
   with other routing turns those characters to `?`, and is received with the rest. If none stays fixed,
   the pattern stops reading unlisted numbers. Each routing could be made to need its own three parcels.
@@ -38,7 +35,8 @@
 3. A barcode pattern is used only after at least three different parcels support it.
 4. Scanning a parcel again never makes it count twice, and one scan never stands for two parcels.
    The open questions name the repeats that can't be told from a second parcel.
-5. A master label never proves that a shipment's boxes arrived.
+5. A master label never proves that a shipment's boxes arrived. One scan never clears several boxes
+   that a manifest lists on one cart under their shipment's number.
 6. A guess never gives one tenant's scan to another tenant's parcel, or uses a scan from before the
    cart came.
 7. No scan is dropped: it belongs to a listed parcel or shipment, or is reported as unlisted.

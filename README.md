@@ -32,6 +32,10 @@ Both kinds of file are CSV in UTF-8, with a header. Other columns are ignored.
 | master | Optional: the master number of a multi-box shipment |
 | boxes | Optional: how many boxes the shipment has. With no master, this row's number is the master |
 
+Rows of one file with the same carrier, cart, arrival time and tracking number are that many boxes, as
+if `boxes` said so, unless it says more or one of them names another master. So a row that's doubled by
+mistake raises an alarm. Rows in different files or on different carts are repeats, and don't add up.
+
 | Scan column | |
 |-|-|
 | scanned, barcode | When the scan was made, and what it read. The barcode may be blank |
@@ -56,7 +60,8 @@ Write times as `2027-01-04 09:30` or `2027-01-04T09:30:15-05:00`. Either all hav
 Proved, for the rows that were read, in any run that finishes:
 - **Parcels.** No manifest row is lost. Rows with the same carrier and number make one parcel, and
   merging two of them keeps the later cart. Each parcel gets exactly one outcome, and keeps its cart.
-  A box counts no fewer boxes in its shipment than any row with that master does.
+  A box counts no fewer boxes in its shipment than the `boxes` of any row with that master. Counting
+  equal rows as boxes is only tested.
 - **Received.** A parcel is received only if one of its own scans is its number, bare or between the
   routing characters of a learned pattern of its carrier, and that scan was made no earlier than an
   hour before its cart came.

@@ -14,6 +14,7 @@ pub data Master {
   written: Text,
   boxes: BoxCount?,
   named_at: Moment,  // The arrival time in the row that names it.
+  row: Int,          // That row's position, as in a Parcel.
 }
 
 pub type BoxCount = Int where it >= 1
@@ -39,6 +40,9 @@ pub type Listing {
 }
   claim every number, parcel in @rows { parcel.number == number }
 
+// The rows of one manifest that have the same number and cart.
+data EqualRows { first_row: Int, count: Int = 0, names_another_master: Bool = false }
+
 pub fn Listing.new() -> Listing { Listing { rows: Map() } }
 
 pub fn Listing.add_manifest(edit self, text: Str) {
@@ -59,11 +63,19 @@ pub fn Listing.add_manifest(edit self, text: Str) {
   }
 
   var rows = Sheet(text, ["carrier", "cart", "arrived", "tracking"], ["tenant", "master", "boxes"])
+  var equal_rows = Map<(Number, Moment, Text), EqualRows>()
   while rows.next() {
     @rows_read += 1
     var parcel = parse_parcel(rows, @rows_read)
     if parcel.master is some(master) and master.boxes is some(count) {
-      @box_counts[master.number] = max(count, @box_counts.get(master.number) else count)
+      @raise_box_count(master.number, count)
+    }
+
+    key = (parcel.number, parcel.cart.arrived.at, parcel.cart.name.key)
+    edit equal = equal_rows.get_or_insert(key, EqualRows { first_row: parcel.row })
+    equal.count += 1
+    if parcel.master is some(master) and master.number != parcel.number {
+      equal.names_another_master = true
     }
 
     if @rows.get(parcel.number) is some(listed) {
@@ -77,6 +89,30 @@ pub fn Listing.add_manifest(edit self, text: Str) {
 
     @rows[parcel.number] = parcel
   }
+
+  for (number, arrived, _), equal in equal_rows { @count_as_boxes(number, arrived, equal) }
+}
+
+// Some carriers list every box under the shipment's one number, and give no count. This does what
+// the first of those rows would have done if it had given one.
+fn Listing.count_as_boxes(edit self, number: Number, named_at: Moment, equal: EqualRows) {
+  if equal.count < 2 or equal.names_another_master { return }
+
+  @raise_box_count(number, equal.count)
+  edit parcel = @rows[number]
+  own = Master {
+    number,
+    written: parcel.written,
+    boxes: equal.count,
+    named_at,
+    row: equal.first_row,
+  }
+
+  parcel.master = later_master(parcel.master, own)
+}
+
+fn Listing.raise_box_count(edit self, master: Number, count: BoxCount) {
+  @box_counts[master] = max(count, @box_counts.get(master) else count)
 }
 
 spec fn Listing.has_at_least(self, master: Number, count: Int) -> Bool {
@@ -122,10 +158,11 @@ spec fn keeps_shipment(row: Parcel, merged: Parcel) -> Bool {
   merged.master is some(kept) and kept.named_at >= listed.named_at
 }
 
+// A tie goes to the earlier row.
 fn later_master(a: Master?, b: Master?) -> Master? {
   first = a else return b
   second = b else return a
-  if first.named_at < second.named_at { second } else { first }
+  if (first.named_at, -first.row) < (second.named_at, -second.row) { second } else { first }
 }
 
 fn parse_parcel(row: Sheet, position: Int) -> Parcel {
@@ -144,7 +181,7 @@ fn parse_parcel(row: Sheet, position: Int) -> Parcel {
     written: row.text("tracking"),
     tenant,
     cart,
-    master: parse_master(row, number, cart.arrived.at),
+    master: parse_master(row, number, cart.arrived.at, position),
     row: position,
   }
 }
@@ -155,16 +192,22 @@ fn required_name(row: Sheet, column: Str) -> Name {
   name
 }
 
-fn parse_master(row: Sheet, own: Number, named_at: Moment) -> Master? {
+fn parse_master(row: Sheet, own: Number, named_at: Moment, position: Int) -> Master? {
   boxes = parse_box_count(row)
   code = row.code("master")
   if not code.is_empty() and code != own.code {
-    return Master { number: Number { ..own, code }, written: row.text("master"), boxes, named_at }
+    return Master {
+      number: Number { ..own, code },
+      written: row.text("master"),
+      boxes,
+      named_at,
+      row: position,
+    }
   }
 
   // Some carriers make every single parcel its own master, which doesn't make it a shipment.
   if boxes is none or boxes == 1 { return none }
-  Master { number: own, written: row.text("tracking"), boxes, named_at }
+  Master { number: own, written: row.text("tracking"), boxes, named_at, row: position }
 }
 
 fn parse_box_count(row: Sheet) -> BoxCount? {

@@ -86,19 +86,31 @@ fn BoxRow.line(self) -> Text {
   "UPS,1,2027-01-04 {@hour}:00,{@tracking.name},,{@master() else ""},{boxes}"
 }
 
+// Equal rows that name no master are the boxes of a shipment with their own number.
+fn BoxRow.master_in(self, rows: [BoxRow]) -> Text? {
+  equal = rows.filter(row => row.tracking == @tracking and row.hour == @hour)
+  if equal.size > 1 and equal.all(row => row.shipped is none) { @tracking.name } else { @master() }
+}
+
+fn BoxRow.boxes_in(self, rows: [BoxRow]) -> Int {
+  shipped = @shipped else return rows.count(row => row == self)
+  shipped.boxes else 1
+}
+
 test "a box has the last master named for it, and a shipment the largest count that any row gives it" (
   rows: List<BoxRow>,
 ) {
   lines = rows.map(row => row.line())
   parcels = parcels_of(lines.map(line => line[..]))
   for parcel in parcels {
-    named = rows.filter(row => row.tracking.name == parcel.written and row.shipped is not none)
-    expect parcel.master?.written == named.min_by(row => -row.hour)?.master()
+    named =
+      rows.filter(row => row.tracking.name == parcel.written and row.master_in(rows) is not none)
+    expect parcel.master?.written == named.min_by(row => -row.hour)?.master_in(rows)
   }
 
   for shipment in reconcile.reconcile(parcels, []).shipments {
-    named = rows.filter(row => row.master() == shipment.master.code)
-    declared = named.filter_map(row => row.shipped?.boxes).max() else 1
+    named = rows.filter(row => row.master_in(rows)?.upper_ascii() == shipment.master.code)
+    declared = named.map(row => row.boxes_in(rows)).max() else 1
     expect shipment.box_count() == max(shipment.boxes.size, declared)
   }
 }
@@ -173,4 +185,10 @@ test "no scan clears several boxes under one number, whatever else their manifes
   own = result.shipments.filter(shipment => shipment.master.code == "N")
   expect own.map(shipment => (shipment.status(), shipment.box_count()))
     == [(:incomplete, boxes + 1)]
+}
+
+test "equal rows keep their place among masters that are named at the same time" {
+  (box, moved) = ("UPS,A,2027-01-04 09:00,N,,,", "UPS,B,2027-01-04 09:00,N,,M,")
+  expect parcels_of([box, moved, box])[0].master?.written == "N"
+  expect parcels_of([moved, box, box])[0].master?.written == "M"
 }
