@@ -18,6 +18,9 @@ pub fn to_code(written: Str) -> Code {
   kept.percent_encode()
 }
 
+// A letter outside ASCII is one character, though it takes several bytes of a code.
+pub fn character_count(code: Code) -> Int { (code.percent_decode() else code).char_count() }
+
 // The name of a tenant or a carrier. Two spellings are the same name if their keys are equal.
 pub data Name { written: Text, key: Text }
 

@@ -6,6 +6,10 @@ test "a code ignores case, grouping and a scanner's separators" {
 
 test "a code is always ASCII" (written: Text) { expect to_code(written).bytes.is_ascii() }
 
+test "a code has as many characters as were kept" {
+  expect character_count(to_code(each("48 29-13", "é8291Ж"))) == 6
+}
+
 test "names agree whatever their case, accents and punctuation" {
   expect Name("José O'Neil").agrees_with(Name("JOSE ONEIL"))
   expect Name("#12-B").agrees_with(Name("12b"))

@@ -84,3 +84,72 @@ test "a barcode in no pattern is unlisted just when the number in it is only oth
     play(cart("1", "09:00", rows.map(row => row[..])), ["09:30,99912345699,{tenant.written}"])
   expect result.unlisted.size == Int(is_strangers)
 }
+
+// A parcel that's listed in January or in June, and scans around the edges of those windows.
+table Month | arrived: Str {
+  january   | "2027-01-04 09:00"
+  june      | "2027-06-01 09:00"
+}
+
+table When     | written: Str          | window: Month? {
+  just_before  | "2027-01-04 08:59:59" | none
+  on_arrival   | "2027-01-04 09:00:00" | :january
+  at_the_end   | "2027-01-05 09:00:00" | :january
+  just_after   | "2027-01-05 09:00:01" | none
+  in_june      | "2027-06-01 09:30"    | :june
+  months_later | "2027-12-01 09:30"    | none
+}
+
+table Listed | number: Str  | is_short: Bool {
+  six        | "123456"     | true
+  nine       | "123456789"  | true
+  accented   | "É23456789"  | true
+  ten        | "1234567890" | false
+}
+
+data Owner { tenant: Tenant, month: Month }
+data Capture { when: When, tenant: Tenant }
+type Owners = List<Owner> where it.size <= 2
+type Captures = List<Capture> where 1 <= it.size <= 3
+
+test "a short number in no pattern takes a barcode just when a scan has its tenant or its window" (
+  kind: Listed,
+  parcel: Owner?,
+  boxes: Owners,
+  captures: Captures,
+  is_also_scanned_bare: Bool,
+) {
+  // The number may be a parcel's, a master's or both.
+  var carts = "", owners = copy boxes
+  for at, box in boxes {
+    carts += cart("1", box.month.arrived, ["BOX{at},{box.tenant.written},{kind.number}"])
+  }
+
+  if parcel is some(own) {
+    carts += cart("1", own.month.arrived, ["{kind.number},{own.tenant.written}"])
+    owners.push(own)
+  }
+
+  barcode = "0{kind.number}0"
+  var rows = captures.map(one => "{one.when.written},{barcode},{one.tenant.written}")
+  if is_also_scanned_bare { rows.push("09:30,{kind.number}") }
+  unlisted = play(carts, rows).unlisted.filter(left => left.trail.first_scan().written == barcode)
+
+  named = captures.map(one => one.tenant).filter(tenant => tenant is not :unnamed)
+  tenants: List<Tenant> = if parcel is some(own) {
+    [own.tenant]
+  } else {
+    boxes.map(box => box.tenant)
+  }
+
+  may_be_theirs = tenants.any(tenant => tenant is :unnamed or named.is_empty() or named.has(tenant))
+  is_expected = owners.any(owner => {
+    named.has(owner.tenant) or captures.any(one => one.when.window == owner.month)
+  })
+
+  is_taken = may_be_theirs and (is_expected or not kind.is_short)
+  expect unlisted.sum(left => left.trail.sightings.size) == if is_taken { 0 } else { captures.size }
+  if not owners.is_empty() {
+    expect unlisted.all(left => left.trail.sightings[0].reading is :doubtful([_]))
+  }
+}

@@ -2,6 +2,7 @@
 part proofs/reconcile
 
 import ./barcodes { Catalog }
+import ./cells { character_count }
 import ./findings { Finding, Outcome }
 import ./leftovers
 import ./manifests { Cart, Number, Parcel }
@@ -81,6 +82,19 @@ pub fn reconcile(
   claim every finding in result.findings {
     if finding.trail() is some(trail) and finding.guessed_trail() is none {
       trail.has_every_repeat(in_time_order(all_scans))
+    }
+  }
+
+  // No parcel or shipment takes a barcode on nothing but a short number that's somewhere in it.
+  claim every finding in result.findings {
+    if finding.trail() is some(trail) and finding.guessed_trail() is none {
+      is_beyond_chance(trail, finding.parcel.number, parcels, in_time_order(all_scans), result.patterns, window)
+    }
+  }
+
+  claim every shipment in result.shipments {
+    if shipment.label is some(trail) {
+      is_beyond_chance(trail, shipment.master, parcels, in_time_order(all_scans), result.patterns, window)
     }
   }
 
@@ -211,6 +225,27 @@ spec fn points_to(scan: Scan, parcel: Parcel, window: Duration) -> Bool {
   }
 
   0s <= scan.time.at - parcel.cart.arrived.at <= window
+}
+
+// Unless the number is long, each barcode is its label, or else was scanned at some point for the
+// tenant or within the window of a parcel that has this number or master.
+spec fn is_beyond_chance(
+  trail: Trail,
+  number: Number,
+  parcels: [Parcel],
+  log: [Scan],
+  learned: [Pattern],
+  window: Duration,
+) -> Bool {
+  character_count(number.code) >= 10 or every seen in trail.sightings {
+    barcodes.is_label_of(seen.scan.barcode, number, learned) or any scan in log {
+      scan.barcode == seen.scan.barcode and any parcel in parcels {
+        (parcel.number == number or parcel.master?.number == number)
+          and ((parcel.tenant.key != "" and scan.tenant.key == parcel.tenant.key)
+            or 0s <= scan.time.at - parcel.cart.arrived.at <= window)
+      }
+    }
+  }
 }
 
 fn look_up(parcel: Parcel, gathered: Map<Subject, Trail>, catalog: Catalog) -> Outcome {
