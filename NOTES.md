@@ -23,9 +23,6 @@
   among such matches is put on the cart of the nearest received parcel, which may be hours older.
 - **Are two scans with no barcode the same parcel?** No, since nothing says so. So rescanning an
   unreadable label counts it again. They could be one parcel for each tenant and window, like a ZIP label.
-- **Is a short number a match in any barcode, at any time?** In one that no pattern fits, yes, unless it
-  was scanned for another tenant. So with no tenants, a wrong label can pass for a repeat of a parcel
-  from months before, and go unreported. Keeping to the window would call late-scanned parcels missing.
 - **What do the real files look like?** The spec gives no format, so README.md defines one.
 
 ## Rules that must always hold
@@ -45,10 +42,13 @@
 - Numbers and barcodes are compared by their letters and digits alone, in any case.
 - Names ignore case, accents, spaces and punctuation. "A. Lee" and "Ann Lee" are different tenants.
 - A number of under six characters only matches a whole barcode.
-- A scan of a parcel's number counts however late it was made. One that's too early stays with the
-  parcel and can teach a pattern. If they're all too early, that's the only reason that the report gives.
+- A scan that matches a parcel's number counts however late it was made. One that's too early stays
+  with it and can teach a pattern. If they're all too early, that's the only reason that the report gives.
 - A number in no learned pattern isn't matched if that barcode was only scanned for other tenants.
-  It's never paired with another parcel either. A master's tenants are those of its boxes.
+  It's never paired with another parcel either. A master's tenants are those of its boxes, unless a
+  parcel has the master's number, when just that parcel's counts.
+- A short number that lacks both its tenant and its window is treated in the same way. For that, a
+  master goes by any of its boxes. The window opens when the cart comes, and not an hour before.
 - A barcode with several listed numbers, where no pattern decides, is a leftover for just those parcels.
   So is a bare number that two carriers list. It counts as one parcel for each tenant it's scanned for.
 - A master label supports no pattern, and a box's own number outranks it in the same barcode. If

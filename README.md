@@ -52,6 +52,10 @@ Write times as `2027-01-04 09:30` or `2027-01-04T09:30:15-05:00`. Either all hav
    no earlier than an hour before its cart came. If it's listed twice, that's the later cart. An earlier
    scan, or a number that's found anywhere else in a barcode, is a tentative match. Patterns also read
    the numbers of unlisted parcels.
+
+   A number of under ten characters can be in a barcode by chance. So outside a pattern, some scan of
+   that longer barcode has to name the parcel's tenant or be within its window, or else the barcode is
+   unlisted. If such a parcel is only scanned late, and with no tenant, it's called missing.
 3. **It pairs the leftovers,** always tentatively. The scan has to be within the window, and not for
    another tenant. It has to name the same tenant, or be next to the parcel's neighbor on the manifest.
    The tenant counts most, then position, and then the shortest wait.
@@ -65,6 +69,9 @@ Proved, for the rows that were read, in any run that finishes:
 - **Received.** A parcel is received only if one of its own scans is its number, bare or between the
   routing characters of a learned pattern of its carrier, and that scan was made no earlier than an
   hour before its cart came.
+- **Short numbers.** A number of under ten characters, inside a longer barcode and in no pattern, only
+  matches if some scan of that barcode names the parcel's tenant or is within its window. For a master,
+  that may be any parcel that names it or has its number.
 - **Patterns.** Each rests on at least three different listed parcels of its carrier, none with a
   master's number, and each of their numbers was really scanned in that pattern: for its own tenant
   or, where either has none, within the window. That it was the longest listed number in its barcode

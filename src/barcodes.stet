@@ -1,5 +1,5 @@
 // Decides which tracking number each scanned barcode holds, and how sure that is.
-import ./cells { Code, Name }
+import ./cells { Code, Name, character_count }
 import ./manifests { Number, Parcel }
 import ./patterns { Layout, Occurrence, Pattern }
 import ./scans { Scan }
@@ -13,7 +13,7 @@ const max_chance_length = 9
 pub type Reading =
   | certain(Number)         // A listed number, by itself or in a learned pattern.
   | likely(Number)          // The only listed number in the barcode, but in no learned pattern.
-  | doubtful(List<Number>)  // Several listed numbers, or a likely one that's another tenant's.
+  | doubtful(List<Number>)  // Several listed numbers, or one that may be there by chance.
   | unlisted(List<Number>)  // What each pattern that fits reads in it, which no manifest has.
   | unknown
 
@@ -24,7 +24,7 @@ pub data Sighting { scan: Scan, position: Int, reading: Reading }
 pub type Catalog {
   carriers: Map<Code, List<Text>> = Map(),
   lengths: List<Size> = [],
-  masters: Map<Number, List<Name>> = Map(),  // With their boxes' tenants.
+  masters: Map<Number, Set<Delivery>> = Map(),  // With their boxes' deliveries.
   pub readonly deliveries: Map<Number, Delivery> = Map(),
 }
 
@@ -33,7 +33,10 @@ pub data Delivery { tenant: Name, arrived: Moment }
 
 // Whether there's a reason to expect this scan, whatever its barcode holds.
 pub fn Delivery.explains(self, scan: Scan, window: Duration) -> Bool {
-  if scan.tenant.conflicts_with(@tenant) { return false }
+  not scan.tenant.conflicts_with(@tenant) and @has_tenant_or_time_of(scan, window)
+}
+
+fn Delivery.has_tenant_or_time_of(self, scan: Scan, window: Duration) -> Bool {
   scan.tenant.agrees_with(@tenant) or 0s <= scan.time.at - @arrived <= window
 }
 
@@ -46,29 +49,37 @@ pub fn Catalog.new(parcels: [Parcel]) -> Catalog {
     if result.lists(number) { is_listed(number, parcels) }
   }
 
-  claim every number, delivery in result.deliveries {
-    any parcel in parcels {
-      parcel.number == number
-        and parcel.tenant == delivery.tenant
-        and parcel.cart.arrived.at == delivery.arrived
-    }
-  }
+  claim result.is_drawn_from(parcels)
 
   var catalog = Catalog {}
   for parcel in parcels {
+    delivery = Delivery { tenant: parcel.tenant, arrived: parcel.cart.arrived.at }
     if parcel.master is some(master) {
       catalog.add(master.number)
-      catalog.masters.get_or_insert(master.number, []).push_unique(parcel.tenant)
+      catalog.masters.get_or_insert(master.number, Set()).add(delivery)
     }
 
     catalog.add(parcel.number)
-    catalog.deliveries[parcel.number] = Delivery {
-      tenant: parcel.tenant,
-      arrived: parcel.cart.arrived.at,
-    }
+    catalog.deliveries[parcel.number] = delivery
   }
 
   catalog
+}
+
+// Each delivery is that of a listed parcel with this number, or with this master.
+pub spec fn Catalog.is_drawn_from(self, parcels: [Parcel]) -> Bool {
+  (every number, own in @deliveries {
+    any parcel in parcels { parcel.number == number and own.is_of(parcel) }
+  })
+    and every number, boxes in @masters {
+      every box in boxes {
+        any parcel in parcels { parcel.master?.number == number and box.is_of(parcel) }
+      }
+    }
+}
+
+spec fn Delivery.is_of(self, parcel: Parcel) -> Bool {
+  parcel.tenant == @tenant and parcel.cart.arrived.at == @arrived
 }
 
 // The number is a parcel's own, or its master's.
@@ -104,22 +115,26 @@ pub fn Catalog.clear_matches(self, log: [Scan], window: Duration) -> List<Occurr
       }
   }
 
-  named = tenants_by_barcode(log)
+  by_barcode = scans_by_barcode(log)
   log.filter_map(scan => {
     [only] = longest(@most_specific(@occurrences(scan.barcode))) else return none
     if only.number.code == scan.barcode or @is_master(only.number) { return none }
-    if @is_for_someone_else(only.number, named[scan.barcode]) { return none }
+    if @is_for_someone_else(only.number, by_barcode[scan.barcode]) { return none }
     if @deliveries[only.number].explains(scan, window) { only } else { none }
   })
 }
 
-fn tenants_by_barcode(log: [Scan]) -> Map<Code, List<Name>> {
-  var named = Map<Code, List<Name>>()
-  for scan in log { named.get_or_insert(scan.barcode, []).push(scan.tenant) }
-  named
+fn scans_by_barcode(log: [Scan]) -> Map<Str, List<read Scan>> {
+  claim every barcode, repeats in result {
+    every scan in repeats { scan.barcode == barcode and log.has(scan) }
+  }
+
+  var by_barcode = Map<Str, List<read Scan>>()
+  for scan in log { by_barcode.get_or_insert(scan.barcode, []).push(scan) }
+  by_barcode
 }
 
-pub fn Catalog.read_all(self, log: [Scan], learned: [Pattern]) -> List<Sighting> {
+pub fn Catalog.read_all(self, log: [Scan], learned: [Pattern], window: Duration) -> List<Sighting> {
   claim every seen in result { log.has(seen.scan) }
   claim result.size == log.size and are_read_alike(result)
   claim every at, seen in result { seen.position == at and seen.scan == log[at] }
@@ -131,16 +146,33 @@ pub fn Catalog.read_all(self, log: [Scan], learned: [Pattern]) -> List<Sighting>
     if seen.reading is :certain(number) { is_label_of(seen.scan.barcode, number, learned) }
   }
 
-  named = tenants_by_barcode(log)
+  claim every seen in result {
+    if seen.reading is :likely(number) {
+      @is_long_or_expected(number, seen.scan.barcode, log, window)
+    }
+  }
+
+  by_barcode = scans_by_barcode(log)
   unlisted = @unlisted_labels(log, learned)
   List.filled_by(log.size, position => {
     scan = log[position]
     Sighting {
       scan,
       position,
-      reading: @read(scan.barcode, named[scan.barcode], learned, unlisted),
+      reading: @read(scan.barcode, by_barcode[scan.barcode], learned, unlisted, window),
     }
   })
+}
+
+pub spec fn Catalog.is_long_or_expected(
+  self,
+  number: Number,
+  barcode: Str,
+  log: [Scan],
+  window: Duration,
+) -> Bool {
+  character_count(number.code) >= 10
+    or any scan in log { scan.barcode == barcode and @expects(number, scan, window) }
 }
 
 pub spec fn are_read_alike(sightings: [Sighting]) -> Bool {
@@ -149,16 +181,20 @@ pub spec fn are_read_alike(sightings: [Sighting]) -> Bool {
   }
 }
 
-// `named` has the tenant from each scan of this barcode, so that they're all read the same way.
+// `repeats` has every scan of this barcode, so that they're all read the same way.
 fn Catalog.read(
   self,
   barcode: Str,
-  named: [Name],
+  repeats: [read Scan],
   learned: [Pattern],
   unlisted: Map<Code, List<Number>>,
+  window: Duration,
 ) -> Reading {
   claim if result is :certain(number) { is_label_of(barcode, number, learned) }
   claim if result is :certain(number) | :likely(number) { @lists(number) }
+  claim if result is :likely(number) {
+    character_count(number.code) >= 10 or any scan in repeats { @expects(number, scan, window) }
+  }
 
   found = @occurrences(barcode)
   trusted = numbers_in(@most_specific(found.filter(hit => proves(barcode, hit.number, learned))))
@@ -172,7 +208,7 @@ fn Catalog.read(
   numbers = numbers_in(@most_specific(found))
   match numbers {
     [] => :unknown
-    [number] if not @is_for_someone_else(number, named) => :likely(number)
+    [number] if @is_likely(number, repeats, window) => :likely(number)
     else => :doubtful(numbers)
   }
 }
@@ -189,13 +225,28 @@ fn proves(barcode: Str, number: Number, learned: [Pattern]) -> Bool {
   barcode == number.code or learned.any(pattern => pattern.unwrap(barcode) == number)
 }
 
-fn Catalog.is_for_someone_else(self, number: Number, named: [Name]) -> Bool {
-  if @deliveries.get(number) is some(delivery) { return names_only_others(named, delivery.tenant) }
-  @masters[number].all(tenant => names_only_others(named, tenant))
+// Whether to believe a number that's in a barcode, but in no learned pattern.
+fn Catalog.is_likely(self, number: Number, repeats: [read Scan], window: Duration) -> Bool {
+  if @is_for_someone_else(number, repeats) { return false }
+  character_count(number.code) > max_chance_length
+    or repeats.any(scan => @expects(number, scan, window))
 }
 
-fn names_only_others(named: [Name], tenant: Name) -> Bool {
-  named.any(name => name.conflicts_with(tenant)) and not named.any(name => name.agrees_with(tenant))
+// The scan has the tenant or the time of this number's parcel, or of any box with it as master.
+fn Catalog.expects(self, number: Number, scan: Scan, window: Duration) -> Bool {
+  (@deliveries.get(number) is some(own) and own.has_tenant_or_time_of(scan, window))
+    or (@masters.get(number) is some(boxes)
+      and boxes.any(box => box.has_tenant_or_time_of(scan, window)))
+}
+
+fn Catalog.is_for_someone_else(self, number: Number, repeats: [read Scan]) -> Bool {
+  if @deliveries.get(number) is some(own) { return names_only_others(repeats, own.tenant) }
+  @masters[number].all(box => names_only_others(repeats, box.tenant))
+}
+
+fn names_only_others(repeats: [read Scan], tenant: Name) -> Bool {
+  repeats.any(scan => scan.tenant.conflicts_with(tenant))
+    and not repeats.any(scan => scan.tenant.agrees_with(tenant))
 }
 
 // The barcodes that have a pattern's fixed routing around a number that no carrier lists, and those

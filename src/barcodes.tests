@@ -6,7 +6,7 @@ fn usps(code: Str) -> Number { Number { carrier: "usps", code } }
 fn read_after_learning(more_rows: Str, scan: Str) -> Reading {
   catalog = Catalog(listed(cart("1", "09:00", ["AAAAA1", "BBBBB2", "CCCCC3"]) + more_rows))
   log = scanned(["09:10,420AAAAA17", "09:11,420BBBBB28", "09:12,420CCCCC39", "09:13,{scan}"])
-  catalog.read_all(log, patterns.learn(catalog.clear_matches(log, 24h)))[3].reading
+  catalog.read_all(log, patterns.learn(catalog.clear_matches(log, 24h)), 24h)[3].reading
 }
 
 test "a listed number is certain by itself or in a learned pattern, and otherwise only likely" {
@@ -65,7 +65,7 @@ fn read_last(barcodes: [Str]) -> Reading {
   catalog = Catalog(listed(cart("1", "09:00", numbers)))
   rows = barcodes.map(barcode => "09:10,{barcode}")
   log = scanned(rows.map(row => row[..]))
-  catalog.read_all(log, patterns.learn(catalog.clear_matches(log, 24h)))[log.size - 1].reading
+  catalog.read_all(log, patterns.learn(catalog.clear_matches(log, 24h)), 24h)[log.size - 1].reading
 }
 
 test "an unlisted number is read by each pattern that fits, unless it has no fixed routing" {
@@ -86,7 +86,7 @@ test "in a pattern's label, a listed number is chance only if it's short, and no
     "09:10,420AAAAAAAAAAA1", "09:11,420BBBBBBBBBBB2", "09:12,420CCCCCCCCCCC3",
     "09:13,420921234567890",
   ])
-  reading = catalog.read_all(log, patterns.learn(catalog.clear_matches(log, 24h)))[3].reading
+  reading = catalog.read_all(log, patterns.learn(catalog.clear_matches(log, 24h)), 24h)[3].reading
   expect reading
     == if part.size == 10 { :likely(usps(part)) } else { :unlisted([usps("921234567890")]) }
 }

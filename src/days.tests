@@ -89,7 +89,7 @@ fn play(day: [Item], times_scanned: Int = 1) -> Reconciliation {
 // A plain model of matching by number, from the rules in README.md and NOTES.md.
 data Model {
   parcels: Map<(Carrier, Text), Item> = Map(),
-  masters: Set<(Carrier, Text)> = Set(),
+  masters: Map<(Carrier, Text), List<Item>> = Map(),
   scans_by_barcode: Map<Text, List<ModelScan>> = Map(),
 }
 
@@ -99,7 +99,10 @@ fn Model.new(day: [Item]) -> Model {
   var model = Model {}
   for id, item in day {
     if not item.is_unlisted { model.parcels[(item.carrier, tracking(day, id))] = item }
-    if names_master(day, id) { model.masters.add((item.carrier, master(day, item.carrier))) }
+    if names_master(day, id) {
+      model.masters.get_or_insert((item.carrier, master(day, item.carrier)), []).push(item)
+    }
+
     for capture in item.captures {
       tenant = capture.mistyped_tenant else item.tenant
       scan = ModelScan { tenant, minute: capture.hour * 60 + id }
@@ -144,6 +147,16 @@ fn Item.minutes_until(self, scan: ModelScan) -> Int {
   scan.minute - 60 * max(@arrived, @relisting?.arrived else @arrived)
 }
 
+// Every number here is short, so it needs the tenant or the window of its parcel or one of its
+// boxes.
+fn Model.is_expected(self, item: Item, number: Text, scans: [ModelScan]) -> Bool {
+  owners = [item] + (@masters.get((item.carrier, number)) else [])
+  owners.any(owner => scans.any(scan => {
+    (scan.tenant is not :unnamed and scan.tenant == owner.tenant)
+      or 0 <= owner.minutes_until(scan) <= 120
+  }))
+}
+
 type Verdict = received | unsupported_pattern | master_label | scanned_too_early | no_match
 
 // A barcode's routing may be the other carrier's, if it's on an unlisted parcel with this number.
@@ -153,7 +166,10 @@ fn Model.verdict(self, item: Item, number: Text) -> Verdict {
   if carriers.size == 1 and @scans_by_barcode.get(number) is some(scans) { certain += scans }
   for wrapper in Carrier.all {
     scans = @scans_by_barcode.get("{wrapper.routing}{number}") else continue
-    if carriers.size == 1 and item.may_own(scans) { likely += scans }
+    if carriers.size == 1 and item.may_own(scans) and @is_expected(item, number, scans) {
+      likely += scans
+    }
+
     if carriers.filter(carrier => @knows(carrier, wrapper.routing)) == [item.carrier] {
       certain += scans
     }

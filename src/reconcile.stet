@@ -88,13 +88,27 @@ pub fn reconcile(
   // No parcel or shipment takes a barcode on nothing but a short number that's somewhere in it.
   claim every finding in result.findings {
     if finding.trail() is some(trail) and finding.guessed_trail() is none {
-      is_beyond_chance(trail, finding.parcel.number, parcels, in_time_order(all_scans), result.patterns, window)
+      is_beyond_chance(
+        trail,
+        finding.parcel.number,
+        parcels,
+        in_time_order(all_scans),
+        result.patterns,
+        window,
+      )
     }
   }
 
   claim every shipment in result.shipments {
     if shipment.label is some(trail) {
-      is_beyond_chance(trail, shipment.master, parcels, in_time_order(all_scans), result.patterns, window)
+      is_beyond_chance(
+        trail,
+        shipment.master,
+        parcels,
+        in_time_order(all_scans),
+        result.patterns,
+        window,
+      )
     }
   }
 
@@ -125,6 +139,7 @@ pub fn reconcile(
   catalog = Catalog(parcels)
   learned = patterns.learn(catalog.clear_matches(log, window))
   gathered = gather_trails(log, catalog, learned, window)
+  proof listed_trails_are_beyond_chance(gathered, catalog, parcels, log, learned, window)
   var found = parcels.map(parcel => Finding { parcel, outcome: look_up(parcel, gathered, catalog) })
   proof supporters_were_scanned(learned, parcels, log, all_scans, window)
   proof received_were_scanned(found, learned, log, all_scans)
@@ -184,7 +199,16 @@ fn gather_trails(
     }
   }
 
-  sightings = catalog.read_all(log, learned)
+  claim every subject, trail in result {
+    if subject is :listed(number) {
+      every seen in trail.sightings {
+        barcodes.is_label_of(seen.scan.barcode, number, learned)
+          or catalog.is_long_or_expected(number, seen.scan.barcode, log, window)
+      }
+    }
+  }
+
+  sightings = catalog.read_all(log, learned, window)
   gathered = trails.gather(sightings, window)
   proof trails.repeats_stay_together(gathered, sightings, log)
   gathered

@@ -79,7 +79,7 @@ test "short numbers that turn up in product labels, months away, teach no patter
     "2027-05-01 10:00,741222222903,{tenant}",
     "2027-07-01 10:00,885333333017,{tenant}",
   ]
-  expect outcomes(carts, rows.map(row => row[..])) == if tenant == "" { "TTT" } else { "MMMUUU" }
+  expect outcomes(carts, rows.map(row => row[..])) == "MMMUUU"
 }
 
 test "a third parcel supports a pattern by its tenant, or if there's none, by its time" {
@@ -88,8 +88,8 @@ test "a third parcel supports a pattern by its tenant, or if there's none, by it
     ("09:00", "", "RRR"),
     ("2027-01-05 09:00", "", "RRR"),
     ("2027-01-09 09:00", "Cy", "RRR"),
-    ("08:59:59", "", "TTT"),
-    ("2027-01-05 09:00:01", "", "TTT"),
+    ("08:59:59", "", "TTMU"),
+    ("2027-01-05 09:00:01", "", "TTMU"),
     ("09:12", "Zed", "TTMU"),
   )
   expect outcomes(carts, ["09:10,420AAAAA1", "09:11,420BBBBB2", "{time},420CCCCC3,{tenant}"])

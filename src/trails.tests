@@ -6,7 +6,7 @@ import ./samples { cart, listed, scanned }
 fn groups(rows: [Str]) -> List<List<Int>> {
   catalog = Catalog(listed(cart("1", "09:00", ["AAAAA1", "BBBBB2", "CCCCC3"])))
   log = scanned(rows)
-  sightings = catalog.read_all(log, patterns.learn(catalog.clear_matches(log, 24h)))
+  sightings = catalog.read_all(log, patterns.learn(catalog.clear_matches(log, 24h)), 24h)
   gather(sightings, 24h).map((_, trail) => trail.sightings.map(seen => seen.position))
 }
 

@@ -40,6 +40,31 @@ proof fn received_were_scanned(
   }
 }
 
+proof fn listed_trails_are_beyond_chance(
+  gathered: Map<Subject, Trail>,
+  catalog: Catalog,
+  parcels: [Parcel],
+  log: [Scan],
+  learned: [Pattern],
+  window: Duration,
+) {
+  require catalog.is_drawn_from(parcels)
+  require every subject, trail in gathered {
+    if subject is :listed(number) {
+      every seen in trail.sightings {
+        barcodes.is_label_of(seen.scan.barcode, number, learned)
+          or catalog.is_long_or_expected(number, seen.scan.barcode, log, window)
+      }
+    }
+  }
+
+  claim every subject, trail in gathered {
+    if subject is :listed(number) {
+      is_beyond_chance(trail, number, parcels, log, learned, window)
+    }
+  }
+}
+
 proof fn listed_numbers_have_places(reconciled: Reconciliation, parcels: [Parcel]) {
   require reconciled.findings.size == parcels.size
   require every row, finding in reconciled.findings { finding.parcel == parcels[row] }
