@@ -204,3 +204,39 @@ test "a number of under ten characters in no pattern needs its tenant or its win
     """
   expect_report([manifest], log, report, 1)
 }
+
+test "an unlisted parcel is put on the cart of the tentative matches around it" with scenarios {
+  manifest = """
+    UPS,A,2027-01-04 09:00,1Z999AA10123456784,Ann Lee,,
+    FedEx,C,2027-01-04 13:15,774912345678,Bo Diaz,,
+    FedEx,C,2027-01-04 13:15,774912345689,Cy Okafor,,
+    """
+  log = """
+    2027-01-04 09:30,1Z999AA10123456784,Ann Lee,Dock
+    2027-01-04 13:30,9622001900008000296100774912345678,Bo Diaz,Dock
+    2027-01-04 13:31,9622001900008000296100774912340000,Ida Moss,Dock
+    2027-01-04 13:32,9622001900008000296100774912345689,Cy Okafor,Dock
+    """
+  report = """
+    3 parcels signed for: 1 received, 2 tentative, 0 missing.
+
+    TENTATIVE MATCHES (2)
+      FedEx 774912345678 for Bo Diaz
+        Listed on cart C (FedEx, 2027-01-04 13:15).
+        Paired with barcode 9622001900008000296100774912345678.
+        Scanned 2027-01-04 13:30 at Dock.
+        Tentative: its number is in the barcode, but not in a learned pattern.
+      FedEx 774912345689 for Cy Okafor
+        Listed on cart C (FedEx, 2027-01-04 13:15).
+        Paired with barcode 9622001900008000296100774912345689.
+        Scanned 2027-01-04 13:32 at Dock.
+        Tentative: its number is in the barcode, but not in a learned pattern.
+
+    UNLISTED (1)
+      barcode 9622001900008000296100774912340000 for Ida Moss
+        Scanned 2027-01-04 13:31 at Dock.
+        Probably came on cart C (FedEx, 2027-01-04 13:15).
+
+    """
+  expect_report([manifest], log, report, 1)
+}
