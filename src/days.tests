@@ -1,6 +1,6 @@
 // Generated days in a mailroom, where the test knows what really happened to each parcel.
 import ./findings { Finding, Outcome }
-import ./manifests { Number }
+import ./manifests { Cart, Number }
 import ./reconcile { Reconciliation }
 import ./report
 import ./samples { Tenant, cart, listed, scanned }
@@ -390,5 +390,34 @@ test "a neighbor is said to have come off a cart at its first scan in the window
 
       expect said.starts_with(expected)
     }
+  }
+}
+
+test "an unlisted parcel is put on the carts of the nearest matches by number, within the window" (
+  day: Day,
+) {
+  result = play(day)
+  var first_scans = List<(Int, Cart)>()
+  for finding in result.findings {
+    :received(trail) | :tentative(trail, _) = finding.outcome else continue
+    if verdict_of(finding.outcome) is :no_match { continue }
+    first_scans.push((trail.position(), finding.parcel.cart))
+  }
+
+  first_scans.sort_by(first => first.0)
+  entries = entries_under("UNLISTED", report.render(result, false))
+  for at, left in result.unlisted {
+    (position, time) = (left.trail.position(), left.trail.first_scan().time.at)
+    before = first_scans.filter(first => first.0 < position).last_items(1)
+    after = first_scans.filter(first => first.0 > position).first_items(1)
+    var carts = List<Text>()
+    for (_, near) in before + after {
+      if not near.arrived.at <= time <= near.arrived.at + 2h { continue }
+      carts.push_unique("cart {near.name.written} ({near.carrier.written}, {near.arrived.written})")
+    }
+
+    expect entries[at].contains(
+      if carts.is_empty() { "|No nearby scan" } else { "|Probably came on {carts.join(" or ")}." }
+    )
   }
 }

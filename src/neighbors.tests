@@ -33,3 +33,23 @@ test "carts that came at the same time are told apart by their names and carrier
   result = reconcile.reconcile(listed(cart("1", "09:00", ["A"]) + other), scanned(["09:10,B"]))
   expect result.neighbors.of_row(0).is_empty() and result.neighbors.of_row(1).is_empty()
 }
+
+test "any tentative match by number places an unlisted parcel, and a guess doesn't" {
+  (row, scan, expected) = each(
+    ("AAAAA1,Ann", "10:10,96AAAAA1,Ann", "2"),
+    ("AAAAA1,Ann,,2", "10:10,AAAAA1,Ann", "2"),
+    ("AAAAA1,Ann", "08:30,AAAAA1,Ann", "2"),
+    ("AAAAA1,Ann", "10:10,Y,Ann", "1"),
+  )
+  carts = cart("1", "08:00", ["B"]) + cart("2", "10:00", [row])
+  result = reconcile.reconcile(listed(carts), scanned(["08:10,B", scan, "10:11,X,Zed"]))
+  expect result.findings[1].outcome is :tentative(_, _)
+  expect result.unlisted[0].carts.map(origin => origin.name.written) == [expected]
+}
+
+test "a tentative match is no neighbor for pairing, for a second label or for a missing parcel" {
+  carts = cart("1", "09:00", ["AAAAA1,Ann", "B"])
+  result = reconcile.reconcile(listed(carts), scanned(["09:10,96AAAAA1,Ann", "09:10,X,Ann"]))
+  expect result.findings[1].outcome is :missing and result.neighbors.of_row(1).is_empty()
+  expect result.unlisted[0].second_label_on is none
+}
