@@ -19,8 +19,6 @@
 - **Is a pattern a place in the barcode, or particular routing characters?** A place. So one clear match
   with other routing turns those characters to `?`, and is received with the rest. If none stays fixed,
   the pattern stops reading unlisted numbers. Each routing could be made to need its own three parcels.
-- **Should a tentative match by number be a neighbor?** It isn't. So an unlisted parcel that's scanned
-  among such matches is put on the cart of the nearest received parcel, which may be hours older.
 - **Are two scans with no barcode the same parcel?** No, since nothing says so. So rescanning an
   unreadable label counts it again. They could be one parcel for each tenant and window, like a ZIP label.
 - **What do the real files look like?** The spec gives no format, so README.md defines one.
@@ -56,7 +54,8 @@
 - A barcode with a pattern's fixed routing characters and an unlisted number is never paired, even if
   several patterns fit it. A listed number elsewhere in it is taken for chance, unless that has ten or
   more characters or is longer than the pattern's.
-- Neighbors are received parcels, in the order of their first scans across all the logs.
+- Neighbors are received parcels, in the order of their first scans across all the logs. In finding an
+  unlisted parcel's cart, and only there, a tentative match by number is a neighbor too.
 - A missing parcel's neighbor came off their cart at its first scan within the window, if it has one.
 - A tie goes to the earlier scan and the earlier row, and the report says that it was a tie.
 - A wrong label within a minute of the same tenant's received parcel stays unlisted, with a hint that

@@ -9,23 +9,34 @@ const max_rescan_delay = 1m
 
 // Each inner list holds up to two positions in the findings: the neighbor before, and the one
 // after.
-pub type Neighbors { by_row: List<List<Int>>, by_scan: List<List<Int>>, by_time: List<FirstScan> }
+pub type Neighbors {
+  by_row: List<List<Int>>,
+  by_scan: List<List<Int>>,
+  matches_by_scan: List<List<Int>>,  // With the tentative matches by number too.
+  by_time: List<FirstScan>,
+}
 
 // When the received parcel at `row` in the findings was first scanned, and where in the log.
 data FirstScan { row: Int, at: Moment, position: Int }
 
 pub fn Neighbors.new(found: [Finding], scan_count: Size) -> Neighbors {
   claim result.by_row.size == found.size and result.by_scan.size == scan_count
+  claim result.matches_by_scan.size == scan_count
 
   var rows = List<Int?>(), scans = List<Int?>.filled(scan_count, none)
-  var by_time = List<FirstScan>()
+  var matches = List<Int?>.filled(scan_count, none), by_time = List<FirstScan>()
   for row, finding in found {
     rows.push(if finding.outcome is :received(_) { row } else { none })
 
     // Only a first scan is near the cart. Later ones are at a shelf or a pickup.
-    if finding.outcome is :received(trail) {
-      scans[trail.position()] = row
-      by_time.push(FirstScan { row, at: trail.first_scan().time.at, position: trail.position() })
+    match finding.outcome {
+      :received(trail) => {
+        scans[trail.position()] = row
+        matches[trail.position()] = row
+        by_time.push(FirstScan { row, at: trail.first_scan().time.at, position: trail.position() })
+      }
+      :tentative(_, :circumstances(_, _)) | :missing => {}
+      :tentative(trail, _) => matches[trail.position()] = row
     }
   }
 
@@ -36,7 +47,12 @@ pub fn Neighbors.new(found: [Finding], scan_count: Size) -> Neighbors {
     by_row[row].retain(other => found[other].parcel.cart.is_same(finding.parcel.cart))
   }
 
-  Neighbors { by_row, by_scan: nearest_on_each_side(scans), by_time }
+  Neighbors {
+    by_row,
+    by_scan: nearest_on_each_side(scans),
+    matches_by_scan: nearest_on_each_side(matches),
+    by_time,
+  }
 }
 
 // The received parcels that are listed nearest to this one, on its cart.
@@ -45,8 +61,17 @@ pub fn Neighbors.of_row(self, row: Int) -> [Int] { @by_row[row] }
 // The received parcels that were first scanned nearest to this one, if it could be from their
 // carts.
 pub fn Neighbors.of_trail(self, trail: Trail, found: [Finding], window: Duration) -> List<Int> {
-  scanned = trail.first_scan().time.at
-  @by_scan[trail.position()].filter(row => could_be_from(found[row].parcel.cart, scanned, window))
+  within_window(@by_scan[trail.position()], trail, found, window)
+}
+
+// The same among all the matches by number. A tentative one is enough to suggest a cart, though not
+// to rest a guess on.
+pub fn Neighbors.matches_near(self, trail: Trail, found: [Finding], window: Duration) -> List<Int> {
+  within_window(@matches_by_scan[trail.position()], trail, found, window)
+}
+
+fn within_window(rows: [Int], trail: Trail, found: [Finding], window: Duration) -> List<Int> {
+  rows.filter(row => could_be_from(found[row].parcel.cart, trail.first_scan().time.at, window))
 }
 
 // The received parcel that this may only be another label on: the same tenant's nearest one, if it

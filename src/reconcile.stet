@@ -288,7 +288,7 @@ fn look_up(parcel: Parcel, gathered: Map<Subject, Trail>, catalog: Catalog) -> O
 fn locate(trail: Trail, found: [Finding], nearby: Neighbors, window: Duration) -> Unlisted {
   claim result.trail == trail
 
-  var carts = nearby.of_trail(trail, found, window).map(row => found[row].parcel.cart)
+  var carts = nearby.matches_near(trail, found, window).map(row => found[row].parcel.cart)
   if carts.size == 2 and carts[0].is_same(carts[1]) { carts.truncate(1) }
   twin = nearby.second_label_on(trail, found)
   Unlisted { trail, carts, second_label_on: twin.map(row => found[row].parcel) }
