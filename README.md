@@ -99,7 +99,7 @@ cart an unlisted parcel came on, and where things were last seen. So are reading
 cells, passing them all on, and comparing spellings. Generated days compare the matches by number with
 a plain model, and read the printed report back. They have mistyped tenants, numbers that two carriers
 share, and parcels that are listed twice. Other generated tests put short numbers inside long barcodes,
-move boxes between masters, and overlap the logs.
+scan around an hour before the cart, repeat rows, move boxes between masters, and overlap the logs.
 
 A year of 200,000 parcels takes two or three seconds and 900 MB. Pairing weighs every plausible pair,
 so 4,000 wrong labels for one tenant in one window take about as much.

@@ -56,3 +56,9 @@ test "a shipment's count doesn't depend on the order of the manifests" {
   carts = cart("1", "09:00", ["A,,M,3"]) + each(moved + back, back + moved)
   expect statuses(carts, ["A", "B"]) == [:incomplete]
 }
+
+test "a shipment whose boxes have all moved is withdrawn" {
+  first = each(["A,,M,3", "B,,M"][..], ["A", "A", "A"][..])
+  carts = cart("1", "09:00", first) + cart("2", "10:00", ["A,,N", "B,,N"])
+  expect statuses(carts, ["A", "B"]) == [:complete]
+}
