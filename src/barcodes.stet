@@ -119,8 +119,8 @@ pub fn Catalog.clear_matches(self, log: [Scan], window: Duration) -> List<Occurr
   log.filter_map(scan => {
     [only] = longest(@most_specific(@occurrences(scan.barcode))) else return none
     if only.number.code == scan.barcode or @is_master(only.number) { return none }
-    if @is_for_someone_else(only.number, by_barcode[scan.barcode]) { return none }
-    if @deliveries[only.number].explains(scan, window) { only } else { none }
+    if not @deliveries[only.number].explains(scan, window) { return none }
+    if @is_for_someone_else(only.number, by_barcode[scan.barcode]) { none } else { only }
   })
 }
 
@@ -152,15 +152,27 @@ pub fn Catalog.read_all(self, log: [Scan], learned: [Pattern], window: Duration)
     }
   }
 
-  by_barcode = scans_by_barcode(log)
   unlisted = @unlisted_labels(log, learned)
+
+  // A reading may look at all of a barcode's scans, and a ZIP code's has thousands.
+  var readings = Map<Str, Reading>()
+  for barcode, repeats in scans_by_barcode(log) {
+    invariant every done, reading in readings {
+      if reading is :certain(number) { @lists(number) and is_label_of(done, number, learned) }
+    }
+
+    invariant every done, reading in readings {
+      if reading is :likely(number) {
+        @lists(number) and @is_long_or_expected(number, done, log, window)
+      }
+    }
+
+    readings[barcode] = @read(barcode, repeats, learned, unlisted, window)
+  }
+
   List.filled_by(log.size, position => {
     scan = log[position]
-    Sighting {
-      scan,
-      position,
-      reading: @read(scan.barcode, by_barcode[scan.barcode], learned, unlisted, window),
-    }
+    Sighting { scan, position, reading: readings[scan.barcode] }
   })
 }
 
