@@ -71,7 +71,7 @@ Proved, for the rows that were read, in any run that finishes:
   hour before its cart came.
 - **Short numbers.** A number of under ten characters, inside a longer barcode and in no pattern, only
   matches if some scan of that barcode names the parcel's tenant or is within its window. For a master,
-  that may be any parcel that names it or has its number.
+  that may be any parcel that names it or has its number. Counting its characters is only tested.
 - **Patterns.** Each rests on at least three different listed parcels of its carrier, none with a
   master's number, and each of their numbers was really scanned in that pattern: for its own tenant
   or, where either has none, within the window. That it was the longest listed number in its barcode
