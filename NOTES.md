@@ -1,13 +1,9 @@
 # Notes
 
 ## Open questions
-- **Can boxes under one number all move to another master on one row?** They do, as they would with
-  `boxes`. So if three equal rows are followed, on a later cart, by one row of that number under another
-  master, their shipment is withdrawn, and one scan leaves nothing to report. The same goes if that row
-  came first, in another file or on another cart with the same arrival time. These are taken as
-  corrections, and so as outside rule 5. A withdrawn shipment that counted more boxes could be reported.
-- **Whose is a master's number that a parcel also has?** In the test for other tenants' barcodes, just
-  that parcel's. So in no pattern, a scan of it for a different tenant's box of that shipment is unlisted.
+- **Should a reused number be refused when its unit changed hands in between?** It isn't. Both rows are
+  read on the last cart's date, so "12B" on Ann's last day and "12B" on Dee's first are one parcel, Dee's.
+  If they were really two parcels under one number, Ann's isn't reported.
 
 ## Rules that must always hold
 1. Every parcel that we signed for is reported once, as received, tentative or missing, with its cart.
@@ -17,20 +13,32 @@
 4. Scanning a parcel again never makes it count twice, and one scan never stands for two parcels.
    The other rules name the repeats that can't be told from a second parcel.
 5. A master label never proves that a shipment's boxes arrived. One scan never clears several boxes
-   that a manifest lists on one cart under their shipment's number.
+   that a manifest lists on one cart under their shipment's number, unless another row withdraws it.
 6. A match that's made without a number never gives one tenant's scan to another tenant's parcel, or
    uses a scan from before the cart came.
 7. No scan is dropped: it belongs to a listed parcel or shipment, or is reported as unlisted.
+8. The directory never merges two tenants. A scan is never paired without a number to a parcel if both
+   have names, and those have no tenant in common.
+9. A shared name never counts as the same tenant as just one of those who share it.
 
 ## Other rules
 - Numbers and barcodes are compared by their letters and digits alone, in any case.
-- Names ignore case, accents, spaces and punctuation. "A. Lee" and "Ann Lee" are different tenants.
+- Names ignore case, accents, spaces and punctuation. "A. Lee" and "Ann Lee" are different tenants,
+  unless the directory says otherwise.
+- A name is looked up for the date that's written, whatever the offset, and even at 24:00.
+- In the directory, a name that's only punctuation is blank, and a tenant's own name ignores any dates.
+  A directory with no rows is still one, so every name is listed as not in it.
+- In telling a repeat from a second parcel, undecided names are different. So rescanning a wrong label
+  under a shared unit and then one of its tenants, or after its unit changed hands, is a second parcel.
+- The names that aren't in the directory count a parcel once, under the name that it keeps, and a row
+  that's in two logs once. The earliest parcel is the first in the report's order of carts and rows.
 - A number of under six characters only matches a whole barcode.
 - A scan that matches a parcel's number counts however late it was made. One that's too early stays
   with it and can teach a pattern. If they're all too early, that's the only reason that the report gives.
 - A number in no learned pattern isn't matched if that barcode was only scanned for other tenants.
   It's never paired with another parcel either. A master's tenants are those of its boxes, unless a
-  parcel has the master's number, when just that parcel's counts.
+  parcel has the master's number, when just that parcel's counts. So in no pattern, a scan of it for a
+  different tenant's box of that shipment is unlisted.
 - A short number that lacks both its tenant and its window is treated in the same way, even if it's
   really a repeat. For that, a master goes by any of its boxes, and the window opens when the cart comes.
 - A pattern is a place in the barcode. One clear match with other routing turns those characters to `?`,
@@ -55,10 +63,15 @@
 - A wrong label within a minute of the same tenant's received parcel stays unlisted, with a hint that
   names the nearest such parcel. The minute is between their first scans. If it was really on their
   other parcel, that one is called missing. One that's caught later, at the shelf, can be paired.
-- A number that a carrier lists twice is one parcel, on the later cart. If the rows name different
-  tenants, the input is refused.
+- A number that a carrier lists twice is one parcel, on the later cart. Unless all its rows' names are
+  the same tenant on its last cart's date, the input is refused, at the first row that disagrees. It keeps
+  the later row's name, or the earlier one's if that's blank, and that's looked up for the last cart too.
 - A shipment has the largest count of boxes that any row, or set of equal rows, gives for its master.
 - A box that's listed under two masters goes with the later cart's. The shipment that it leaves keeps
   its count. One whose boxes have all moved is withdrawn, and isn't reported.
+- Boxes under one number all move on one row. So if three equal rows are followed, on a later cart, by one
+  row of that number under another master, their shipment is withdrawn, and one scan leaves nothing to
+  report. The same goes if that row came first, in another file or on another cart with the same arrival
+  time. These are taken as corrections.
 - Logs may overlap. A row that's written alike in two logs is one scan, but twice in one log, it's two.
 - One bad row stops the run, and so does a number that a spreadsheet rounded, such as 9.40011E+21.
