@@ -1,5 +1,6 @@
 // Decides which tracking number each scanned barcode holds, and how sure that is.
-import ./cells { Code, Name, character_count }
+import ./addressees { Addressee }
+import ./cells { Code, character_count }
 import ./manifests { Number, Parcel }
 import ./patterns { Layout, Occurrence, Pattern }
 import ./scans { Scan }
@@ -29,7 +30,7 @@ pub type Catalog {
 }
 
 // Who a parcel is for, and when its cart came.
-pub data Delivery { tenant: Name, arrived: Moment }
+pub data Delivery { tenant: Addressee, arrived: Moment }
 
 // Whether there's a reason to expect this scan, whatever its barcode holds.
 pub fn Delivery.explains(self, scan: Scan, window: Duration) -> Bool {
@@ -256,7 +257,7 @@ fn Catalog.is_for_someone_else(self, number: Number, repeats: [read Scan]) -> Bo
   @masters[number].all(box => names_only_others(repeats, box.tenant))
 }
 
-fn names_only_others(repeats: [read Scan], tenant: Name) -> Bool {
+fn names_only_others(repeats: [read Scan], tenant: Addressee) -> Bool {
   repeats.any(scan => scan.tenant.conflicts_with(tenant))
     and not repeats.any(scan => scan.tenant.agrees_with(tenant))
 }

@@ -43,13 +43,6 @@ pub fn Name.new(written: Str) -> Name {
 
 pub fn Name.is_blank(self) -> Bool { @key.is_empty() }
 
-// A blank name neither agrees nor conflicts with any other.
-pub fn Name.agrees_with(self, other: Name) -> Bool { not @is_blank() and @key == other.key }
-
-pub fn Name.conflicts_with(self, other: Name) -> Bool {
-  not @is_blank() and not other.is_blank() and @key != other.key
-}
-
 // A time with no offset from UTC is stored as if it were in UTC, so it can only be compared with
 // others that have none.
 pub data Stamp { written: Text, at: Moment, has_offset: Bool }

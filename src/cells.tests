@@ -10,19 +10,6 @@ test "a code has as many characters as were kept" {
   expect character_count(to_code(each("48 29-13", "é8291Ж"))) == 6
 }
 
-test "names agree whatever their case, accents and punctuation" {
-  expect Name("José O'Neil").agrees_with(Name("JOSE ONEIL"))
-  expect Name("#12-B").agrees_with(Name("12b"))
-  expect Name("1-12").agrees_with(Name("1 / 12"))
-  expect Name("1-12").conflicts_with(Name("11-2"))
-  expect Name("王").conflicts_with(Name("李"))
-}
-
-test "a blank name says nothing" {
-  other = Name(each("", "Ann"))
-  expect not Name("?").agrees_with(other) and not Name("?").conflicts_with(other)
-}
-
 test "a time needs a date and a time of day" {
   expect Stamp.parse("2027-01-04 09:00")?.has_offset == false
   expect Stamp.parse("2027-01-04T09:00:00-05:00")?.has_offset == true

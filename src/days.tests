@@ -234,10 +234,10 @@ test "every scan is accounted for exactly once" (day: Day) {
 }
 
 fn is_beside_own_parcel(trail: Trail, result: Reconciliation) -> Bool {
-  tenant = trail.tenant().written
+  tenant = trail.tenant().name.written
   trail.subject is :other_label(_) and tenant != "" and result.findings.any(finding => {
     :received(own) = finding.outcome else return false
-    finding.parcel.tenant.written == tenant
+    finding.parcel.tenant.name.written == tenant
       and (own.first_scan().time.at - trail.first_scan().time.at).abs() <= 60s
   })
 }
@@ -258,18 +258,23 @@ test "a wrong label beside its tenant's received parcel is never paired, and jus
 test "a guess keeps to its tenant and window, and no tenant's pair is left over" (day: Day) {
   result = play(day)
   for finding in result.findings {
-    (tenant, arrived) = (finding.parcel.tenant.written, finding.parcel.cart.arrived.at)
+    (tenant, arrived) = (finding.parcel.tenant.name.written, finding.parcel.cart.arrived.at)
     if finding.outcome is :tentative(trail, :circumstances(_, _)) {
       expect arrived <= trail.first_scan().time.at <= arrived + 2h
       for seen in trail.sightings {
         expect arrived <= seen.scan.time.at
-        expect tenant == "" or seen.scan.tenant.written == "" or seen.scan.tenant.written == tenant
+        expect tenant == ""
+          or seen.scan.tenant.name.written == ""
+          or seen.scan.tenant.name.written == tenant
       }
     }
 
     if finding.outcome is not :missing or tenant == "" { continue }
     for left in result.unlisted {
-      if left.trail.subject is :unlisted(_) or left.trail.tenant().written != tenant { continue }
+      if left.trail.subject is :unlisted(_) or left.trail.tenant().name.written != tenant {
+        continue
+      }
+
       if is_beside_own_parcel(left.trail, result) { continue }
       reading = left.trail.sightings[0].reading
       if reading is :doubtful(numbers) and not numbers.has(finding.parcel.number) { continue }

@@ -1,4 +1,5 @@
 // Pairs the parcels and scans that no tracking number ties together.
+import ./addressees { are_different_tenants }
 import ./findings { Evidence, Finding }
 import ./manifests { Parcel }
 import ./neighbors { Neighbors, could_be_from }
@@ -82,10 +83,8 @@ pub spec fn is_fair_guess(before: Finding, after: Finding, window: Duration) -> 
 
 // None of the scans is another tenant's, and the first was within the window after the cart came.
 pub spec fn is_possible(trail: Trail, parcel: Parcel, window: Duration) -> Bool {
-  listed = parcel.tenant.key
-  (listed == "" or every seen in trail.sightings {
-    seen.scan.tenant.key == "" or seen.scan.tenant.key == listed
-  }) and 0s <= trail.sightings[0].scan.time.at - parcel.cart.arrived.at <= window
+  (every seen in trail.sightings { not are_different_tenants(seen.scan.tenant, parcel.tenant) })
+    and 0s <= trail.sightings[0].scan.time.at - parcel.cart.arrived.at <= window
 }
 
 spec fn is_allowed(guess: Guess, found: [Finding], strays: [Trail], window: Duration) -> Bool {

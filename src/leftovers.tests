@@ -83,7 +83,7 @@ fn scanned_for(carts: Str, rows: [Str]) -> List<Text> {
 }
 
 fn tenants_in(trail: Trail) -> Text {
-  trail.sightings.map(seen => seen.scan.tenant.written).join(",")
+  trail.sightings.map(seen => seen.scan.tenant.name.written).join(",")
 }
 
 test "a number that two carriers share goes to each tenant's own parcel" {

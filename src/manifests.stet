@@ -1,4 +1,5 @@
 // What the carriers say that they delivered.
+import ./addressees { Addressee }
 import ./cells { Code, Name, Stamp }
 import ./sheet { Sheet }
 
@@ -22,7 +23,7 @@ pub type BoxCount = Int where it >= 1
 pub data Parcel {
   number: Number,
   written: Text,
-  tenant: Name,
+  tenant: Addressee,
   cart: Cart,
   master: Master?,
   row: Int,  // Counts through all the manifests, to keep each cart's parcels in their listed order.
@@ -81,7 +82,7 @@ pub fn Listing.add_manifest(edit self, text: Str) {
     if @rows.get(parcel.number) is some(listed) {
       // Merging these would hide one tenant's parcel, as when every row says "N/A".
       if listed.tenant.conflicts_with(parcel.tenant) {
-        fail rows.invalid("{parcel.written} is already listed for {listed.tenant.written}")
+        fail rows.invalid("{parcel.written} is already listed for {listed.tenant.name.written}")
       }
 
       parcel = merge(listed, parcel)
@@ -175,7 +176,7 @@ fn parse_parcel(row: Sheet, position: Int) -> Parcel {
   number = Number { carrier: cart.carrier.key, code: row.code("tracking") }
   if number.code.is_empty() { fail row.invalid("tracking is blank") }
 
-  tenant = Name(row.text("tenant"))
+  tenant = Addressee { name: Name(row.text("tenant")) }
   Parcel {
     number,
     written: row.text("tracking"),

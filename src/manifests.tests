@@ -26,7 +26,7 @@ test "a parcel that's listed twice takes its place on the later cart" {
   ])
   expect parcels.map(parcel => parcel.number.code) == ["B", "A"]
   expect parcels[1].cart.name.written == "2"
-  expect parcels[1].tenant.written == "Ann" and parcels[1].master?.boxes == 3
+  expect parcels[1].tenant.name.written == "Ann" and parcels[1].master?.boxes == 3
 }
 
 test "two carriers may use one number, but two tenants may not" {

@@ -1,6 +1,7 @@
 // Pairs the manifests with the scans.
 part proofs/reconcile
 
+import ./addressees { are_different_tenants, are_same_tenant }
 import ./barcodes { Catalog }
 import ./cells { character_count }
 import ./findings { Finding, Outcome }
@@ -242,12 +243,10 @@ spec fn supports(
   }
 }
 
-// More than its digits ties the scan to the parcel: the tenant if both have one, or else the time.
+// More than its digits ties the scan to the parcel: the tenant if that's decided, or else the time.
 spec fn points_to(scan: Scan, parcel: Parcel, window: Duration) -> Bool {
-  if scan.tenant.key != "" and parcel.tenant.key != "" {
-    return scan.tenant.key == parcel.tenant.key
-  }
-
+  if are_same_tenant(scan.tenant, parcel.tenant) { return true }
+  if are_different_tenants(scan.tenant, parcel.tenant) { return false }
   0s <= scan.time.at - parcel.cart.arrived.at <= window
 }
 
@@ -265,7 +264,7 @@ spec fn is_beyond_chance(
     barcodes.is_label_of(seen.scan.barcode, number, learned) or any scan in log {
       scan.barcode == seen.scan.barcode and any parcel in parcels {
         (parcel.number == number or parcel.master?.number == number)
-          and ((parcel.tenant.key != "" and scan.tenant.key == parcel.tenant.key)
+          and (are_same_tenant(scan.tenant, parcel.tenant)
             or 0s <= scan.time.at - parcel.cart.arrived.at <= window)
       }
     }

@@ -1,6 +1,6 @@
 // Words a reconciliation for the mailroom's staff.
 import printf
-import ./cells { Name }
+import ./addressees { Addressee }
 import ./findings { Basis, Evidence, Finding }
 import ./manifests { Cart, Parcel }
 import ./neighbors { could_be_from }
@@ -359,6 +359,6 @@ fn describe_barcode(scan: Scan) -> Text {
   if scan.barcode.is_empty() { "a scan with no barcode" } else { "barcode {scan.written}" }
 }
 
-fn for_tenant(tenant: Name) -> Text {
-  if tenant.is_blank() { "" } else { " for {tenant.written}" }
+fn for_tenant(tenant: Addressee) -> Text {
+  if tenant.is_blank() { "" } else { " for {tenant.name.written}" }
 }

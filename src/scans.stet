@@ -1,9 +1,10 @@
 // The mailroom's scan log.
+import ./addressees { Addressee }
 import ./cells { Code, Name, Stamp }
 import ./sheet { Sheet }
 
 // The tenant and the location may be blank, and so may the barcode if a label couldn't be read.
-pub data Scan { time: Stamp, written: Text, barcode: Code, tenant: Name, location: Text }
+pub data Scan { time: Stamp, written: Text, barcode: Code, tenant: Addressee, location: Text }
 
 pub fn parse(text: Str) -> List<Scan> {
   var rows = Sheet(text, ["scanned", "barcode"], ["tenant", "location"]), log = List<Scan>()
@@ -12,7 +13,7 @@ pub fn parse(text: Str) -> List<Scan> {
       time: rows.stamp("scanned"),
       written: rows.text("barcode"),
       barcode: rows.code("barcode"),
-      tenant: Name(rows.text("tenant")),
+      tenant: Addressee { name: Name(rows.text("tenant")) },
       location: rows.text("location"),
     })
   }

@@ -47,6 +47,6 @@ test "a heading may be repeated just when its column is ignored" (
 
   scan = parse(text)[0]
   expect scan.written == "barcode"
-  expect scan.tenant.written == if used.has(:tenant) { "tenant" } else { "" }
+  expect scan.tenant.name.written == if used.has(:tenant) { "tenant" } else { "" }
   expect scan.location == if used.has(:location) { "location" } else { "" }
 }

@@ -1,6 +1,7 @@
 // Gathers the repeated scans of each parcel, so that it counts once.
+import ./addressees { Addressee, Identity, nobody }
 import ./barcodes { Sighting }
-import ./cells { Code, Name }
+import ./cells { Code }
 import ./manifests { Number, Parcel }
 import ./patterns { Pattern }
 import ./scans { Scan }
@@ -9,7 +10,7 @@ import ./scans { Scan }
 pub type Subject =
   | listed(Number)
   | unlisted(List<Number>)
-  | doubtful(Code, tenant: Text)
+  | doubtful(Code, tenant: Identity)
   | other_label(first_position: Int)  // A product's label, say, or none at all.
 
 // All the scans of one subject, in the log's order.
@@ -20,8 +21,8 @@ pub fn Trail.first_scan(self) -> read Scan { @sightings[0].scan }
 pub fn Trail.last_scan(self) -> read Scan { @sightings[@sightings.size - 1].scan }
 
 // The latest tenant that any of the scans names.
-pub fn Trail.tenant(self) -> Name {
-  @sightings.last_where(seen => not seen.scan.tenant.is_blank())?.scan.tenant else Name("")
+pub fn Trail.tenant(self) -> Addressee {
+  @sightings.last_where(seen => not seen.scan.tenant.is_blank())?.scan.tenant else nobody
 }
 
 pub spec fn Trail.holds(self, position: Int) -> Bool {
@@ -142,7 +143,7 @@ fn subjects_of(sightings: [Sighting], window: Duration) -> List<Subject> {
     subjects.push(match seen.reading {
       :certain(number) | :likely(number) => :listed(number)
       :unlisted(numbers) => :unlisted(numbers)
-      :doubtful([_]) => :doubtful(barcode, "")
+      :doubtful([_]) => :doubtful(barcode, nobody.identity())
       // Each of the numbers may be on a parcel of its own, as when two carriers use the same one.
       :doubtful(_) => :doubtful(barcode, others.tenant_of(seen.scan))
       :unknown => :other_label(others.first_position(seen, window))
@@ -156,9 +157,9 @@ fn subjects_of(sightings: [Sighting], window: Duration) -> List<Subject> {
 // scanned for several tenants, such as a ZIP code's, is on many parcels, so it takes the same
 // tenant and a nearby time to make it a repeat.
 type OtherLabels {
-  tenants: Map<Code, Text> = Map(),
+  tenants: Map<Code, Identity> = Map(),
   shared: Set<Code> = Set(),
-  latest: Map<(Code, Text), LatestScan> = Map(),
+  latest: Map<(Code, Identity), LatestScan> = Map(),
 }
 
 data LatestScan { at: Moment, first_position: Int }
@@ -169,7 +170,8 @@ fn OtherLabels.new(sightings: [Sighting]) -> OtherLabels {
   for seen in sightings {
     scan = seen.scan
     if seen.reading is not :unknown | :doubtful(_) or scan.tenant.is_blank() { continue }
-    if labels.tenants.get_or_insert(scan.barcode, scan.tenant.key) != scan.tenant.key {
+    tenant = scan.tenant.identity()
+    if labels.tenants.get_or_insert(scan.barcode, tenant) != tenant {
       labels.shared.add(scan.barcode)
     }
   }
@@ -178,9 +180,9 @@ fn OtherLabels.new(sightings: [Sighting]) -> OtherLabels {
 }
 
 // A scan with no tenant is for its barcode's latest one. The scans have to be given in order.
-fn OtherLabels.tenant_of(edit self, scan: Scan) -> Text {
-  if not scan.tenant.is_blank() { @tenants[scan.barcode] = scan.tenant.key }
-  @tenants.get(scan.barcode) else ""
+fn OtherLabels.tenant_of(edit self, scan: Scan) -> Identity {
+  if not scan.tenant.is_blank() { @tenants[scan.barcode] = scan.tenant.identity() }
+  @tenants.get(scan.barcode) else nobody.identity()
 }
 
 // Returns the position of the first scan of this parcel. The scans have to be given in order.
@@ -188,7 +190,7 @@ fn OtherLabels.first_position(edit self, seen: Sighting, window: Duration) -> In
   scan = seen.scan
   if scan.barcode.is_empty() { return seen.position }
 
-  key: (Code, Text) = (scan.barcode, @tenant_of(scan))
+  key: (Code, Identity) = (scan.barcode, @tenant_of(scan))
   var first_position = seen.position
   if @latest.get(key) is some(latest) {
     is_repeat = not @shared.has(scan.barcode) or scan.time.at - latest.at <= window
