@@ -168,8 +168,8 @@ fn later_master(a: Master?, b: Master?) -> Master? {
 
 fn parse_parcel(row: Sheet, position: Int) -> Parcel {
   cart = Cart {
-    name: required_name(row, "cart"),
-    carrier: required_name(row, "carrier"),
+    name: row.required_name("cart"),
+    carrier: row.required_name("carrier"),
     arrived: row.stamp("arrived"),
   }
 
@@ -185,12 +185,6 @@ fn parse_parcel(row: Sheet, position: Int) -> Parcel {
     master: parse_master(row, number, cart.arrived.at, position),
     row: position,
   }
-}
-
-fn required_name(row: Sheet, column: Str) -> Name {
-  name = Name(row.text(column))
-  if name.is_blank() { fail row.invalid("{column} is blank") }
-  name
 }
 
 fn parse_master(row: Sheet, own: Number, named_at: Moment, position: Int) -> Master? {

@@ -1,7 +1,8 @@
 // Reads a CSV file a row at a time, with failures that name the line.
 import csv
+import time { Date }
 import unicode
-import ./cells { Code, Stamp, to_code }
+import ./cells { Code, Name, Stamp, to_code }
 
 pub data InvalidRow { line: Int, problem: Text }
 
@@ -58,6 +59,12 @@ pub fn Sheet.text(self, column: Str) -> Text {
   unicode.trim(@reader.row[at])
 }
 
+pub fn Sheet.required_name(self, column: Str) -> Name {
+  name = Name(@text(column))
+  if name.is_blank() { fail @invalid("{column} is blank") }
+  name
+}
+
 pub fn Sheet.code(self, column: Str) -> Code {
   written = @text(column)
   if is_rounded(written) {
@@ -78,4 +85,12 @@ fn is_rounded(written: Str) -> Bool {
 pub fn Sheet.stamp(self, column: Str) -> Stamp {
   Stamp.parse(@text(column))
     else fail @invalid("{column} must be a date and a time, such as 2027-01-04 09:30")
+}
+
+// Returns none if the cell is blank.
+pub fn Sheet.date(self, column: Str) -> Date? {
+  written = @text(column)
+  if written.is_empty() { return none }
+  if Date.parse(written) is some(date) { return date }
+  fail @invalid("{column} must be a date, such as 2027-01-04")
 }
