@@ -1,6 +1,7 @@
 // The values that manifests and scan logs share. Each keeps what was written, for the report,
 // beside the form in which it's compared.
 import text_search
+import time { Date }
 import unicode
 import zone
 
@@ -44,8 +45,10 @@ pub fn Name.new(written: Str) -> Name {
 pub fn Name.is_blank(self) -> Bool { @key.is_empty() }
 
 // A time with no offset from UTC is stored as if it were in UTC, so it can only be compared with
-// others that have none.
-pub data Stamp { written: Text, at: Moment, has_offset: Bool }
+// others that have none. `date` is the one that's written, whatever the offset.
+pub data Stamp { written: Text, at: Moment, date: Date, has_offset: Bool }
+
+const before_time = ascii_set(" Tt")
 
 pub fn Stamp.parse(written: Str) -> Stamp? {
   // A date alone would be read as midnight, which is before any cart of that day.
@@ -54,5 +57,8 @@ pub fn Stamp.parse(written: Str) -> Stamp? {
   parsed = try zone.parse_iso8601(written)
   local = parsed.local_time()
   at = parsed.moment() else local.date.at(local.time)
-  Stamp { written, at, has_offset: parsed.offset is not none }
+
+  // The date is read by itself, since `local` has 24:00 on the next day.
+  day = try zone.parse_iso8601(written[..written.find_in(before_time) else written.size])
+  Stamp { written, at, date: day.local_time().date, has_offset: parsed.offset is not none }
 }

@@ -16,3 +16,17 @@ test "a time needs a date and a time of day" {
   expect Stamp.parse("2027-01-04T09:00:00-05:00")?.at == Stamp.parse("2027-01-04T14:00Z")?.at
   expect Stamp.parse(each("2027-01-04", "09:00", "2027-02-30 09:00", "")) is none
 }
+
+test "a time has the date that's written in it" {
+  written = each(
+    "2027-01-04 00:00",
+    "2027-01-04t23:30-05:00",
+    "2027-01-04 00:30 +09:00",
+    "2027-01-04 24:00",
+    "2027-01-04T23:59:60Z",
+    "20270104T2400",
+    "2027-W01-1T09:00",
+    "2027-004 09:00",
+  )
+  expect Stamp.parse(written)?.date == Date.parse("2027-01-04")
+}

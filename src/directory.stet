@@ -32,7 +32,7 @@ fn Row.gives(self, key: Str, day: Date) -> Bool {
 
 pub type Directory {
   pub readonly is_given: Bool,  // True even if its files have no rows.
-  pub readonly rows: List<Row>,
+  rows: List<Row>,
   first_rows: Map<Text, Int>,      // By each tenant's key.
   mentions: Map<Text, List<Int>>,  // The rows that have each key, in either column.
 }
@@ -56,6 +56,9 @@ fn Directory.tenants_of(self, key: Str, day: Date) -> Frozen<Tenants>? {
   tenants.dedup()
   if tenants.is_empty() { none } else { Frozen.of(Tenants(tenants)) }
 }
+
+// The name of one of an addressee's tenants, as it's first written.
+pub fn Directory.tenant(self, first_row: Int) -> read Name { @rows[first_row].tenant }
 
 // Works out each name once for each day, since one name may be in most of the directory's rows.
 pub type Lookup {

@@ -6,7 +6,7 @@ fn directory_of(files: [Str]) -> Directory {
 
 fn spellings(directory: Directory, addressee: Addressee) -> List<Text> {
   tenants = addressee.tenants else return []
-  tenants.value.map(at => directory.rows[at].tenant.written)
+  tenants.value.map(at => directory.tenant(at).written)
 }
 
 fn stands_for(files: [Str], name: Str, day: Str = "2027-01-04") -> List<Text> {

@@ -2,6 +2,7 @@
 import cli
 import io
 import system
+import ./directory { Directory }
 import ./manifests { Listing, Parcel }
 import ./reconcile
 import ./report
@@ -12,12 +13,16 @@ import ./sheet { InvalidRow }
 data Options {
   manifests: Files,  // CSV with carrier, cart, arrived, tracking, and maybe tenant, master, boxes
   scans: Files,  // CSV with scanned, barcode, and maybe tenant, location
+  tenants: List<cli.File>,  // CSV with tenant, and maybe name, from, until
   window: Window = reconcile.default_window,  // the longest that a cart waits to be scanned
   all: Bool,  // list the received parcels too
 }
 
 Options is cli.Cli {
-  manifests as "MANIFEST", scans as "-s --scans FILE", all as "-a --all"
+  manifests as "MANIFEST",
+  scans as "-s --scans FILE",
+  tenants as "--tenants FILE",
+  all as "-a --all"
 }
 
 type Window = Duration where it > 0s, "must be more than 0"
@@ -33,24 +38,38 @@ fn bad_row(file: cli.File, row: InvalidRow) -> BadInput {
   BadInput { message: "{file.text()}, line {row.line}: {row.problem}" }
 }
 
-fn read_parcels(files: [cli.File]) -> List<Parcel> {
+fn read_directory(files: [cli.File]) -> Directory {
+  var parts = List<List<directory.Row>>()
+  for file in files {
+    text = read_text(file)
+    parts.push(directory.parse(text) catch e { fail bad_row(file, e) })
+  }
+
+  Directory(parts)
+}
+
+fn read_parcels(files: [cli.File], tenants: Directory) -> List<Parcel> {
   var listing = Listing()
   for file in files {
     text = read_text(file)
     listing.add_manifest(text) catch e { fail bad_row(file, e) }
   }
 
-  listing.parcels()
+  var parcels = listing.parcels()
+  manifests.look_up_tenants(edit parcels, tenants)
+  parcels
 }
 
-fn read_scans(files: [cli.File]) -> List<Scan> {
+fn read_scans(files: [cli.File], tenants: Directory) -> List<Scan> {
   var logs = List<List<Scan>>()
   for file in files {
     text = read_text(file)
     logs.push(scans.parse(text) catch e { fail bad_row(file, e) })
   }
 
-  scans.combine(logs)
+  var log = scans.combine(logs)
+  scans.look_up_tenants(edit log, tenants)
+  log
 }
 
 // A local time could be hours away from one with an offset, and nothing says how many.
@@ -64,10 +83,11 @@ fn check_times_are_comparable(parcels: [Parcel], log: [Scan]) {
 }
 
 fn reconcile_files(options: Options) -> reconcile.Reconciliation {
-  parcels = read_parcels(options.manifests)
-  log = read_scans(options.scans)
+  tenants = read_directory(options.tenants)
+  parcels = read_parcels(options.manifests, tenants)
+  log = read_scans(options.scans, tenants)
   check_times_are_comparable(parcels, log)
-  reconcile.reconcile(parcels, log, options.window)
+  reconcile.reconcile(parcels, log, options.window, tenants)
 }
 
 fn run(options: Options) -> u8 {

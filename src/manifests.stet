@@ -1,6 +1,7 @@
 // What the carriers say that they delivered.
 import ./addressees { Addressee }
 import ./cells { Code, Name, Stamp }
+import ./directory { Directory, Lookup }
 import ./sheet { Sheet }
 
 // Two carriers can use the same tracking number, so it only names a parcel with the carrier's key.
@@ -131,6 +132,13 @@ pub fn Listing.parcels(self) -> List<Parcel> {
   var parcels = @rows.values().map(parcel => @with_box_count(parcel))
   parcels.sort_by(parcel => (parcel.cart.sort_key(), parcel.row))
   parcels
+}
+
+pub fn look_up_tenants(edit parcels: List<Parcel>, directory: Directory) {
+  var lookup = Lookup(directory)
+  for edit parcel in parcels {
+    parcel.tenant = lookup.addressee(parcel.tenant.name, parcel.cart.arrived.date)
+  }
 }
 
 fn Listing.with_box_count(self, parcel: Parcel) -> Parcel {

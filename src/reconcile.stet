@@ -4,6 +4,7 @@ part proofs/reconcile
 import ./addressees { are_different_tenants, are_same_tenant }
 import ./barcodes { Catalog }
 import ./cells { character_count }
+import ./directory { Directory }
 import ./findings { Finding, Outcome }
 import ./leftovers
 import ./manifests { Cart, Number, Parcel }
@@ -30,13 +31,16 @@ pub data Reconciliation {
   unlisted: List<Unlisted>,
   neighbors: Neighbors,
   window: Duration,
+  directory: Directory,
 }
 
-// The parcels are as `Listing.parcels` returns them, and the scans may be in any order.
+// The parcels are as `Listing.parcels` returns them, and the scans may be in any order. Their names
+// have been looked up in the directory.
 pub fn reconcile(
   parcels: [Parcel],
   all_scans: [Scan],
   window: Duration = default_window,
+  directory: Directory = Directory(),
 ) -> Reconciliation {
   proved require parcels.all_distinct(parcel => parcel.number)
 
@@ -155,6 +159,7 @@ pub fn reconcile(
     unlisted: unpaired.map(trail => locate(trail, found, nearby, window)),
     neighbors: nearby,
     window,
+    directory,
   }
 
   proof listed_numbers_have_places(reconciled, parcels)

@@ -1,6 +1,7 @@
 // Words a reconciliation for the mailroom's staff.
 import printf
 import ./addressees { Addressee }
+import ./directory { Directory }
 import ./findings { Basis, Evidence, Finding }
 import ./manifests { Cart, Parcel }
 import ./neighbors { could_be_from }
@@ -51,6 +52,7 @@ pub fn render(reconciled: Reconciliation, lists_received: Bool) -> Text {
 fn outline(reconciled: Reconciliation) -> Outline {
   claim is_outline_of(result, reconciled)
 
+  directory = reconciled.directory
   var missing = List<Entry>(), tentative = List<Entry>(), received = List<Entry>()
   for row, finding in reconciled.findings {
     invariant lists(missing, reconciled.findings[..row].filter(done => done.outcome is :missing))
@@ -67,8 +69,9 @@ fn outline(reconciled: Reconciliation) -> Outline {
 
     match finding.outcome {
       :missing => missing.push(missing_entry(reconciled, row))
-      :tentative(trail, basis) => tentative.push(tentative_entry(finding.parcel, trail, basis))
-      :received(trail) => received.push(received_entry(finding.parcel, trail))
+      :tentative(trail, basis) =>
+        tentative.push(tentative_entry(finding.parcel, trail, basis, directory))
+      :received(trail) => received.push(received_entry(finding.parcel, trail, directory))
     }
   }
 
@@ -77,7 +80,7 @@ fn outline(reconciled: Reconciliation) -> Outline {
     incomplete: shipment_entries(reconciled, :incomplete),
     unconfirmed: shipment_entries(reconciled, :unconfirmed),
     tentative,
-    unlisted: reconciled.unlisted.map(unlisted_entry),
+    unlisted: reconciled.unlisted.map(unlisted => unlisted_entry(unlisted, directory)),
     received,
     patterns: reconciled.patterns.map(pattern_entry),
   }
@@ -199,7 +202,7 @@ fn missing_entry(reconciled: Reconciliation, row: Int) -> Entry {
     details.push("Listed near {neighbor.parcel.written}, which {unloaded}.")
   }
 
-  Entry { heading: describe(parcel), details }
+  Entry { heading: describe(parcel, reconciled.directory), details }
 }
 
 fn describe_unloading(trail: Trail, cart: Cart, window: Duration) -> Text {
@@ -209,10 +212,12 @@ fn describe_unloading(trail: Trail, cart: Cart, window: Duration) -> Text {
 }
 
 fn shipment_entries(reconciled: Reconciliation, status: shipments.Status) -> List<Entry> {
-  reconciled.shipments.filter(shipment => shipment.status() == status).map(shipment_entry)
+  reconciled.shipments
+    .filter(shipment => shipment.status() == status)
+    .map(shipment => shipment_entry(shipment, reconciled.directory))
 }
 
-fn shipment_entry(shipment: Shipment) -> Entry {
+fn shipment_entry(shipment: Shipment, directory: Directory) -> Entry {
   claim names_shipment(result, shipment)
 
   var details = shipment.boxes.map(box_line)
@@ -228,7 +233,7 @@ fn shipment_entry(shipment: Shipment) -> Entry {
   }
 
   first = shipment.boxes[0].parcel
-  name = "{first.cart.carrier.written} {shipment.master.code}{for_tenant(first.tenant)}"
+  name = "{first.cart.carrier.written} {shipment.master.code}{for_tenant(first.tenant, directory)}"
   received = shipment.boxes.count(box => box.outcome is :received(_))
   Entry {
     heading: "{name}: {received} of {shipment.box_count().with_noun("box", "boxes")} received",
@@ -246,11 +251,11 @@ fn box_line(box: Finding) -> Text {
   "{box.parcel.written}: {outcome}, listed on {describe_cart(box.parcel.cart)}."
 }
 
-fn tentative_entry(parcel: Parcel, trail: Trail, basis: Basis) -> Entry {
+fn tentative_entry(parcel: Parcel, trail: Trail, basis: Basis, directory: Directory) -> Entry {
   claim names_parcel(result, parcel)
   claim is_marked_tentative(result)
 
-  var entry = received_entry(parcel, trail)
+  var entry = received_entry(parcel, trail, directory)
   entry.details.push("Tentative: {explain(basis)}.")
   entry
 }
@@ -281,11 +286,11 @@ fn clues(evidence: Evidence) -> List<Text> {
   found
 }
 
-fn received_entry(parcel: Parcel, trail: Trail) -> Entry {
+fn received_entry(parcel: Parcel, trail: Trail, directory: Directory) -> Entry {
   claim names_parcel(result, parcel)
 
   Entry {
-    heading: describe(parcel),
+    heading: describe(parcel, directory),
     details: [
       "Listed on {describe_cart(parcel.cart)}.",
       "Paired with {describe_barcode(trail.first_scan())}.",
@@ -294,13 +299,13 @@ fn received_entry(parcel: Parcel, trail: Trail) -> Entry {
   }
 }
 
-fn unlisted_entry(unlisted: Unlisted) -> Entry {
+fn unlisted_entry(unlisted: Unlisted, directory: Directory) -> Entry {
   claim names_unlisted(result, unlisted)
 
   trail = unlisted.trail
   var details: List<Text> = [history(trail), origin(unlisted.carts)]
   if unlisted.second_label_on is some(parcel) {
-    details.push("Tentative: it may only be another label on {describe(parcel)}.")
+    details.push("Tentative: it may only be another label on {describe(parcel, directory)}.")
   }
 
   if trail.subject is :unlisted(numbers) {
@@ -314,7 +319,8 @@ fn unlisted_entry(unlisted: Unlisted) -> Entry {
     details.push("The barcode could be read as {listed}, but nothing settles that.")
   }
 
-  Entry { heading: "{describe_barcode(trail.first_scan())}{for_tenant(trail.tenant())}", details }
+  heading = "{describe_barcode(trail.first_scan())}{for_tenant(trail.tenant(), directory)}"
+  Entry { heading, details }
 }
 
 fn origin(carts: [Cart]) -> Text {
@@ -347,8 +353,8 @@ fn when_and_where(scan: Scan) -> Text {
   }
 }
 
-fn describe(parcel: Parcel) -> Text {
-  "{parcel.cart.carrier.written} {parcel.written}{for_tenant(parcel.tenant)}"
+fn describe(parcel: Parcel, directory: Directory) -> Text {
+  "{parcel.cart.carrier.written} {parcel.written}{for_tenant(parcel.tenant, directory)}"
 }
 
 fn describe_cart(cart: Cart) -> Text {
@@ -359,6 +365,11 @@ fn describe_barcode(scan: Scan) -> Text {
   if scan.barcode.is_empty() { "a scan with no barcode" } else { "barcode {scan.written}" }
 }
 
-fn for_tenant(tenant: Addressee) -> Text {
-  if tenant.is_blank() { "" } else { " for {tenant.name.written}" }
+fn for_tenant(addressee: Addressee, directory: Directory) -> Text {
+  if addressee.is_blank() { return "" }
+
+  as_written = " for {addressee.name.written}"
+  tenants = (addressee.tenants else return as_written).value
+  if tenants is [only] and directory.tenant(only).key == addressee.name.key { return as_written }
+  "{as_written} ({tenants.map(tenant => directory.tenant(tenant).written).join(" or ")})"
 }

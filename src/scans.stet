@@ -1,6 +1,7 @@
 // The mailroom's scan log.
 import ./addressees { Addressee }
 import ./cells { Code, Name, Stamp }
+import ./directory { Directory, Lookup }
 import ./sheet { Sheet }
 
 // The tenant and the location may be blank, and so may the barcode if a label couldn't be read.
@@ -37,4 +38,11 @@ pub fn combine(take logs: List<List<Scan>>) -> List<Scan> {
   }
 
   combined
+}
+
+pub fn look_up_tenants(edit log: List<Scan>, directory: Directory) {
+  var lookup = Lookup(directory)
+  for edit scan in log {
+    scan.tenant = lookup.addressee(scan.tenant.name, scan.time.date)
+  }
 }

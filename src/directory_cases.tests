@@ -1,0 +1,177 @@
+// The owner's cases for --tenants, each with all that the command has to print.
+import server/scenarios { CommandResult, run_command }
+import ./main
+
+const tower = """
+  tenant,name
+  Ann Lee,12B
+  Ann Lee,A. Lee
+  Bo Diaz,14C
+  Cy Okafor,14C
+  Halden LLP,Suite 900
+  Halden LLP,Fay Wong
+  """
+
+fn expect_run(
+  manifest: Str,
+  log: Str,
+  directory: [Str],
+  expected: CommandResult,
+  options: Str = "",
+) {
+  scenarios.run(main.main, autostart: false, files: [("m.csv", manifest), ("s.csv", log)], () => {
+    var command = "m.csv --scans s.csv {options}"
+    for at, text in directory {
+      scenarios.write_file("t{at}.csv", text)
+      command += " --tenants t{at}.csv"
+    }
+
+    expect run_command(command) == expected
+  })
+}
+
+fn refused(message: Str) -> CommandResult {
+  CommandResult { exit_code: 2, stderr: "mailroom: {message}\n" }
+}
+
+test "a wrong label is paired under any of its tenant's names" with scenarios {
+  manifest = """
+    carrier,cart,arrived,tracking,tenant
+    UPS,A,2027-01-04 09:00,1Z999AA10000000011,Ann Lee
+    UPS,A,2027-01-04 09:00,1Z999AA10000000022,Fay Wong
+    UPS,A,2027-01-04 09:00,1Z999AA10000000033,BO DIAZ
+    """
+  log = """
+    scanned,barcode,tenant,location
+    2027-01-04 09:20,036000291452,12-b,Dock
+    2027-01-04 09:25,012345678905,Suite 900,Dock
+    2027-01-04 11:00,036000291452,A. Lee,Shelf 4
+    """
+  report = """
+    3 parcels signed for: 0 received, 2 tentative, 1 missing.
+
+    MISSING (1)
+      UPS 1Z999AA10000000033 for BO DIAZ
+        Should have come on cart A (UPS, 2027-01-04 09:00).
+        Nothing on that cart was confirmed as received.
+
+    TENTATIVE MATCHES (2)
+      UPS 1Z999AA10000000011 for Ann Lee
+        Listed on cart A (UPS, 2027-01-04 09:00).
+        Paired with barcode 036000291452.
+        Scanned 2 times: first 2027-01-04 09:20 at Dock, last 2027-01-04 11:00 at Shelf 4.
+        Tentative: not matched by number; same tenant, scanned 20 min after the cart came.
+      UPS 1Z999AA10000000022 for Fay Wong (Halden LLP)
+        Listed on cart A (UPS, 2027-01-04 09:00).
+        Paired with barcode 012345678905.
+        Scanned 2027-01-04 09:25 at Dock.
+        Tentative: not matched by number; same tenant, scanned 25 min after the cart came.
+
+    """
+  expected = CommandResult { exit_code: 1, stdout: report }
+  expect_run(manifest, log, [tower], expected)
+}
+
+test "a shared unit is no evidence for one of its tenants, and no bar" with scenarios {
+  manifest = """
+    carrier,cart,arrived,tracking,tenant
+    UPS,A,2027-01-04 09:00,1Z999AA10000000011,Halden LLP
+    UPS,A,2027-01-04 09:00,1Z999AA10000000022,Ann Lee
+    UPS,A,2027-01-04 09:00,1Z999AA10000000033,Cy Okafor
+    FedEx,B,2027-01-04 09:10,774912345678,Bo Diaz
+    """
+  log = """
+    scanned,barcode,tenant,location
+    2027-01-04 09:20,1Z999AA10000000022,12B,Dock
+    2027-01-04 09:22,036000291452,14C,Dock
+    2027-01-04 09:30,012345678905,14C,Dock
+    """
+  report = """
+    4 parcels signed for: 1 received, 1 tentative, 2 missing.
+
+    MISSING (2)
+      UPS 1Z999AA10000000011 for Halden LLP
+        Should have come on cart A (UPS, 2027-01-04 09:00).
+        Listed near 1Z999AA10000000022, which came off it 2027-01-04 09:20 at Dock.
+      FedEx 774912345678 for Bo Diaz
+        Should have come on cart B (FedEx, 2027-01-04 09:10).
+        Nothing on that cart was confirmed as received.
+
+    TENTATIVE MATCHES (1)
+      UPS 1Z999AA10000000033 for Cy Okafor
+        Listed on cart A (UPS, 2027-01-04 09:00).
+        Paired with barcode 036000291452.
+        Scanned 2027-01-04 09:22 at Dock.
+        Tentative: not matched by number; scanned 22 min after the cart came, next to its neighbor on the manifest; another pairing fits as well.
+
+    UNLISTED (1)
+      barcode 012345678905 for 14C (Bo Diaz or Cy Okafor)
+        Scanned 2027-01-04 09:30 at Dock.
+        Probably came on cart A (UPS, 2027-01-04 09:00).
+
+    """
+  expected = CommandResult { exit_code: 1, stdout: report }
+  expect_run(manifest, log, [tower], expected)
+}
+
+test "several files are one directory, and its names don't chain" with scenarios {
+  manifest = """
+    carrier,cart,arrived,tracking,tenant
+    UPS,A,2027-01-04 09:00,1Z999AA10000000011,Fay Wong
+    UPS,A,2027-01-04 09:00,1Z999AA10000000022,Suite 900
+    FedEx,B,2027-01-04 13:00,774912345678,14C
+    """
+  log = """
+    scanned,barcode,tenant,location
+    2027-01-04 09:20,1Z999AA10000000011,3F,Dock
+    2027-01-04 09:22,036000291452,3F,Dock
+    2027-01-04 13:15,012345678905,14c,Dock
+    """
+  report = """
+    3 parcels signed for: 1 received, 1 tentative, 1 missing.
+
+    MISSING (1)
+      UPS 1Z999AA10000000022 for Suite 900 (Halden LLP)
+        Should have come on cart A (UPS, 2027-01-04 09:00).
+        Listed near 1Z999AA10000000011, which came off it 2027-01-04 09:20 at Dock.
+
+    TENTATIVE MATCHES (1)
+      FedEx 774912345678 for 14C (Bo Diaz or Cy Okafor)
+        Listed on cart B (FedEx, 2027-01-04 13:00).
+        Paired with barcode 012345678905.
+        Scanned 2027-01-04 13:15 at Dock.
+        Tentative: not matched by number; same tenant, scanned 15 min after the cart came.
+
+    UNLISTED (1)
+      barcode 036000291452 for 3F (Fay Wong)
+        Scanned 2027-01-04 09:22 at Dock.
+        Probably came on cart A (UPS, 2027-01-04 09:00).
+
+    RECEIVED (1)
+      UPS 1Z999AA10000000011 for Fay Wong (Halden LLP or Fay Wong)
+        Listed on cart A (UPS, 2027-01-04 09:00).
+        Paired with barcode 1Z999AA10000000011.
+        Scanned 2027-01-04 09:20 at Dock.
+
+    """
+  expected = CommandResult { exit_code: 1, stdout: report }
+  expect_run(manifest, log, [tower, "name,tenant\n3F,Fay Wong\n"], expected, "--all")
+}
+
+test "a bad row of the directory stops the run" with scenarios {
+  manifest = """
+    carrier,cart,arrived,tracking,tenant
+    UPS,A,2027-01-04 09:00,1Z999AA10000000011,Ann Lee
+    """
+  log = """
+    scanned,barcode,tenant,location
+    2027-01-04 09:20,1Z999AA10000000011,12B,Dock
+    """
+  directory = """
+    tenant,name,from,until
+    Ann Lee,A. Lee,2027-01-04,2027-01-04
+    Ann Lee,12B,2027-01-05,2027-01-04
+    """
+  expected = refused("t0.csv, line 3: from is after until")
+  expect_run(manifest, log, [directory], expected)
+}
