@@ -175,3 +175,53 @@ test "a bad row of the directory stops the run" with scenarios {
   expected = refused("t0.csv, line 3: from is after until")
   expect_run(manifest, log, [directory], expected)
 }
+
+test "a number may be listed again under another of its tenant's names" with scenarios {
+  manifest = """
+    carrier,cart,arrived,tracking,tenant,boxes
+    UPS,A,2027-01-04 09:00,1Z999AA10000000011,Ann Lee,
+    UPS,B,2027-01-05 09:00,1Z999AA10000000011,A. Lee,
+    UPS,B,2027-01-05 09:00,1Z999AA10000000022,Suite 900,2
+    """
+  log = """
+    scanned,barcode,tenant,location
+    2027-01-05 09:20,1Z999AA10000000011,12B,Dock
+    2027-01-05 09:21,036000291452,Ann Lee,Dock
+    """
+  report = """
+    2 parcels signed for: 1 received, 0 tentative, 1 missing.
+
+    MISSING (1)
+      UPS 1Z999AA10000000022 for Suite 900 (Halden LLP)
+        Should have come on cart B (UPS, 2027-01-05 09:00).
+        Listed near 1Z999AA10000000011, which came off it 2027-01-05 09:20 at Dock.
+
+    INCOMPLETE SHIPMENTS (1)
+      UPS 1Z999AA10000000022 for Suite 900 (Halden LLP): 0 of 2 boxes received
+        1Z999AA10000000022: missing, listed on cart B (UPS, 2027-01-05 09:00).
+        1 more box: not listed on any manifest.
+
+    UNLISTED (1)
+      barcode 036000291452 for Ann Lee
+        Scanned 2027-01-05 09:21 at Dock.
+        Probably came on cart B (UPS, 2027-01-05 09:00).
+        Tentative: it may only be another label on UPS 1Z999AA10000000011 for A. Lee (Ann Lee).
+
+    """
+  expected = CommandResult { exit_code: 1, stdout: report }
+  expect_run(manifest, log, [tower], expected)
+}
+
+test "a number may not be listed for a shared unit and for just one of its tenants" with scenarios {
+  manifest = """
+    carrier,cart,arrived,tracking,tenant
+    UPS,A,2027-01-04 09:00,1Z999AA10000000011,Bo Diaz
+    UPS,B,2027-01-05 09:00,1Z999AA10000000011,14C
+    """
+  log = """
+    scanned,barcode,tenant,location
+    2027-01-05 09:20,1Z999AA10000000011,14C,Dock
+    """
+  expected = refused("m.csv, line 3: 1Z999AA10000000011 is already listed for Bo Diaz")
+  expect_run(manifest, log, [tower], expected)
+}

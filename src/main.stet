@@ -49,12 +49,13 @@ fn read_directory(files: [cli.File]) -> Directory {
 }
 
 fn read_parcels(files: [cli.File], tenants: Directory) -> List<Parcel> {
-  var listing = Listing()
+  var listing = Listing(tenants.is_given)
   for file in files {
     text = read_text(file)
     listing.add_manifest(text) catch e { fail bad_row(file, e) }
   }
 
+  listing.check_names(tenants) catch e { fail bad_row(files[e.manifest], e.row) }
   var parcels = listing.parcels()
   manifests.look_up_tenants(edit parcels, tenants)
   parcels

@@ -116,6 +116,19 @@ test "bad input exits with 2, and prints no report" with scenarios {
   })
 }
 
+test "a later manifest can settle a number's names, and a refusal names its own file"
+    with scenarios {
+  with_scans("", () => {
+    header = "carrier,cart,arrived,tracking,tenant"
+    scenarios.write_file("t", "tenant,name,from\nAnn,12B,2027-01-06\n")
+    scenarios.write_file("m2", "{header}\nUPS,8,2027-01-05 09:00,1Z0001,12B\n")
+    scenarios.write_file("m3", "{header}\nUPS,9,2027-01-06 09:00,1Z0001,\n")
+    expect run_command("m m2 m -s s --tenants t")
+      == refused("m2, line 2: 1Z0001 is already listed for Ann")
+    expect run_command("m m2 m3 -s s --tenants t").stdout.contains("  UPS 1Z0001 for 12B (Ann)\n")
+  })
+}
+
 test "a match without a number is marked as tentative, and --window limits it" with scenarios {
   with_scans("2027-01-04 11:00,036000291452,Ann,", () => {
     run = run_command("m -s s")

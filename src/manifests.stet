@@ -2,7 +2,7 @@
 import ./addressees { Addressee }
 import ./cells { Code, Name, Stamp }
 import ./directory { Directory, Lookup }
-import ./sheet { Sheet }
+import ./sheet { InvalidRow, Sheet }
 
 // Two carriers can use the same tracking number, so it only names a parcel with the carrier's key.
 pub data Number { carrier: Text, code: Code }
@@ -39,13 +39,25 @@ pub type Listing {
   rows: Map<Number, Parcel>,
   box_counts: Map<Number, BoxCount> = Map(),  // The largest that any row gives each master.
   rows_read: Int = 0,
+  manifests_read: Int = 0,
+  has_directory: Bool,
+  renamings: List<Renaming> = [],
 }
   claim every number, parcel in @rows { parcel.number == number }
 
 // The rows of one manifest that have the same number and cart.
 data EqualRows { first_row: Int, count: Int = 0, names_another_master: Bool = false }
 
-pub fn Listing.new() -> Listing { Listing { rows: Map() } }
+// A row that lists a number again under another name. Whether that's the same tenant depends on the
+// number's last cart, which may be in a manifest that's still to be read.
+data Renaming { number: Number, listed: Name, given: Name, refusal: Refusal }
+
+// `manifest` counts from 0, in the order that they were added.
+pub data Refusal { manifest: Int, row: InvalidRow }
+
+pub fn Listing.new(has_directory: Bool = false) -> Listing {
+  Listing { rows: Map(), has_directory }
+}
 
 pub fn Listing.add_manifest(edit self, text: Str) {
   // No row is lost, whether it's in this manifest or an earlier one.
@@ -83,7 +95,14 @@ pub fn Listing.add_manifest(edit self, text: Str) {
     if @rows.get(parcel.number) is some(listed) {
       // Merging these would hide one tenant's parcel, as when every row says "N/A".
       if listed.tenant.conflicts_with(parcel.tenant) {
-        fail rows.invalid("{parcel.written} is already listed for {listed.tenant.name.written}")
+        row = rows.invalid("{parcel.written} is already listed for {listed.tenant.name.written}")
+        if not @has_directory { fail row }
+        @renamings.push(Renaming {
+          number: parcel.number,
+          listed: listed.tenant.name,
+          given: parcel.tenant.name,
+          refusal: Refusal { manifest: @manifests_read, row },
+        })
       }
 
       parcel = merge(listed, parcel)
@@ -93,6 +112,17 @@ pub fn Listing.add_manifest(edit self, text: Str) {
   }
 
   for (number, arrived, _), equal in equal_rows { @count_as_boxes(number, arrived, equal) }
+  @manifests_read += 1
+}
+
+// Once every manifest has been added, refuses the first row that gives a number another tenant.
+pub fn Listing.check_names(self, directory: Directory) {
+  var lookup = Lookup(directory)
+  for renaming in @renamings {
+    day = @rows[renaming.number].cart.arrived.date
+    listed = lookup.addressee(renaming.listed, day)
+    if not listed.agrees_with(lookup.addressee(renaming.given, day)) { fail renaming.refusal }
+  }
 }
 
 // Some carriers list every box under the shipment's one number, and give no count. This does what

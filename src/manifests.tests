@@ -1,3 +1,4 @@
+import ./directory
 import ./reconcile
 import ./report
 import ./samples { scanned }
@@ -191,4 +192,71 @@ test "equal rows keep their place among masters that are named at the same time"
   (box, moved) = ("UPS,A,2027-01-04 09:00,N,,,", "UPS,B,2027-01-04 09:00,N,,M,")
   expect parcels_of([box, moved, box])[0].master?.written == "N"
   expect parcels_of([moved, box, box])[0].master?.written == "M"
+}
+
+// 12B is Ann's on the 1st, Ann and Bo's on the 2nd, and Bo's on the 3rd.
+const moving = """
+  tenant,name,from,until
+  Ann,A. Lee,,
+  Ann,12B,,2027-01-02
+  Bo,12B,2027-01-02,2027-01-03
+  """
+
+table Given | written: Str {
+  ann       | "Ann"
+  initial   | "A. Lee"
+  bo        | "Bo"
+  unit      | "12B"
+  stranger  | "Zed"
+  blank     | ""
+}
+
+type Day = Int where 1 <= it <= 4
+data NamedRow { given: Given, day: Day }
+type NamedRows = List<NamedRow> where it.size <= 2
+
+table tenants_on(given: Given, day: Day) -> Str {
+  :ann or :initial | _ => "Ann"
+  :bo              | _ => "Bo"
+  :unit            | 1 => "Ann"
+  :unit            | 2 => "Ann,Bo"
+  :unit            | 3 => "Bo"
+  _                | _ => ""
+}
+
+fn is_same_on(a: Given, b: Given, day: Day) -> Bool {
+  a == b or (tenants_on(a, day) != "" and tenants_on(a, day) == tenants_on(b, day))
+}
+
+test "a number is accepted just when its names are the same tenant on its last cart's date" (
+  first_file: NamedRows,
+  second_file: NamedRows,
+) {
+  tenants = Directory([directory.parse(moving)])
+  var listing = Listing(has_directory: true), named = List<(Given, Int, Int)>()
+  for manifest, file in [first_file, second_file] {
+    lines = file.map(row => "UPS,A,2027-01-0{row.day} 09:00,N,{row.given.written}\n")
+    listing.add_manifest("carrier,cart,arrived,tracking,tenant\n{lines.join("")}")
+    for at, row in file {
+      if row.given is not :blank { named.push((row.given, manifest, at + 2)) }
+    }
+  }
+
+  last_day = (first_file + second_file).map(row => row.day).max() else return
+  if named.first_where(row => not is_same_on(row.0, named[0].0, last_day)) is some(odd) {
+    expect listing.check_names(tenants) fails Refusal { .. }
+    listing.check_names(tenants) catch e { expect (e.manifest, e.row.line) == (odd.1, odd.2) }
+    return
+  }
+
+  listing.check_names(tenants)
+  var parcels = listing.parcels()
+  look_up_tenants(edit parcels, tenants)
+  kept = parcels[0].tenant.tenants.map(all => all.value.map(one => tenants.tenant(one).written))
+  expect (kept?.join(",") else "") == tenants_on(named.first()?.0 else :blank, last_day)
+}
+
+test "with no directory, another name is refused before any later row is read" {
+  rows = ["UPS,1,2027-01-04 09:00,A,Ann,,", "UPS,2,2027-01-05 09:00,A,Bo,,", "UPS,1,noon,B,,,"]
+  expect parcels_of(rows[..]) fails InvalidRow { line: 3, .. }
 }
