@@ -225,3 +225,91 @@ test "a number may not be listed for a shared unit and for just one of its tenan
   expected = refused("m.csv, line 3: 1Z999AA10000000011 is already listed for Bo Diaz")
   expect_run(manifest, log, [tower], expected)
 }
+
+test "the directory lets a pattern be learned, and the names that it lacks come last"
+    with scenarios {
+  manifest = """
+    carrier,cart,arrived,tracking,tenant
+    USPS,A,2027-01-04 09:00,9400111899223100441017,Ann Lee
+    USPS,A,2027-01-04 09:00,9400111899223100528324,Fay Wong
+    USPS,A,2027-01-04 09:00,9405511899223100603431,Bo Diaz
+    UPS,B,2027-01-04 10:30,1Z999AA10000000011,Gus Rao
+    UPS,B,2027-01-04 10:30,1Z999AA10000000022,Ida Moss
+    """
+  log = """
+    scanned,barcode,tenant,location
+    2027-01-04 09:40,420100019400111899223100441017,12B,Dock
+    2027-01-04 09:41,420100019400111899223100528324,Suite 900,Dock
+    2027-01-04 09:42,420100019405511899223100603431,14C,Dock
+    2027-01-04 10:50,1Z999AA10000000011,7A,Dock
+    2027-01-04 10:51,1Z999AA10000000022,IDA MOSS,Dock
+    2027-01-04 12:00,1Z999AA10000000022,ida moss,Shelf 2
+    2027-01-04 12:01,1Z999AA10000000011,,Shelf 2
+    """
+  report = """
+    5 parcels signed for: 5 received, 0 tentative, 0 missing.
+
+    BARCODE PATTERNS (1)
+      USPS 42010001[number of 22], supported by 3 parcels
+
+    NAMES NOT IN THE DIRECTORY (3)
+      Ida Moss: 1 parcel, 2 scans
+      7A: 0 parcels, 1 scan
+      Gus Rao: 1 parcel, 0 scans
+
+    """
+  expected = CommandResult { exit_code: 0, stdout: report }
+  expect_run(manifest, log, [tower], expected)
+}
+
+test "a unit is looked up for the day of its scan or its cart" with scenarios {
+  manifest = """
+    carrier,cart,arrived,tracking,tenant
+    UPS,A,2027-01-04 23:00,1Z999AA10000000011,Dee Park
+    UPS,A,2027-01-04 23:00,1Z999AA10000000022,12B
+    UPS,A,2027-01-04 23:00,1Z999AA10000000033,Gus Rao
+    """
+  log = """
+    scanned,barcode,tenant,location
+    2027-01-04 23:30,049000028911,7A,Dock
+    2027-01-04 23:59,036000291452,12B,Dock
+    2027-01-05 00:00,012345678905,12B,Dock
+    """
+  directory = """
+    tenant,name,from,until
+    Ann Lee,12B,,2027-01-04
+    Dee Park,12B,2027-01-05,
+    Gus Rao,7A,2026-01-01,2027-01-03
+    """
+  report = """
+    3 parcels signed for: 0 received, 2 tentative, 1 missing.
+
+    MISSING (1)
+      UPS 1Z999AA10000000033 for Gus Rao
+        Should have come on cart A (UPS, 2027-01-04 23:00).
+        Nothing on that cart was confirmed as received.
+
+    TENTATIVE MATCHES (2)
+      UPS 1Z999AA10000000011 for Dee Park
+        Listed on cart A (UPS, 2027-01-04 23:00).
+        Paired with barcode 012345678905.
+        Scanned 2027-01-05 00:00 at Dock.
+        Tentative: not matched by number; same tenant, scanned 60 min after the cart came.
+      UPS 1Z999AA10000000022 for 12B (Ann Lee)
+        Listed on cart A (UPS, 2027-01-04 23:00).
+        Paired with barcode 036000291452.
+        Scanned 2027-01-04 23:59 at Dock.
+        Tentative: not matched by number; same tenant, scanned 59 min after the cart came.
+
+    UNLISTED (1)
+      barcode 049000028911 for 7A
+        Scanned 2027-01-04 23:30 at Dock.
+        No nearby scan says which cart it came on.
+
+    NAMES NOT IN THE DIRECTORY (1)
+      7A: 0 parcels, 1 scan
+
+    """
+  expected = CommandResult { exit_code: 1, stdout: report }
+  expect_run(manifest, log, [directory], expected)
+}

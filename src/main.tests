@@ -129,6 +129,21 @@ test "a later manifest can settle a number's names, and a refusal names its own 
   })
 }
 
+test "an empty directory lacks every name, which counts once for two logs and exits with 0"
+    with scenarios {
+  with_scans("2027-01-04 09:10,1Z0001,Ann,", () => {
+    scenarios.write_file("t", "tenant\n")
+    stdout = """
+      1 parcel signed for: 1 received, 0 tentative, 0 missing.
+
+      NAMES NOT IN THE DIRECTORY (1)
+        Ann: 1 parcel, 1 scan
+
+      """
+    expect run_command("m -s s -s s --tenants t") == CommandResult { stdout }
+  })
+}
+
 test "a match without a number is marked as tentative, and --window limits it" with scenarios {
   with_scans("2027-01-04 11:00,036000291452,Ann,", () => {
     run = run_command("m -s s")

@@ -14,6 +14,7 @@ import ./places
 import ./scans { Scan }
 import ./shipments { Shipment }
 import ./trails { Subject, Trail }
+import ./unknown_names { UnknownName }
 
 pub const default_window = 24h
 
@@ -32,6 +33,7 @@ pub data Reconciliation {
   neighbors: Neighbors,
   window: Duration,
   directory: Directory,
+  unknown_names: List<UnknownName>,
 }
 
 // The parcels are as `Listing.parcels` returns them, and the scans may be in any order. Their names
@@ -160,6 +162,7 @@ pub fn reconcile(
     neighbors: nearby,
     window,
     directory,
+    unknown_names: if directory.is_given { unknown_names.tally(parcels, log) } else { [] },
   }
 
   proof listed_numbers_have_places(reconciled, parcels)

@@ -10,6 +10,7 @@ import ./reconcile { Reconciliation, Unlisted }
 import ./scans { Scan }
 import ./shipments { Shipment }
 import ./trails { Trail }
+import ./unknown_names { UnknownName }
 
 data Entry { heading: Text, details: List<Text> = [] }
 
@@ -22,6 +23,7 @@ data Outline {
   unlisted: List<Entry>,
   received: List<Entry>,
   patterns: List<Entry>,
+  unknown_names: List<Entry>,
 }
 
 pub fn render(reconciled: Reconciliation, lists_received: Bool) -> Text {
@@ -36,6 +38,7 @@ pub fn render(reconciled: Reconciliation, lists_received: Bool) -> Text {
           + section("UNLISTED", parts.unlisted)
           + (if lists_received { section("RECEIVED", parts.received) } else { "" })
           + section("BARCODE PATTERNS", parts.patterns)
+          + section("NAMES NOT IN THE DIRECTORY", parts.unknown_names)
   }
 
   parts = outline(reconciled)
@@ -46,7 +49,8 @@ pub fn render(reconciled: Reconciliation, lists_received: Bool) -> Text {
   text += section("TENTATIVE MATCHES", parts.tentative)
   text += section("UNLISTED", parts.unlisted)
   if lists_received { text += section("RECEIVED", parts.received) }
-  text + section("BARCODE PATTERNS", parts.patterns)
+  text += section("BARCODE PATTERNS", parts.patterns)
+  text + section("NAMES NOT IN THE DIRECTORY", parts.unknown_names)
 }
 
 fn outline(reconciled: Reconciliation) -> Outline {
@@ -83,6 +87,7 @@ fn outline(reconciled: Reconciliation) -> Outline {
     unlisted: reconciled.unlisted.map(unlisted => unlisted_entry(unlisted, directory)),
     received,
     patterns: reconciled.patterns.map(pattern_entry),
+    unknown_names: reconciled.unknown_names.map(unknown_name_entry),
   }
 }
 
@@ -337,6 +342,11 @@ fn pattern_entry(pattern: Pattern) -> Entry {
   Entry {
     heading: "{carrier} {shape}, supported by {pattern.supporters.size.with_commas()} parcels",
   }
+}
+
+fn unknown_name_entry(unknown: UnknownName) -> Entry {
+  parcels = unknown.parcels.with_noun("parcel", "parcels")
+  Entry { heading: "{unknown.name.written}: {parcels}, {unknown.scans.with_noun("scan", "scans")}" }
 }
 
 fn history(trail: Trail) -> Text {
