@@ -1,5 +1,7 @@
 // Short ways to write manifests and scan logs in tests.
+import ./directory { Directory }
 import ./manifests { Listing, Parcel }
+import ./reconcile { Reconciliation }
 import ./scans { Scan }
 
 pub table Tenant | written: Str {
@@ -23,6 +25,19 @@ pub fn listed(carts: Str) -> List<Parcel> {
 pub fn scanned(rows: [Str]) -> List<Scan> {
   lines = rows.map(row => padded(dated(row)))
   scans.parse("scanned,barcode,tenant,location\n{lines.join("\n")}")
+}
+
+// Each of the directory's lines is "tenant,name,from,until".
+pub fn reconcile_with(
+  lines: Str,
+  take parcels: List<Parcel>,
+  take log: List<Scan>,
+  window: Duration = reconcile.default_window,
+) -> Reconciliation {
+  tenants = Directory([directory.parse("tenant,name,from,until\n{lines}")])
+  manifests.look_up_tenants(edit parcels, tenants)
+  scans.look_up_tenants(edit log, tenants)
+  reconcile.reconcile(parcels, log, window, tenants)
 }
 
 fn dated(time: Str) -> Text {

@@ -1,15 +1,9 @@
-import ./directory { Directory }
-import ./reconcile
 import ./report
-import ./samples { cart, listed, scanned }
+import ./samples { cart, listed, reconcile_with, scanned }
 
 // Runs with a directory of these rows, and returns the lines under the report's last title.
 fn unknown_in(rows: Str, carts: Str, scan_rows: [Str]) -> List<Text> {
-  tenants = Directory([directory.parse("tenant,name,from,until\n{rows}")])
-  var parcels = listed(carts), log = scanned(scan_rows)
-  manifests.look_up_tenants(edit parcels, tenants)
-  scans.look_up_tenants(edit log, tenants)
-  text = report.render(reconcile.reconcile(parcels, log, directory: tenants), true)
+  text = report.render(reconcile_with(rows, listed(carts), scanned(scan_rows)), true)
   (_, some(section)) = text.cut_text("\nNAMES NOT IN THE DIRECTORY ") else return []
   section.lines()[1..].map(line => Text(line.trim()))
 }
