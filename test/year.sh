@@ -25,3 +25,21 @@ test "$code" = 1
 echo '201,600 parcels signed for: 197,568 received, 2,016 tentative, 2,016 missing.' > expected
 head -n 1 report | diff expected -
 test "$(grep -c '^UNLISTED' report)" = 0
+
+# With a directory of 2,000 rows, the clerks type each unit's tenant in place of the unit. The other
+# rows are a mail drop that every tenant shares, and the units' tenants of the year before.
+awk 'BEGIN {
+  print "tenant,name,from,until"
+  for (unit = 0; unit < 700; unit++) {
+    print "Tenant " unit ",Unit " unit ",2027-01-01,"
+    print "Tenant " unit ",Mail drop,,"
+    if (unit < 600) print "Former " unit ",Unit " unit ",,2026-12-31"
+  }
+}' > tenants.csv
+sed 's/Unit /Tenant /' scans.csv > typed.csv
+
+code=0
+timeout 60 "$PROGRAM" manifest.csv --scans typed.csv --tenants tenants.csv > named || code=$?
+test "$code" = 1
+grep -q 'for Unit 11 (Tenant 11)$' named
+sed 's/ (Tenant [0-9]*)$//' named | cmp report -
