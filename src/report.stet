@@ -14,7 +14,8 @@ import ./unknown_names { UnknownName }
 
 data Entry { heading: Text, details: List<Text> = [] }
 
-// The entries under each title.
+// The entries under each title. Those for received parcels are only made if they're to be printed,
+// since there are so many, and each names all the tenants who share its name.
 data Outline {
   missing: List<Entry>,
   incomplete: List<Entry>,
@@ -28,9 +29,9 @@ data Outline {
 
 pub fn render(reconciled: Reconciliation, lists_received: Bool) -> Text {
   claim any outline returned parts {
-    is_outline_of(parts, reconciled)
+    is_outline_of(parts, reconciled, lists_received)
       and result
-        == summary(parts)
+        == summary(reconciled.findings)
           + section("MISSING", parts.missing)
           + section("INCOMPLETE SHIPMENTS", parts.incomplete)
           + section("UNCONFIRMED SHIPMENTS", parts.unconfirmed)
@@ -41,8 +42,8 @@ pub fn render(reconciled: Reconciliation, lists_received: Bool) -> Text {
           + section("NAMES NOT IN THE DIRECTORY", parts.unknown_names)
   }
 
-  parts = outline(reconciled)
-  var text = summary(parts)
+  parts = outline(reconciled, lists_received)
+  var text = summary(reconciled.findings)
   text += section("MISSING", parts.missing)
   text += section("INCOMPLETE SHIPMENTS", parts.incomplete)
   text += section("UNCONFIRMED SHIPMENTS", parts.unconfirmed)
@@ -53,8 +54,8 @@ pub fn render(reconciled: Reconciliation, lists_received: Bool) -> Text {
   text + section("NAMES NOT IN THE DIRECTORY", parts.unknown_names)
 }
 
-fn outline(reconciled: Reconciliation) -> Outline {
-  claim is_outline_of(result, reconciled)
+fn outline(reconciled: Reconciliation, lists_received: Bool) -> Outline {
+  claim is_outline_of(result, reconciled, lists_received)
 
   directory = reconciled.directory
   var missing = List<Entry>(), tentative = List<Entry>(), received = List<Entry>()
@@ -64,10 +65,8 @@ fn outline(reconciled: Reconciliation) -> Outline {
       tentative,
       reconciled.findings[..row].filter(done => done.outcome is :tentative(_, _)),
     )
-    invariant lists(
-      received,
-      reconciled.findings[..row].filter(done => done.outcome is :received(_)),
-    )
+    invariant not lists_received
+      or lists(received, reconciled.findings[..row].filter(done => done.outcome is :received(_)))
 
     invariant every entry in tentative { is_marked_tentative(entry) }
 
@@ -75,7 +74,9 @@ fn outline(reconciled: Reconciliation) -> Outline {
       :missing => missing.push(missing_entry(reconciled, row))
       :tentative(trail, basis) =>
         tentative.push(tentative_entry(finding.parcel, trail, basis, directory))
-      :received(trail) => received.push(received_entry(finding.parcel, trail, directory))
+      :received(trail) => if lists_received {
+        received.push(received_entry(finding.parcel, trail, directory))
+      }
     }
   }
 
@@ -93,11 +94,12 @@ fn outline(reconciled: Reconciliation) -> Outline {
 
 // Each parcel, unsettled shipment and unlisted parcel has one entry, under the title for its
 // outcome.
-spec fn is_outline_of(parts: Outline, reconciled: Reconciliation) -> Bool {
+spec fn is_outline_of(parts: Outline, reconciled: Reconciliation, lists_received: Bool) -> Bool {
   found = reconciled.findings
   lists(parts.missing, found.filter(done => done.outcome is :missing))
     and lists(parts.tentative, found.filter(done => done.outcome is :tentative(_, _)))
-    and lists(parts.received, found.filter(done => done.outcome is :received(_)))
+    and (not lists_received
+      or lists(parts.received, found.filter(done => done.outcome is :received(_))))
     and lists_shipments(
       parts.incomplete,
       reconciled.shipments.filter(one => one.status() == :incomplete),
@@ -156,9 +158,11 @@ spec fn names_unlisted(entry: Entry, unlisted: Unlisted) -> Bool {
     and every cart in unlisted.carts { names_cart(entry.details[1], cart) }
 }
 
-fn summary(parts: Outline) -> Text {
-  (received, tentative, missing) = (parts.received.size, parts.tentative.size, parts.missing.size)
-  var text = "{(received + tentative + missing).with_noun("parcel", "parcels")} signed for: "
+fn summary(found: [Finding]) -> Text {
+  received = found.count(finding => finding.outcome is :received(_))
+  tentative = found.count(finding => finding.outcome is :tentative(_, _))
+  missing = found.count(finding => finding.outcome is :missing)
+  var text = "{found.size.with_noun("parcel", "parcels")} signed for: "
   text += "{received.with_commas()} received, {tentative.with_commas()} tentative, "
   text + "{missing.with_commas()} missing.\n"
 }
