@@ -23,6 +23,7 @@ pub fn Addressee.identity(self) -> Identity {
 pub fn Addressee.agrees_with(self, other: Addressee) -> Bool {
   claim result == are_same_tenant(self, other)
 
+  proof same_tenants_are_equal(self, other)
   if @is_blank() or other.is_blank() { return false }
   @tenants == other.tenants and (@tenants is not none or @name.key == other.name.key)
 }
@@ -55,5 +56,20 @@ pub spec fn are_different_tenants(a: Addressee, b: Addressee) -> Bool {
     (some(x), some(y)) => every one in x { not y.has(one) }
     (none, none) => a.name.key != b.name.key
     else => true
+  }
+}
+
+pub proof fn identities_tell_tenants_apart(a: Addressee, b: Addressee) {
+  require not a.is_blank(), not b.is_blank()
+  claim (a.identity() == b.identity()) == are_same_tenant(a, b)
+
+  same_tenants_are_equal(a, b)
+}
+
+proof fn same_tenants_are_equal(a: Addressee, b: Addressee) {
+  claim if are_same_tenant(a, b) { a.tenants == b.tenants }
+
+  if are_same_tenant(a, b) and a.tenants is some(x) and b.tenants is some(y) {
+    same_members_sorted(x.value, y.value, (one, next) => one < next)
   }
 }

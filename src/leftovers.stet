@@ -1,5 +1,5 @@
 // Pairs the parcels and scans that no tracking number ties together.
-import ./addressees { are_different_tenants }
+import ./addressees { are_different_tenants, are_same_tenant }
 import ./findings { Evidence, Finding }
 import ./manifests { Parcel }
 import ./neighbors { Neighbors, could_be_from }
@@ -77,11 +77,18 @@ pub spec fn shares_out(strays: [Trail], found: [Finding], unpaired: [Trail]) -> 
 pub spec fn is_fair_guess(before: Finding, after: Finding, window: Duration) -> Bool {
   before.outcome is :missing
     and after.parcel == before.parcel
-    and after.outcome is :tentative(trail, :circumstances(_, _))
+    and after.outcome is :tentative(trail, :circumstances(evidence, _))
     and is_possible(trail, after.parcel, window)
+    and is_borne_out(evidence, trail, after.parcel)
 }
 
-// None of the scans is another tenant's, and the first was within the window after the cart came.
+// The evidence only says that it's the same tenant if one of the scans is for just those tenants.
+pub spec fn is_borne_out(evidence: Evidence, trail: Trail, parcel: Parcel) -> Bool {
+  not evidence.same_tenant
+    or any seen in trail.sightings { are_same_tenant(seen.scan.tenant, parcel.tenant) }
+}
+
+// No scan is for different tenants, and the first was within the window after the cart came.
 pub spec fn is_possible(trail: Trail, parcel: Parcel, window: Duration) -> Bool {
   (every seen in trail.sightings { not are_different_tenants(seen.scan.tenant, parcel.tenant) })
     and 0s <= trail.sightings[0].scan.time.at - parcel.cart.arrived.at <= window
@@ -92,6 +99,7 @@ spec fn is_allowed(guess: Guess, found: [Finding], strays: [Trail], window: Dura
     and 0 <= guess.stray < strays.size
     and found[guess.row].outcome is :missing
     and is_possible(strays[guess.stray], found[guess.row].parcel, window)
+    and is_borne_out(guess.evidence, strays[guess.stray], found[guess.row].parcel)
 }
 
 // Returns every plausible pair, with the best first.

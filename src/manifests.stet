@@ -165,6 +165,13 @@ pub fn Listing.parcels(self) -> List<Parcel> {
 }
 
 pub fn look_up_tenants(edit parcels: List<Parcel>, directory: Directory) {
+  claim parcels.size == (old parcels).size
+  claim every at, parcel in parcels {
+    parcel == Parcel { ..(old parcels)[at], tenant: parcel.tenant }
+      and parcel.tenant.name == (old parcels)[at].tenant.name
+      and directory.has_looked_up(parcel.tenant, parcel.cart.arrived.date)
+  }
+
   var lookup = Lookup(directory)
   for edit parcel in parcels {
     parcel.tenant = lookup.addressee(parcel.tenant.name, parcel.cart.arrived.date)

@@ -36,8 +36,7 @@ pub data Reconciliation {
   unknown_names: List<UnknownName>,
 }
 
-// The parcels are as `Listing.parcels` returns them, and the scans may be in any order. Their names
-// have been looked up in the directory.
+// The parcels are as `Listing.parcels` returns them, and the scans may be in any order.
 pub fn reconcile(
   parcels: [Parcel],
   all_scans: [Scan],
@@ -45,6 +44,11 @@ pub fn reconcile(
   directory: Directory = Directory(),
 ) -> Reconciliation {
   proved require parcels.all_distinct(parcel => parcel.number)
+  proved require every parcel in parcels {
+    directory.has_looked_up(parcel.tenant, parcel.cart.arrived.date)
+  }
+
+  proved require every scan in all_scans { directory.has_looked_up(scan.tenant, scan.time.date) }
 
   // Every parcel has one finding.
   claim result.findings.size == parcels.size
@@ -75,6 +79,13 @@ pub fn reconcile(
   claim every finding in result.findings {
     if finding.outcome is :tentative(trail, :circumstances(_, _)) {
       leftovers.is_possible(trail, finding.parcel, window)
+    }
+  }
+
+  // A guess never takes a shared name for the same tenant as just one of those who share it.
+  claim every finding in result.findings {
+    if finding.outcome is :tentative(trail, :circumstances(evidence, _)) {
+      leftovers.is_borne_out(evidence, trail, finding.parcel)
     }
   }
 

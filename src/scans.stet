@@ -41,6 +41,13 @@ pub fn combine(take logs: List<List<Scan>>) -> List<Scan> {
 }
 
 pub fn look_up_tenants(edit log: List<Scan>, directory: Directory) {
+  claim log.size == (old log).size
+  claim every at, scan in log {
+    scan == Scan { ..(old log)[at], tenant: scan.tenant }
+      and scan.tenant.name == (old log)[at].tenant.name
+      and directory.has_looked_up(scan.tenant, scan.time.date)
+  }
+
   var lookup = Lookup(directory)
   for edit scan in log {
     scan.tenant = lookup.addressee(scan.tenant.name, scan.time.date)
