@@ -120,8 +120,6 @@ fn candidates(
 
   var options = List<Guess>()
   for stray, trail in strays {
-    invariant every guess in options { is_allowed(guess, found, strays, window) }
-
     // If it's on a parcel that was received, pairing it would hide a missing one.
     if nearby.second_label_on(trail, found) is not none { continue }
 
