@@ -21,14 +21,14 @@ The exit code is 0 if there's nothing to look into, 1 if there is (even a tentat
 input, and 3 if the report couldn't be written, or 141 if that's because its pipe was closed.
 
 ## Input
-Both kinds of file are CSV in UTF-8, with a header. Other columns are ignored.
+Every file is CSV in UTF-8, with a header. Other columns are ignored.
 
 | Manifest column | |
 |-|-|
 | carrier, cart | Who delivered the parcel, and on which cart |
 | arrived | When the cart was signed for, which is the same in all of its rows |
 | tracking | The parcel's own number. Each box of a shipment has its own row |
-| tenant | Optional: a name or a unit, whichever the scans use |
+| tenant | Optional: a name or a unit, as the scans have it or the directory links it |
 | master | Optional: the master number of a multi-box shipment |
 | boxes | Optional: how many boxes the shipment has. With no master, this row's number is the master |
 
@@ -43,11 +43,40 @@ mistake raises an alarm. Rows in different files or on different carts are repea
 
 Write times as `2027-01-04 09:30` or `2027-01-04T09:30:15-05:00`. Either all have an offset or none do.
 
+## The directory of tenants
+`--tenants FILE` says which names are whose, so that "12B" on a scan can be "Ann Lee" on a manifest.
+Repeat it for more files, which are read as one.
+
+| Directory column | |
+|-|-|
+| tenant | A tenant's own name, which always stands for that tenant |
+| name | Optional: another name for it, such as a unit or an employee |
+| from, until | Optional: the first and last day that this other name applies, as `2027-01-04` |
+
+A blank tenant, a bad date, `from` after `until`, or a date with no name stops the run.
+
+A name stands for every tenant that has it on the date written in its scan's time, or for its parcel's
+cart. If none has it, it stands for itself alone. Names don't chain: if 3F is Fay Wong, and "Fay Wong" is
+also a name for Halden LLP, 3F still isn't Halden LLP. So there's a limit: a wrong label that's scanned
+under a unit just after it changed hands is taken for the new tenant's.
+
+Two names are the same tenant if they stand for exactly the same tenants, and different tenants if they
+have none in common. Otherwise they're undecided, as a shared unit and one person who lives there are.
+In matching, pairing and learning patterns that's like a blank name, but a wrong label that's scanned
+under both is two parcels. A number that's listed more than once is refused unless all its names are the
+same tenant on its last cart's date.
+
+The report adds a name's tenants, as in `for 12B (Ann Lee)` or `for 14C (Bo Diaz or Cy Okafor)`. Its last
+section lists the names that no tenant had, with the most used first, and doesn't affect the exit code:
+
+    NAMES NOT IN THE DIRECTORY (1)
+      Ida Moss: 1 parcel, 2 scans
+
 ## How it matches
 1. **It learns patterns.** A barcode's longest listed number is a clear match, if there's just one, and
-   it was scanned for that parcel's tenant or, where either has none, within the window. Once three
-   different parcels of a carrier have their numbers in the same place, that's a pattern. The report
-   shows its routing characters, with `?` for those that vary.
+   it was scanned for that parcel's tenant or, where the names are blank or undecided, within the
+   window. Once three different parcels of a carrier have their numbers in the same place, that's a
+   pattern. The report shows its routing characters, with `?` for those that vary.
 2. **It matches by number.** A parcel is received if its own number was scanned, bare or in a pattern,
    no earlier than an hour before its cart came. If it's listed twice, that's the later cart. An earlier
    scan, or a number that's found anywhere else in a barcode, is a tentative match. Patterns also read
@@ -66,6 +95,11 @@ Proved, for the rows that were read, in any run that finishes:
   merging two of them keeps the later cart. Each parcel gets exactly one outcome, and keeps its cart.
   A box counts no fewer boxes in its shipment than the `boxes` of any row with that master. Counting
   equal rows as boxes is only tested.
+- **Tenants.** Each parcel's and scan's name is looked up for its own date, and stands for just the
+  tenants whose rows give it to them that day. Two names count as the same tenant just when they stand
+  for the same ones, and as different just when they have none in common. So the directory never merges
+  two tenants, and a shared name is never the same as one of those who share it. The rules below compare
+  names in this way. Whether a number may be listed again under another name is only tested.
 - **Received.** A parcel is received only if one of its own scans is its number, bare or between the
   routing characters of a learned pattern of its carrier, and that scan was made no earlier than an
   hour before its cart came.
@@ -74,22 +108,24 @@ Proved, for the rows that were read, in any run that finishes:
   that may be any parcel that names it or has its number. Counting its characters is only tested.
 - **Patterns.** Each rests on at least three different listed parcels of its carrier, none with a
   master's number, and each of their numbers was really scanned in that pattern: for its own tenant
-  or, where either has none, within the window. That it was the longest listed number in its barcode
-  is only tested, and so is that a pattern has `?` only where its clear matches differ.
+  or, where the names are blank or undecided, within the window. That it was the longest listed number
+  in its barcode is only tested, and so is that a pattern has `?` only where its clear matches differ.
 - **Scans.** Each scan is in exactly one place: with one parcel, as one shipment's master label, or
   unlisted. If a parcel has the master's number, the label's place is with that parcel. When a barcode
   is matched to a parcel by number, so is every repeat of it. Grouping any other repeats is only tested.
 - **Shipments.** Each master has one shipment, with every parcel that names it. A parcel whose number
   is a master of its carrier is never received. A shipment is complete just when all its boxes are
   received and none of them counts more, and incomplete just when one is missing or counts more.
-- **Guesses.** When a leftover is paired, none of its scans names another tenant than the parcel's, or
-  is from before the cart came, and the first is within the window. A match by number isn't a guess, so
-  it can have such scans.
+- **Guesses.** When a leftover is paired, none of its scans is for a different tenant from the parcel's,
+  or is from before the cart came, and the first is within the window. It only has the same tenant as
+  evidence if one of its scans does name the same tenant. A match by number isn't a guess, so it can
+  have such scans.
 - **The report.** Each missing or tentative parcel, and with `--all` each received one, has one entry,
   under the title for its outcome, with its number and its cart. A tentative one has a line that says
   so. Each incomplete or unconfirmed shipment has one entry, with every box and its cart, and each
   unlisted parcel has one, with its barcode and any carts that were found for it. Nothing in a label can
-  add a line. The counts in the first line and the rest of the wording are only tested.
+  add a line. The counts in the first line, the tenants after a name, the names that aren't in the
+  directory and the rest of the wording are only tested.
 - **Exit codes.** Apart from `--help`, 0 and 1 mean that the whole report was printed. It's 0 just when
   every parcel was received, no shipment counts more boxes than are listed, and nothing is unlisted.
 
@@ -100,6 +136,8 @@ cells, passing them all on, and comparing spellings. Generated days compare the 
 a plain model, and read the printed report back. They have mistyped tenants, numbers that two carriers
 share, and parcels that are listed twice. Other generated tests put short numbers inside long barcodes,
 scan around an hour before the cart, repeat rows, move boxes between masters, and overlap the logs.
+The generated days are also played with a directory: a unit in place of its tenant has to give the same
+report, and an undecided name has to match by number as a blank one does.
 
-A year of 200,000 parcels takes two or three seconds and 900 MB. Pairing weighs every plausible pair,
-so 4,000 wrong labels for one tenant in one window take about as much.
+A year of 200,000 parcels takes two or three seconds and 1 GB, with a directory of 2,000 rows or without.
+Pairing weighs every plausible pair, so 4,000 wrong labels for one tenant in one window take about as much.
