@@ -1,9 +1,9 @@
 # Notes
 
 ## Open questions
-- **Should a reused number be refused when its unit changed hands in between?** It isn't. Both rows are
-  read on the last cart's date, so "12B" on Ann's last day and "12B" on Dee's first are one parcel, Dee's.
-  If they were really two parcels under one number, Ann's isn't reported.
+- **Should a master label at a pickup place drop its shipment?** It doesn't, because of rule 5. The box
+  that has the master's number moves to COLLECTED, but that label may have been on another box. So its
+  shipment stays under UNCONFIRMED SHIPMENTS for good, and keeps the exit code at 1.
 
 ## Rules that must always hold
 1. Every parcel that we signed for is reported once, as received, tentative or missing, with its cart.
@@ -16,10 +16,12 @@
    that a manifest lists on one cart under their shipment's number, unless another row withdraws it.
 6. A match that's made without a number never gives one tenant's scan to another tenant's parcel, or
    uses a scan from before the cart came.
-7. No scan is dropped: it belongs to a listed parcel or shipment, or is reported as unlisted.
+7. No scan is dropped: it belongs to a listed parcel or shipment, or is reported as unlisted or collected.
 8. The directory never merges two tenants. A scan is never paired without a number to a parcel if both
    have names, and those have no tenant in common.
 9. A shared name never counts as the same tenant as just one of those who share it.
+10. `--pickup` never changes which scan goes with which parcel. Without it, nothing is collected.
+11. A missing parcel is always reported as missing, and makes the exit code 1.
 
 ## Other rules
 - Numbers and barcodes are compared by their letters and digits alone, in any case.
@@ -44,7 +46,8 @@
 - A pattern is a place in the barcode. One clear match with other routing turns those characters to `?`,
   and is received with the rest. If none stays fixed, the pattern stops reading unlisted numbers.
 - A box that has the master's number is only a tentative match, since that label may have been read
-  from any box. Its shipment is at best "unconfirmed".
+  from any box. Its shipment is at best "unconfirmed". It's only dropped if that box was collected under
+  a wrong label, and the box isn't several equal rows, which one parcel can't stand for.
 - A barcode with several listed numbers, where no pattern decides, is a leftover for just those parcels.
   So is a bare number that two carriers list. It counts as one parcel for each tenant it's scanned for.
 - A master label supports no pattern, and a box's own number outranks it in the same barcode. If
@@ -66,6 +69,7 @@
 - A number that a carrier lists twice is one parcel, on the later cart. Unless all its rows' names are
   the same tenant on its last cart's date, the input is refused, at the first row that disagrees. It keeps
   the later row's name, or the earlier one's if that's blank, and that's looked up for the last cart too.
+  So "12B" on Ann's last day and "12B" on Dee's first are one parcel, Dee's, even if the number was reused.
 - A shipment has the largest count of boxes that any row, or set of equal rows, gives for its master.
 - A box that's listed under two masters goes with the later cart's. The shipment that it leaves keeps
   its count. One whose boxes have all moved is withdrawn, and isn't reported.
@@ -74,4 +78,8 @@
   report. The same goes if that row came first, in another file or on another cart with the same arrival
   time. These are taken as corrections.
 - Logs may overlap. A row that's written alike in two logs is one scan, but twice in one log, it's two.
+- A pickup place that's only punctuation is blank. One that no scan names is no error.
+- Of a parcel's scans at the same time, the last is the later row, or the one in the log that's named
+  later. That's the one that the report calls last, and it decides whether the parcel was collected.
+- A pickup scan that's taken for a second parcel, such as an unreadable label's, collects only that one.
 - One bad row stops the run, and so does a number that a spreadsheet rounded, such as 9.40011E+21.

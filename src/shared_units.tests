@@ -1,5 +1,6 @@
 // Each pair of names, in the rules that tell a repeat from a second parcel and that pair leftovers.
 import ./reconcile { Reconciliation }
+import ./report
 import ./samples { cart, listed, reconcile_with, scanned }
 
 const tower = """
@@ -64,4 +65,18 @@ test "a wrong label is only taken for a second label on the same tenant's parcel
     "09:10:20,AAAAAA",
   ])
   expect (result.unlisted[0].second_label_on is not none) == owner.is_same(typed)
+}
+
+test "a number that's listed again after its unit changed hands is one parcel, the new tenant's" {
+  carts = cart("1", "09:00", ["AAAAAA,12B"]) + cart("2", "2027-01-05 09:00", ["AAAAAA,12B"])
+  result = reconcile_with("Ann,12B,,2027-01-04\nDee,12B,2027-01-05,", listed(carts), [])
+  expect report.render(result, false) == """
+    1 parcel signed for: 0 received, 0 tentative, 1 missing.
+
+    MISSING (1)
+      USPS AAAAAA for 12B (Dee)
+        Should have come on cart 2 (USPS, 2027-01-05 09:00).
+        Nothing on that cart was confirmed as received.
+
+    """
 }
