@@ -57,6 +57,6 @@ pub fn by_number(parcel: Parcel, take trail: Trail, is_master: Bool) -> Outcome 
   if is_certain { :received(trail) } else { :tentative(trail, :unsupported_pattern) }
 }
 
-fn is_too_early(scan: Scan, parcel: Parcel) -> Bool {
+pub fn is_too_early(scan: Scan, parcel: Parcel) -> Bool {
   parcel.cart.arrived.at - scan.time.at > max_head_start
 }
