@@ -4,6 +4,7 @@ import io
 import system
 import ./directory { Directory }
 import ./manifests { Listing, Parcel }
+import ./pickups { Location, Pickups }
 import ./reconcile
 import ./report
 import ./scans { Scan }
@@ -14,6 +15,7 @@ data Options {
   manifests: Files,  // CSV with carrier, cart, arrived, tracking, and maybe tenant, master, boxes
   scans: Files,  // CSV with scanned, barcode, and maybe tenant, location
   tenants: List<cli.File>,  // CSV with tenant, and maybe name, from, until
+  pickup: List<Location>,  // a place where parcels are handed over
   window: Window = reconcile.default_window,  // the longest that a cart waits to be scanned
   all: Bool,  // list the received parcels too
 }
@@ -22,6 +24,7 @@ Options is cli.Cli {
   manifests as "MANIFEST",
   scans as "-s --scans FILE",
   tenants as "--tenants FILE",
+  pickup as "--pickup LOCATION",
   all as "-a --all"
 }
 
@@ -95,8 +98,8 @@ fn run(options: Options) -> u8 {
   // The exit codes 0 and 1 mean that the whole report was printed, and say whether all is well.
   claim if result <= 1 {
     any reconcile.reconcile returned reconciled {
-      io.printed() == report.render(reconciled, options.all)
-        and (result == 0) == reconciled.needs_no_attention()
+      io.printed() == report.render(reconciled, options.all, Pickups(options.pickup))
+        and (result == 0) == reconciled.needs_no_attention(Pickups(options.pickup))
     }
   }
 
@@ -104,12 +107,13 @@ fn run(options: Options) -> u8 {
     return io.report(2, "mailroom: {system.unquoted_line(e.message)}")
   }
 
-  text = report.render(reconciled, options.all)
+  places = Pickups(options.pickup)
+  text = report.render(reconciled, options.all, places)
   io.with_stdout(add => add(text)) catch e {
     return io.report(3, "mailroom: the report is incomplete: {e}")
   }
 
-  if reconciled.is_clean() { 0 } else { 1 }
+  if reconciled.is_clean(places) { 0 } else { 1 }
 }
 
 fn main() -> u8 {

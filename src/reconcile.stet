@@ -10,6 +10,7 @@ import ./leftovers
 import ./manifests { Cart, Number, Parcel }
 import ./neighbors { Neighbors }
 import ./patterns { Pattern }
+import ./pickups { Pickups }
 import ./places
 import ./scans { Scan }
 import ./shipments { Shipment }
@@ -312,22 +313,25 @@ fn locate(trail: Trail, found: [Finding], nearby: Neighbors, window: Duration) -
   Unlisted { trail, carts, second_label_on: twin.map(row => found[row].parcel) }
 }
 
-// Every parcel was received, no shipment has more boxes than were listed, and nothing is unlisted.
-pub spec fn Reconciliation.needs_no_attention(self) -> Bool {
-  (every finding in @findings { finding.outcome is :received(_) })
+// Every parcel was received or collected, every shipment is complete, and whatever is unlisted was
+// collected.
+pub spec fn Reconciliation.needs_no_attention(self, pickups: Pickups) -> Bool {
+  (every finding in @findings {
+    finding.outcome is :received(_) or pickups.has_collected(finding)
+  })
     and (every shipment in @shipments {
       every box in shipment.boxes {
         box.outcome is :received(_) and (box.parcel.master?.boxes else 1) <= shipment.boxes.size
       }
     })
-    and @unlisted.size == 0
+    and every left in @unlisted { pickups.saw_last(left.trail) }
 }
 
 // Whether there's nothing for anyone to look into.
-pub fn Reconciliation.is_clean(self) -> Bool {
-  claim result == @needs_no_attention()
+pub fn Reconciliation.is_clean(self, pickups: Pickups = Pickups()) -> Bool {
+  claim result == @needs_no_attention(pickups)
 
-  @findings.all(finding => finding.outcome is :received(_))
+  @findings.all(finding => finding.outcome is :received(_) or pickups.has_collected(finding))
     and @shipments.all(shipment => shipment.status() is :complete)
-    and @unlisted.is_empty()
+    and @unlisted.all(left => pickups.saw_last(left.trail))
 }

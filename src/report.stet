@@ -6,6 +6,7 @@ import ./findings { Basis, Evidence, Finding }
 import ./manifests { Cart, Parcel }
 import ./neighbors { could_be_from }
 import ./patterns { Pattern }
+import ./pickups { Pickups }
 import ./reconcile { Reconciliation, Unlisted }
 import ./scans { Scan }
 import ./shipments { Shipment }
@@ -22,14 +23,22 @@ data Outline {
   unconfirmed: List<Entry>,
   tentative: List<Entry>,
   unlisted: List<Entry>,
+  collected_tentative: List<Entry>,
+  collected_unlisted: List<Entry>,
   received: List<Entry>,
   patterns: List<Entry>,
   unknown_names: List<Entry>,
 }
 
-pub fn render(reconciled: Reconciliation, lists_received: Bool) -> Text {
+fn Outline.collected(self) -> List<Entry> { @collected_tentative + @collected_unlisted }
+
+pub fn render(
+  reconciled: Reconciliation,
+  lists_received: Bool,
+  pickups: Pickups = Pickups(),
+) -> Text {
   claim any outline returned parts {
-    is_outline_of(parts, reconciled, lists_received)
+    is_outline_of(parts, reconciled, lists_received, pickups)
       and result
         == summary(reconciled.findings)
           + section("MISSING", parts.missing)
@@ -37,43 +46,53 @@ pub fn render(reconciled: Reconciliation, lists_received: Bool) -> Text {
           + section("UNCONFIRMED SHIPMENTS", parts.unconfirmed)
           + section("TENTATIVE MATCHES", parts.tentative)
           + section("UNLISTED", parts.unlisted)
+          + section("COLLECTED", parts.collected())
           + (if lists_received { section("RECEIVED", parts.received) } else { "" })
           + section("BARCODE PATTERNS", parts.patterns)
           + section("NAMES NOT IN THE DIRECTORY", parts.unknown_names)
   }
 
-  parts = outline(reconciled, lists_received)
+  parts = outline(reconciled, lists_received, pickups)
   var text = summary(reconciled.findings)
   text += section("MISSING", parts.missing)
   text += section("INCOMPLETE SHIPMENTS", parts.incomplete)
   text += section("UNCONFIRMED SHIPMENTS", parts.unconfirmed)
   text += section("TENTATIVE MATCHES", parts.tentative)
   text += section("UNLISTED", parts.unlisted)
+  text += section("COLLECTED", parts.collected())
   if lists_received { text += section("RECEIVED", parts.received) }
   text += section("BARCODE PATTERNS", parts.patterns)
   text + section("NAMES NOT IN THE DIRECTORY", parts.unknown_names)
 }
 
-fn outline(reconciled: Reconciliation, lists_received: Bool) -> Outline {
-  claim is_outline_of(result, reconciled, lists_received)
+fn outline(reconciled: Reconciliation, lists_received: Bool, pickups: Pickups) -> Outline {
+  claim is_outline_of(result, reconciled, lists_received, pickups)
 
   directory = reconciled.directory
   var missing = List<Entry>(), tentative = List<Entry>(), received = List<Entry>()
+  var collected = List<Entry>()
   for row, finding in reconciled.findings {
     invariant lists(missing, reconciled.findings[..row].filter(done => done.outcome is :missing))
     invariant lists(
       tentative,
-      reconciled.findings[..row].filter(done => done.outcome is :tentative(_, _)),
+      reconciled.findings[..row].filter(done => is_still_tentative(done, pickups)),
+    )
+    invariant lists(
+      collected,
+      reconciled.findings[..row].filter(done => pickups.has_collected(done)),
     )
     invariant not lists_received
       or lists(received, reconciled.findings[..row].filter(done => done.outcome is :received(_)))
 
     invariant every entry in tentative { is_marked_tentative(entry) }
+    invariant every entry in collected { is_marked_tentative(entry) }
 
     match finding.outcome {
       :missing => missing.push(missing_entry(reconciled, row))
-      :tentative(trail, basis) =>
-        tentative.push(tentative_entry(finding.parcel, trail, basis, directory))
+      :tentative(trail, basis) => {
+        entry = tentative_entry(finding.parcel, trail, basis, directory)
+        if pickups.has_collected(finding) { collected.push(entry) } else { tentative.push(entry) }
+      }
       :received(trail) => if lists_received {
         received.push(received_entry(finding.parcel, trail, directory))
       }
@@ -85,7 +104,9 @@ fn outline(reconciled: Reconciliation, lists_received: Bool) -> Outline {
     incomplete: shipment_entries(reconciled, :incomplete),
     unconfirmed: shipment_entries(reconciled, :unconfirmed),
     tentative,
-    unlisted: reconciled.unlisted.map(unlisted => unlisted_entry(unlisted, directory)),
+    unlisted: unlisted_entries(reconciled, pickups, are_collected: false),
+    collected_tentative: collected,
+    collected_unlisted: unlisted_entries(reconciled, pickups, are_collected: true),
     received,
     patterns: reconciled.patterns.map(pattern_entry),
     unknown_names: reconciled.unknown_names.map(unknown_name_entry),
@@ -93,11 +114,17 @@ fn outline(reconciled: Reconciliation, lists_received: Bool) -> Outline {
 }
 
 // Each parcel, unsettled shipment and unlisted parcel has one entry, under the title for its
-// outcome.
-spec fn is_outline_of(parts: Outline, reconciled: Reconciliation, lists_received: Bool) -> Bool {
+// outcome, or else among the collected.
+spec fn is_outline_of(
+  parts: Outline,
+  reconciled: Reconciliation,
+  lists_received: Bool,
+  pickups: Pickups,
+) -> Bool {
   found = reconciled.findings
   lists(parts.missing, found.filter(done => done.outcome is :missing))
-    and lists(parts.tentative, found.filter(done => done.outcome is :tentative(_, _)))
+    and lists(parts.tentative, found.filter(done => is_still_tentative(done, pickups)))
+    and lists(parts.collected_tentative, found.filter(done => pickups.has_collected(done)))
     and (not lists_received
       or lists(parts.received, found.filter(done => done.outcome is :received(_))))
     and lists_shipments(
@@ -109,8 +136,19 @@ spec fn is_outline_of(parts: Outline, reconciled: Reconciliation, lists_received
       reconciled.shipments.filter(one => one.status() == :unconfirmed),
     )
     and (every entry in parts.tentative { is_marked_tentative(entry) })
-    and parts.unlisted.size == reconciled.unlisted.size
-    and every at, entry in parts.unlisted { names_unlisted(entry, reconciled.unlisted[at]) }
+    and (every entry in parts.collected_tentative { is_marked_tentative(entry) })
+    and lists_unlisted(
+      parts.unlisted,
+      reconciled.unlisted.filter(left => not pickups.saw_last(left.trail)),
+    )
+    and lists_unlisted(
+      parts.collected_unlisted,
+      reconciled.unlisted.filter(left => pickups.saw_last(left.trail)),
+    )
+}
+
+spec fn is_still_tentative(finding: Finding, pickups: Pickups) -> Bool {
+  finding.outcome is :tentative(_, _) and not pickups.has_collected(finding)
 }
 
 spec fn lists(entries: [Entry], found: [Finding]) -> Bool {
@@ -147,6 +185,10 @@ spec fn names_shipment(entry: Entry, shipment: Shipment) -> Bool {
       entry.details[at].starts_with(box.parcel.written)
         and names_cart(entry.details[at], box.parcel.cart)
     }
+}
+
+spec fn lists_unlisted(entries: [Entry], all: [Unlisted]) -> Bool {
+  entries.size == all.size and every at, entry in entries { names_unlisted(entry, all[at]) }
 }
 
 // The heading has the barcode, and the second line has the carts that it may have come on.
@@ -306,6 +348,16 @@ fn received_entry(parcel: Parcel, trail: Trail, directory: Directory) -> Entry {
       history(trail),
     ],
   }
+}
+
+fn unlisted_entries(
+  reconciled: Reconciliation,
+  pickups: Pickups,
+  are_collected: Bool,
+) -> List<Entry> {
+  reconciled.unlisted
+    .filter(left => pickups.saw_last(left.trail) == are_collected)
+    .map(left => unlisted_entry(left, reconciled.directory))
 }
 
 fn unlisted_entry(unlisted: Unlisted, directory: Directory) -> Entry {
