@@ -15,8 +15,9 @@ pub data Master {
   number: Number,
   written: Text,
   boxes: BoxCount?,
-  named_at: Moment,  // The arrival time in the row that names it.
-  row: Int,          // That row's position, as in a Parcel.
+  named_at: Moment,              // The arrival time in the row that names it.
+  row: Int,                      // That row's position, as in a Parcel.
+  has_equal_rows: Bool = false,  // Several boxes are listed under this very number, on one cart.
 }
 
 pub type BoxCount = Int where it >= 1
@@ -38,6 +39,7 @@ fn Cart.sort_key(self) -> (Moment, Str, Str) { (@arrived.at, @carrier.key, @name
 pub type Listing {
   rows: Map<Number, Parcel>,
   box_counts: Map<Number, BoxCount> = Map(),  // The largest that any row gives each master.
+  masters_of_equal_rows: Set<Number> = Set(),
   rows_read: Int = 0,
   manifests_read: Int = 0,
   has_directory: Bool,
@@ -131,6 +133,7 @@ fn Listing.count_as_boxes(edit self, number: Number, named_at: Moment, equal: Eq
   if equal.count < 2 or equal.names_another_master { return }
 
   @raise_box_count(number, equal.count)
+  @masters_of_equal_rows.add(number)
   edit parcel = @rows[number]
   own = Master {
     number,
@@ -183,7 +186,9 @@ fn Listing.with_box_count(self, parcel: Parcel) -> Parcel {
   claim result.master?.number == parcel.master?.number
 
   master = parcel.master else return parcel
-  Parcel { ..parcel, master: Master { ..master, boxes: @box_counts.get(master.number) } }
+  boxes = @box_counts.get(master.number)
+  has_equal_rows = @masters_of_equal_rows.has(master.number)
+  Parcel { ..parcel, master: Master { ..master, boxes, has_equal_rows } }
 }
 
 // A parcel that's listed again missed its first delivery, so it should have come on the later cart.

@@ -278,3 +278,57 @@ test "the collected come between the unlisted and the received" with scenarios {
     stdout,
   })
 }
+
+test "a shipment that rests on its master label stays in the report, and exits with 1"
+    with scenarios {
+  manifest = """
+    UPS,A,2027-01-04 09:00,1Z999AA10000000900,Halden LLP,1Z999AA10000000900,2
+    UPS,A,2027-01-04 09:00,1Z999AA10000000022,Halden LLP,1Z999AA10000000900,2
+    """
+  log = """
+    2027-01-04 09:20,1Z999AA10000000022,Halden LLP,Dock
+    2027-01-04 16:00,1Z999AA10000000900,Halden LLP,Desk
+    """
+  stdout = """
+    2 parcels signed for: 1 received, 1 tentative, 0 missing.
+
+    UNCONFIRMED SHIPMENTS (1)
+      UPS 1Z999AA10000000900 for Halden LLP: 1 of 2 boxes received
+        1Z999AA10000000900: tentative, listed on cart A (UPS, 2027-01-04 09:00).
+        1Z999AA10000000022: received, listed on cart A (UPS, 2027-01-04 09:00).
+        Master label, which confirms no box, last scanned 2027-01-04 16:00 at Desk.
+
+    COLLECTED (1)
+      UPS 1Z999AA10000000900 for Halden LLP
+        Listed on cart A (UPS, 2027-01-04 09:00).
+        Paired with barcode 1Z999AA10000000900.
+        Scanned 2027-01-04 16:00 at Desk.
+        Tentative: its number is also the master's, which may have been on another box.
+
+    """
+  expect_run(manifest, log, "--pickup Desk", CommandResult { exit_code: 1, stdout })
+}
+
+test "a shipment is dropped once each box was received or collected" with scenarios {
+  manifest = """
+    UPS,A,2027-01-04 09:00,1Z999AA10000000011,Halden LLP,1Z999AA10000000900,2
+    UPS,A,2027-01-04 09:00,1Z999AA10000000022,Halden LLP,1Z999AA10000000900,2
+    """
+  log = """
+    2027-01-04 09:20,1Z999AA10000000011,Halden LLP,Dock
+    2027-01-04 09:25,SP40022,Halden LLP,Dock
+    2027-01-04 16:00,SP40022,Halden LLP,Desk
+    """
+  stdout = """
+    2 parcels signed for: 1 received, 1 tentative, 0 missing.
+
+    COLLECTED (1)
+      UPS 1Z999AA10000000022 for Halden LLP
+        Listed on cart A (UPS, 2027-01-04 09:00).
+        Paired with barcode SP40022.
+        Scanned 2 times: first 2027-01-04 09:25 at Dock, last 2027-01-04 16:00 at Desk.
+        Tentative: not matched by number; same tenant, scanned 25 min after the cart came, next to its neighbor on the manifest.
+
+    """
+  expect_run(manifest, log, "--pickup Desk", CommandResult { exit_code: 0, stdout })
+}

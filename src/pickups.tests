@@ -62,3 +62,40 @@ test "a received or missing parcel is never collected" {
   expect found[0].outcome is :received(_) and found[1].outcome is :missing
   expect not found.any(finding => Pickups(["Desk"]).has_collected(finding))
 }
+
+fn is_settled(carts: Str, scan_rows: [Str]) -> Bool {
+  result = reconcile.reconcile(listed(carts), scanned(scan_rows))
+  Pickups(["Desk"]).settles(result.shipments[0])
+}
+
+test "a shipment is settled once all of its boxes are, unless it counts more" {
+  (first, second) = ("09:10,420BOX001,Ann,Desk", "09:20,420BOX002,Ann,Desk")
+  carts = cart("1", "09:00", ["BOX001,Ann,MASTER", "BOX002,Ann,MASTER"])
+  expect is_settled(carts, [first, second, "11:00,MASTER,Ann,{each("Desk", "Shelf")}"])
+  expect not is_settled(carts, [first, second, "11:00,420BOX002,Ann,Shelf"])
+  expect not is_settled(carts, [first, "11:00,MASTER,Ann,Desk"])
+  expect not is_settled(cart("1", "09:00", ["BOX001,Ann,MASTER,2"]), [first])
+}
+
+test "a master label at a pickup place collects the box with its number, but settles no shipment" {
+  var carts = cart("1", "09:00", [each("MASTER,Ann", "MASTER,Ann,,2"), "BOX002,Ann,MASTER"])
+
+  // If another carrier lists that number too, the label is only paired by its tenant.
+  carts += each("", cart("2", "09:05", ["MASTER,Bo"], "UPS"))
+  rows = ["09:10,BOX002,Ann,Dock", "09:20,MASTER,Ann,Dock", "10:00,MASTER,Ann,Desk"]
+  result = reconcile.reconcile(listed(carts), scanned(rows))
+  expect Pickups(["Desk"]).has_collected(result.findings[0])
+  expect not is_settled(carts, rows)
+}
+
+test "nor does the label of another shipment, whose master is one of this one's boxes" {
+  carts = cart("1", "09:00", ["MASTER,Ann,OUTER", "BOX002,Ann,MASTER"])
+  expect not is_settled(carts, ["09:10,BOX002,Ann,Dock", "10:00,MASTER,Ann,Desk"])
+}
+
+test "a wrong label can settle a box that has the master's number, but not two such rows" {
+  rows = ["09:10,BOX002,Ann,Dock", "09:20,UPC,Ann,Dock", "10:00,UPC,Ann,Desk"]
+  carts = cart("1", "09:00", [each("MASTER,Ann", "MASTER,Ann,,2"), "BOX002,Ann,MASTER"])
+  expect is_settled(carts, rows)
+  expect not is_settled(carts + cart("1", "09:00", ["MASTER,Ann"]), rows)
+}

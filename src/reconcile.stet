@@ -313,17 +313,13 @@ fn locate(trail: Trail, found: [Finding], nearby: Neighbors, window: Duration) -
   Unlisted { trail, carts, second_label_on: twin.map(row => found[row].parcel) }
 }
 
-// Every parcel was received or collected, every shipment is complete, and whatever is unlisted was
+// Every parcel was received or collected, every shipment is settled, and whatever is unlisted was
 // collected.
 pub spec fn Reconciliation.needs_no_attention(self, pickups: Pickups) -> Bool {
   (every finding in @findings {
     finding.outcome is :received(_) or pickups.has_collected(finding)
   })
-    and (every shipment in @shipments {
-      every box in shipment.boxes {
-        box.outcome is :received(_) and (box.parcel.master?.boxes else 1) <= shipment.boxes.size
-      }
-    })
+    and (every shipment in @shipments { pickups.settles(shipment) })
     and every left in @unlisted { pickups.saw_last(left.trail) }
 }
 
@@ -332,6 +328,6 @@ pub fn Reconciliation.is_clean(self, pickups: Pickups = Pickups()) -> Bool {
   claim result == @needs_no_attention(pickups)
 
   @findings.all(finding => finding.outcome is :received(_) or pickups.has_collected(finding))
-    and @shipments.all(shipment => shipment.status() is :complete)
+    and @shipments.all(shipment => pickups.settles(shipment))
     and @unlisted.all(left => pickups.saw_last(left.trail))
 }

@@ -101,8 +101,8 @@ fn outline(reconciled: Reconciliation, lists_received: Bool, pickups: Pickups) -
 
   Outline {
     missing,
-    incomplete: shipment_entries(reconciled, :incomplete),
-    unconfirmed: shipment_entries(reconciled, :unconfirmed),
+    incomplete: shipment_entries(reconciled, :incomplete, pickups),
+    unconfirmed: shipment_entries(reconciled, :unconfirmed, pickups),
     tentative,
     unlisted: unlisted_entries(reconciled, pickups, are_collected: false),
     collected_tentative: collected,
@@ -133,7 +133,7 @@ spec fn is_outline_of(
     )
     and lists_shipments(
       parts.unconfirmed,
-      reconciled.shipments.filter(one => one.status() == :unconfirmed),
+      reconciled.shipments.filter(one => one.status() == :unconfirmed and not pickups.settles(one)),
     )
     and (every entry in parts.tentative { is_marked_tentative(entry) })
     and (every entry in parts.collected_tentative { is_marked_tentative(entry) })
@@ -262,9 +262,13 @@ fn describe_unloading(trail: Trail, cart: Cart, window: Duration) -> Text {
   "came off it {when_and_where(first.scan)}"
 }
 
-fn shipment_entries(reconciled: Reconciliation, status: shipments.Status) -> List<Entry> {
+fn shipment_entries(
+  reconciled: Reconciliation,
+  status: shipments.Status,
+  pickups: Pickups,
+) -> List<Entry> {
   reconciled.shipments
-    .filter(shipment => shipment.status() == status)
+    .filter(shipment => shipment.status() == status and not pickups.settles(shipment))
     .map(shipment => shipment_entry(shipment, reconciled.directory))
 }
 
