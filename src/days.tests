@@ -2,6 +2,7 @@
 import ./cells { Name }
 import ./findings { Finding, Outcome }
 import ./manifests { Cart, Number }
+import ./pickups { Pickups }
 import ./reconcile { Reconciliation }
 import ./report
 import ./samples { Tenant, cart, listed, reconcile_with, scanned }
@@ -499,4 +500,97 @@ test "in matching by number, a scan for an undecided name is one with no name" (
     expect verdict_of(finding_for(result, day, id).outcome)
       == model.verdict(item, tracking(day, id))
   }
+}
+
+table Place | written: Str | is_pickup: Bool {
+  dock      | "Dock"       | false
+  nowhere   | ""           | false
+  desk      | "front-desk" | true
+  locker    | "LOCKER"     | true
+}
+
+// The day, with its scans made at each of these places in turn.
+fn play_at(day: [Item], places: [Place]) -> Reconciliation {
+  var log = log_of(day)
+  for at, edit scan in log { scan.location = places[at % places.size].written }
+  reconcile.reconcile(listed(manifest(day)), log, 2h)
+}
+
+fn is_at_pickup(scan: Scan) -> Bool {
+  Place.all.any(place => place.is_pickup and place.written == scan.location)
+}
+
+// A plain model of collecting, from the ticket's words.
+fn left_by_pickup(trail: Trail) -> Bool {
+  trail.sightings.any(out => {
+    is_at_pickup(out.scan)
+      and trail.sightings.all(other => other.position <= out.position or is_at_pickup(other.scan))
+  })
+}
+
+fn was_collected(finding: Finding) -> Bool {
+  :tentative(trail, basis) = finding.outcome else return false
+  if verdict_of(finding.outcome) is :no_match {
+    if trail.sightings.all(seen => is_at_pickup(seen.scan)) { return false }
+  }
+
+  basis is not :scanned_too_early and left_by_pickup(trail)
+}
+
+fn was_accounted_for(box: Finding, master_code: Str) -> Bool {
+  :tentative(trail, _) = box.outcome else return box.outcome is :received(_)
+  was_collected(box) and not trail.sightings.any(seen => seen.scan.barcode.ends_with(master_code))
+}
+
+test "--pickup moves just the collected entries, word for word, and drops just the settled shipments" (
+  day: Day,
+  places: [Place; 7],
+) {
+  (result, pickups) = (play_at(day, places), Pickups(["Front Desk", "Locker"]))
+  (before, after) = (report.render(result, true), report.render(result, true, pickups))
+  expect after.lines()[0] == before.lines()[0]
+  for title in ["MISSING", "INCOMPLETE SHIPMENTS", "RECEIVED", "BARCODE PATTERNS"] {
+    expect entries_under(title, after) == entries_under(title, before)
+  }
+
+  tentative = result.findings.filter(finding => finding.outcome is :tentative(_, _))
+  unconfirmed = result.shipments.filter(shipment => shipment.status() is :unconfirmed)
+  var collected = List<Text>()
+  for (title, leaves) in [
+    ("TENTATIVE MATCHES", tentative.map(was_collected)),
+    ("UNLISTED", result.unlisted.map(left => left_by_pickup(left.trail))),
+    (
+      "UNCONFIRMED SHIPMENTS",
+      unconfirmed.map(shipment => {
+        shipment.boxes.all(box => was_accounted_for(box, shipment.master.code))
+      }),
+    ),
+  ] {
+    var staying = List<Text>()
+    for at, entry in entries_under(title, before) {
+      if not leaves[at] {
+        staying.push(entry)
+      } else if title != "UNCONFIRMED SHIPMENTS" {
+        collected.push(entry)
+      }
+    }
+
+    expect entries_under(title, after) == staying
+  }
+
+  expect entries_under("COLLECTED", after) == collected
+  expect result.is_clean(pickups)
+    == [
+      "MISSING",
+      "INCOMPLETE SHIPMENTS",
+      "UNCONFIRMED SHIPMENTS",
+      "TENTATIVE MATCHES",
+      "UNLISTED",
+    ].all(title => entries_under(title, after).is_empty())
+}
+
+test "a pickup place that no scan names changes nothing" (day: Day, places: [Place; 7]) {
+  (result, pickups) = (play_at(day, places), Pickups(["Roof"]))
+  expect report.render(result, true, pickups) == report.render(result, true)
+  expect result.is_clean(pickups) == result.is_clean()
 }

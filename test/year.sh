@@ -43,3 +43,16 @@ timeout 60 "$PROGRAM" manifest.csv --scans typed.csv --tenants tenants.csv > nam
 test "$code" = 1
 grep -q 'for Unit 11 (Tenant 11)$' named
 sed 's/ (Tenant [0-9]*)$//' named | cmp report -
+
+# Each parcel that was scanned is handed over half an hour later, so only the missing ones are left.
+# Much later, and a tenant's ZIP label of the next day would be within the window, and so a repeat.
+awk -F, '
+  NR == 1 { print $0 ",location"; next }
+  { print $0 ",Dock"; print substr($1, 1, 14) (substr($1, 15, 2) + 30) "," $2 "," $3 ",Front desk" }
+' scans.csv > handed.csv
+
+code=0
+timeout 60 "$PROGRAM" manifest.csv --scans handed.csv --pickup front-desk > left || code=$?
+test "$code" = 1
+printf '\nMISSING (2,016)\n\nCOLLECTED (2,016)\n\nBARCODE PATTERNS (3)\n' >> expected
+grep -v '^ ' left | diff expected -
