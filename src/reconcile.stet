@@ -97,6 +97,13 @@ pub fn reconcile(
     }
   }
 
+  // A parcel's last scan is its latest, whatever the order of the logs.
+  claim every finding in result.findings {
+    if finding.trail() is some(trail) { trail.ends_with_latest() }
+  }
+
+  claim every left in result.unlisted { left.trail.ends_with_latest() }
+
   // If a barcode was matched by its number, every scan of it goes to that same parcel.
   claim every finding in result.findings {
     if finding.trail() is some(trail) and finding.guessed_trail() is none {
@@ -208,6 +215,7 @@ fn gather_trails(
     every seen in trail.sightings { trail.sightings[0].scan.time.at <= seen.scan.time.at }
   }
 
+  claim every _, trail in result { trail.ends_with_latest() }
   claim every subject, trail in result {
     if subject is :listed(number) { catalog.lists(number) and trail.has_every_repeat(log) }
   }
@@ -326,6 +334,23 @@ pub spec fn Reconciliation.needs_no_attention(self, pickups: Pickups) -> Bool {
 // Whether there's nothing for anyone to look into.
 pub fn Reconciliation.is_clean(self, pickups: Pickups = Pickups()) -> Bool {
   claim result == @needs_no_attention(pickups)
+
+  // No pickup makes up for a missing parcel.
+  claim if result {
+    every finding in @findings { finding.outcome is not :missing }
+  }
+
+  // With no pickup places, it takes every parcel and every box to be received.
+  claim if pickups.places.size == 0 {
+    result
+      == ((every finding in @findings { finding.outcome is :received(_) })
+        and (every shipment in @shipments {
+          every box in shipment.boxes {
+            box.outcome is :received(_) and (box.parcel.master?.boxes else 1) <= shipment.boxes.size
+          }
+        })
+        and @unlisted.size == 0)
+  }
 
   @findings.all(finding => finding.outcome is :received(_) or pickups.has_collected(finding))
     and @shipments.all(shipment => pickups.settles(shipment))

@@ -68,6 +68,14 @@ pub fn render(
 fn outline(reconciled: Reconciliation, lists_received: Bool, pickups: Pickups) -> Outline {
   claim is_outline_of(result, reconciled, lists_received, pickups)
 
+  // The exit code is 0 just when these five sections are empty.
+  claim reconciled.is_clean(pickups)
+    == (result.missing.size == 0
+      and result.incomplete.size == 0
+      and result.unconfirmed.size == 0
+      and result.tentative.size == 0
+      and result.unlisted.size == 0)
+
   directory = reconciled.directory
   var missing = List<Entry>(), tentative = List<Entry>(), received = List<Entry>()
   var collected = List<Entry>()

@@ -42,6 +42,12 @@ pub spec fn Trail.is_in_order(self) -> Bool {
   }
 }
 
+pub spec fn Trail.ends_with_latest(self) -> Bool {
+  every seen in @sightings {
+    seen.scan.time.at <= @sightings[@sightings.size - 1].scan.time.at
+  }
+}
+
 pub spec fn Trail.has_every_repeat(self, log: [Scan]) -> Bool {
   every seen in @sightings {
     every position, scan in log { scan.barcode != seen.scan.barcode or @holds(position) }
