@@ -107,14 +107,15 @@ fn outline(reconciled: Reconciliation, lists_received: Bool, pickups: Pickups) -
     }
   }
 
+  (unlisted, collected_unlisted) = unlisted_entries(reconciled, pickups)
   Outline {
     missing,
     incomplete: shipment_entries(reconciled, :incomplete, pickups),
     unconfirmed: shipment_entries(reconciled, :unconfirmed, pickups),
     tentative,
-    unlisted: unlisted_entries(reconciled, pickups, are_collected: false),
+    unlisted,
     collected_tentative: collected,
-    collected_unlisted: unlisted_entries(reconciled, pickups, are_collected: true),
+    collected_unlisted,
     received,
     patterns: reconciled.patterns.map(pattern_entry),
     unknown_names: reconciled.unknown_names.map(unknown_name_entry),
@@ -145,14 +146,7 @@ spec fn is_outline_of(
     )
     and (every entry in parts.tentative { is_marked_tentative(entry) })
     and (every entry in parts.collected_tentative { is_marked_tentative(entry) })
-    and lists_unlisted(
-      parts.unlisted,
-      reconciled.unlisted.filter(left => not pickups.saw_last(left.trail)),
-    )
-    and lists_unlisted(
-      parts.collected_unlisted,
-      reconciled.unlisted.filter(left => pickups.saw_last(left.trail)),
-    )
+    and splits_unlisted(parts.unlisted, parts.collected_unlisted, reconciled.unlisted, pickups)
 }
 
 spec fn is_still_tentative(finding: Finding, pickups: Pickups) -> Bool {
@@ -193,6 +187,16 @@ spec fn names_shipment(entry: Entry, shipment: Shipment) -> Bool {
       entry.details[at].starts_with(box.parcel.written)
         and names_cart(entry.details[at], box.parcel.cart)
     }
+}
+
+spec fn splits_unlisted(
+  here: [Entry],
+  collected: [Entry],
+  all: [Unlisted],
+  pickups: Pickups,
+) -> Bool {
+  lists_unlisted(here, all.filter(left => not pickups.saw_last(left.trail)))
+    and lists_unlisted(collected, all.filter(left => pickups.saw_last(left.trail)))
 }
 
 spec fn lists_unlisted(entries: [Entry], all: [Unlisted]) -> Bool {
@@ -362,14 +366,19 @@ fn received_entry(parcel: Parcel, trail: Trail, directory: Directory) -> Entry {
   }
 }
 
-fn unlisted_entries(
-  reconciled: Reconciliation,
-  pickups: Pickups,
-  are_collected: Bool,
-) -> List<Entry> {
-  reconciled.unlisted
-    .filter(left => pickups.saw_last(left.trail) == are_collected)
-    .map(left => unlisted_entry(left, reconciled.directory))
+// Returns the entries of those that are still here, and of those that were collected.
+fn unlisted_entries(reconciled: Reconciliation, pickups: Pickups) -> (List<Entry>, List<Entry>) {
+  claim splits_unlisted(result.0, result.1, reconciled.unlisted, pickups)
+
+  var here = List<Entry>(), collected = List<Entry>()
+  for at, left in reconciled.unlisted {
+    invariant splits_unlisted(here, collected, reconciled.unlisted[..at], pickups)
+
+    entry = unlisted_entry(left, reconciled.directory)
+    if pickups.saw_last(left.trail) { collected.push(entry) } else { here.push(entry) }
+  }
+
+  (here, collected)
 }
 
 fn unlisted_entry(unlisted: Unlisted, directory: Directory) -> Entry {
