@@ -17,8 +17,9 @@ That prints [example/report.txt](example/report.txt), which begins:
 
 Name as many manifests as you like, and repeat `--scans` for each log. `--all` lists the received
 parcels too. `--window 72h` sets how long a cart may wait to be scanned, which is otherwise 24 hours.
-The exit code is 0 if there's nothing to look into, 1 if there is (even a tentative match), 2 for bad
-input, and 3 if the report couldn't be written, or 141 if that's because its pipe was closed.
+The exit code is 0 if there's nothing to look into, 1 if there is (even a tentative match that wasn't
+collected), 2 for bad input, and 3 if the report couldn't be written, or 141 if that's because its pipe
+was closed.
 
 ## Input
 Every file is CSV in UTF-8, with a header. Other columns are ignored.
@@ -72,6 +73,22 @@ section lists the names that no tenant had, with the most used first, and doesn'
     NAMES NOT IN THE DIRECTORY (1)
       Ida Moss: 1 parcel, 2 scans
 
+## Collected parcels
+`--pickup LOCATION` names a place where parcels are handed over. Repeat it for each one. Its spelling is
+compared like a name's, and it can't be blank. It never changes which scan goes with which parcel.
+
+A tentative or unlisted parcel is collected if it was last scanned at such a place. A later scan anywhere
+else, or with no location, means that it came back. There are two exceptions:
+- A scan from over an hour before a parcel's cart came doesn't collect it.
+- A parcel that was "not matched by number" isn't collected if all its scans were at pickup places.
+
+The collected parcels' entries move, word for word, to a section named COLLECTED, with the tentative ones
+first. They no longer make the exit code 1, but the first line still counts those matches as tentative.
+
+An unconfirmed shipment is dropped once each of its boxes was received or collected. A master label
+doesn't show that, since it may have been on any box. So if a box was collected under the master's
+number, its shipment stays, and the exit code is 1.
+
 ## How it matches
 1. **It learns patterns.** A barcode's longest listed number is a clear match, if there's just one, and
    it was scanned for that parcel's tenant or, where the names are blank or undecided, within the
@@ -120,14 +137,24 @@ Proved, for the rows that were read, in any run that finishes:
   or is from before the cart came, and the first is within the window. It only has the same tenant as
   evidence if one of its scans does name the same tenant. A match by number isn't a guess, so it can
   have such scans.
+- **Pickups.** A parcel is collected just when the rules above say so, and its last scan is its latest.
+  A received or missing parcel never is. An unconfirmed shipment is dropped just when each box was
+  received or collected, unless a box's scans may be of another box. The box with the master's number is
+  never cleared by a barcode that was read as that number, or possibly so. Marking the matches that rest
+  on a master label, and the boxes that are several equal rows, is only tested. So is that `--pickup`
+  changes no match, though the matching is never given the places.
 - **The report.** Each missing or tentative parcel, and with `--all` each received one, has one entry,
-  under the title for its outcome, with its number and its cart. A tentative one has a line that says
-  so. Each incomplete or unconfirmed shipment has one entry, with every box and its cart, and each
-  unlisted parcel has one, with its barcode and any carts that were found for it. Nothing in a label can
-  add a line. The counts in the first line, the tenants after a name, the names that aren't in the
-  directory and the rest of the wording are only tested.
+  with its number and its cart. A tentative one has a line that says so. Each unlisted parcel has one,
+  with its barcode and any carts that were found for it. These are under the title for their outcome, or
+  else under COLLECTED just when they were collected, in order and with the tentative ones first. Each
+  incomplete shipment has one entry, with every box and its cart, and so does each unconfirmed one that
+  isn't dropped. Nothing in a label can add a line. The counts in the first line, the tenants after a
+  name, the names that aren't in the directory, that a collected entry is the same word for word, and
+  the rest of the wording are only tested.
 - **Exit codes.** Apart from `--help`, 0 and 1 mean that the whole report was printed. It's 0 just when
-  every parcel was received, no shipment counts more boxes than are listed, and nothing is unlisted.
+  nothing is under MISSING, INCOMPLETE SHIPMENTS, UNCONFIRMED SHIPMENTS, TENTATIVE MATCHES or UNLISTED,
+  so never if a parcel is missing. Without `--pickup`, that's just when every parcel was received, no
+  shipment counts more boxes than are listed, and nothing is unlisted.
 
 The proofs don't say that anything is matched at all. So these are only tested: that a well-scanned
 parcel is in fact received, which guess is the best, that a likely second label is left unpaired, which
@@ -137,7 +164,9 @@ a plain model, and read the printed report back. They have mistyped tenants, num
 share, and parcels that are listed twice. Other generated tests put short numbers inside long barcodes,
 scan around an hour before the cart, repeat rows, move boxes between masters, and overlap the logs.
 The generated days are also played with a directory: a unit in place of its tenant has to give the same
-report, and an undecided name has to match by number as a blank one does.
+report, and an undecided name has to match by number as a blank one does. And they're played with
+pickup places, where the report has to be the one without them, but for what a plain model moves or drops.
 
 A year of 200,000 parcels takes two or three seconds and 1 GB, with a directory of 2,000 rows or without.
+If every parcel is scanned again at a pickup place, it takes four or five seconds and 1.4 GB.
 Pairing weighs every plausible pair, so 4,000 wrong labels for one tenant in one window take about as much.
