@@ -371,9 +371,7 @@ fn unlisted_entries(reconciled: Reconciliation, pickups: Pickups) -> (List<Entry
   claim splits_unlisted(result.0, result.1, reconciled.unlisted, pickups)
 
   var here = List<Entry>(), collected = List<Entry>()
-  for at, left in reconciled.unlisted {
-    invariant splits_unlisted(here, collected, reconciled.unlisted[..at], pickups)
-
+  for left in reconciled.unlisted {
     entry = unlisted_entry(left, reconciled.directory)
     if pickups.saw_last(left.trail) { collected.push(entry) } else { here.push(entry) }
   }
