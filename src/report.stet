@@ -30,7 +30,11 @@ data Outline {
   unknown_names: List<Entry>,
 }
 
-fn Outline.collected(self) -> List<Entry> { @collected_tentative + @collected_unlisted }
+fn Outline.collected(self) -> List<Entry> {
+  claim result == @collected_tentative + @collected_unlisted
+
+  @collected_tentative + @collected_unlisted
+}
 
 pub fn render(
   reconciled: Reconciliation,
