@@ -108,61 +108,69 @@ number, its shipment stays, and the exit code is 1.
 
 ## What's proved, and what's tested
 Proved, for the rows that were read, in any run that finishes:
-- **Parcels.** No manifest row is lost. Rows with the same carrier and number make one parcel, and
-  merging two of them keeps the later cart. Each parcel gets exactly one outcome, and keeps its cart.
-  A box counts no fewer boxes in its shipment than the `boxes` of any row with that master. Counting
-  equal rows as boxes is only tested.
-- **Tenants.** Each parcel's and scan's name is looked up for its own date, and stands for just the
-  tenants whose rows give it to them that day. Two names count as the same tenant just when they stand
-  for the same ones, and as different just when they have none in common. So the directory never merges
-  two tenants, and a shared name is never the same as one of those who share it. The rules below compare
-  names in this way. Whether a number may be listed again under another name is only tested.
-- **Received.** A parcel is received only if one of its own scans is its number, bare or between the
-  routing characters of a learned pattern of its carrier, and that scan was made no earlier than an
-  hour before its cart came.
+- **Parcels.** Each number that a carrier lists is one parcel, with exactly one outcome. Taking its cart,
+  tenant and master from its rows is only tested, though the step that merges two rows is proved to
+  keep the later cart.
+- **Tenants.** Each name is looked up for its parcel's or scan's own date, and stands for just the tenants
+  who have it that day. Two names are the same tenant just when they stand for the same ones, and
+  different just when they have none in common. So the directory never merges two tenants, and a shared
+  name is never the same as one of those who share it. The rules below compare names in this way.
+  Whether a number may be listed again under another name is only tested.
+- **Received.** A parcel is received only if its own number was scanned, bare or in a learned pattern of
+  its carrier, no earlier than an hour before its cart came. That scan may name any tenant.
 - **Short numbers.** A number of under ten characters, inside a longer barcode and in no pattern, only
-  matches if some scan of that barcode names the parcel's tenant or is within its window. For a master,
-  that may be any parcel that names it or has its number. Counting its characters is only tested.
+  matches if some scan of that barcode names the parcel's tenant or is within its window. A master goes
+  by any of its boxes. Counting the characters is only tested.
 - **Patterns.** Each rests on at least three different listed parcels of its carrier, none with a
-  master's number, and each of their numbers was really scanned in that pattern: for its own tenant
-  or, where the names are blank or undecided, within the window. That it was the longest listed number
-  in its barcode is only tested, and so is that a pattern has `?` only where its clear matches differ.
+  master's number. Each of those was scanned in that pattern: for its own tenant or, where the names are
+  blank or undecided, within the window. That its number was the longest in the barcode is only tested,
+  and so is that a pattern has `?` only where its barcodes differ.
 - **Scans.** Each scan is in exactly one place: with one parcel, as one shipment's master label, or
-  unlisted. If a parcel has the master's number, the label's place is with that parcel. When a barcode
-  is matched to a parcel by number, so is every repeat of it. Grouping any other repeats is only tested.
-- **Shipments.** Each master has one shipment, with every parcel that names it. A parcel whose number
-  is a master of its carrier is never received. A shipment is complete just when all its boxes are
-  received and none of them counts more, and incomplete just when one is missing or counts more.
-- **Guesses.** When a leftover is paired, none of its scans is for a different tenant from the parcel's,
-  or is from before the cart came, and the first is within the window. It only has the same tenant as
-  evidence if one of its scans does name the same tenant. A match by number isn't a guess, so it can
-  have such scans.
-- **Pickups.** A parcel is collected just when the rules above say so, and its last scan is its latest.
-  A received or missing parcel never is. An unconfirmed shipment is dropped just when each box was
-  received or collected, unless a box's scans may be of another box. The box with the master's number is
-  never cleared by a barcode that was read as that number, or possibly so. Marking the matches that rest
-  on a master label, and the boxes that are several equal rows, is only tested. So is that `--pickup`
-  changes no match, though the matching is never given the places.
+  unlisted. If a barcode is matched to a parcel by number, every scan of it goes to that parcel,
+  whichever tenant it names.
+- **Shipments.** Each master has one shipment, with every parcel that has that master. It's incomplete
+  just when a box is missing, or it's said to have more boxes than are listed. Otherwise it's complete
+  just when every box was received. It's said to have at least the `boxes` of any row with that master.
+  A parcel whose number is a master of its carrier is never received. Counting equal rows as boxes is
+  only tested.
+- **Guesses.** A parcel is only paired without its number if none of the scans is for a different tenant
+  or from before its cart came, and the first is within the window. The same tenant only counts as
+  evidence if one of the scans names that tenant.
+- **Pickups.** Given a parcel's scans, it's collected just when the rules under "Collected parcels" say
+  so, going by the latest scan. A received or missing parcel never is. That `--pickup` changes no match
+  is only tested, though the matching is never given the places.
+- **Dropped shipments.** An unconfirmed shipment is dropped just when each box was received or collected,
+  with two exceptions. It stays if a box was collected under a barcode that may be the master's number,
+  or if one parcel stands for several equal rows. The first is proved for the box that has the master's
+  number, and noticing equal rows is only tested.
 - **The report.** Each missing or tentative parcel, and with `--all` each received one, has one entry,
   with its number and its cart. A tentative one has a line that says so. Each unlisted parcel has one,
-  with its barcode and any carts that were found for it. These are under the title for their outcome, or
-  else under COLLECTED just when they were collected, in order and with the tentative ones first. Each
-  incomplete shipment has one entry, with every box and its cart, and so does each unconfirmed one that
-  isn't dropped. Nothing in a label can add a line. The counts in the first line, the tenants after a
-  name, the names that aren't in the directory, that a collected entry is the same word for word, and
-  the rest of the wording are only tested.
+  with its barcode and any carts that were found for it. Each entry is under the title for its outcome,
+  or under COLLECTED just when it was collected, in order and with the tentative ones first. Each
+  incomplete or unconfirmed shipment that isn't dropped has one entry, with every listed box and its
+  cart. Nothing in a label can add a line. All other wording is only tested, including the counts in the
+  first line, the tenants' names, and that a collected entry is the same word for word.
 - **Exit codes.** Apart from `--help`, 0 and 1 mean that the whole report was printed. It's 0 just when
   nothing is under MISSING, INCOMPLETE SHIPMENTS, UNCONFIRMED SHIPMENTS, TENTATIVE MATCHES or UNLISTED,
-  so never if a parcel is missing. Without `--pickup`, that's just when every parcel was received, no
-  shipment counts more boxes than are listed, and nothing is unlisted.
+  so never if a parcel is reported as missing. Without `--pickup`, that's just when every parcel was
+  received, no shipment is said to have more boxes than are listed, and nothing is unlisted.
 
-The proofs don't say that anything is matched at all. So these are only tested: that a well-scanned
-parcel is in fact received, which guess is the best, that a likely second label is left unpaired, which
-cart an unlisted parcel came on, and where things were last seen. So are reading the files and their
-cells, passing them all on, and comparing spellings. Generated days compare the matches by number with
-a plain model, and read the printed report back. They have mistyped tenants, numbers that two carriers
-share, and parcels that are listed twice. Other generated tests put short numbers inside long barcodes,
-scan around an hour before the cart, repeat rows, move boxes between masters, and overlap the logs.
+Those rules all rest on jobs that are only tested:
+- **Telling a repeat from a second parcel,** for any barcode that isn't matched by number. If two parcels
+  are taken for one, a single pickup collects both.
+- **Finding the right match.** The proofs don't say that a well-scanned parcel is in fact received, which
+  guess is the best, or that a likely second label is left unpaired. With `--pickup`, a wrong guess can be
+  collected, so exit code 0 doesn't prove that every parcel came.
+- **Reading the input:** the files, their cells and the options, comparing spellings, removing the
+  overlap between logs, and ordering scans that have the same time.
+- **Saying where things were:** which cart an unlisted parcel came on, and where a parcel was last seen.
+
+[REVIEWS.md](REVIEWS.md) has the known cases where these go wrong.
+
+Generated days compare the matches by number with a plain model, and read the printed report back. They
+have mistyped tenants, numbers that two carriers share, and parcels that are listed twice. Other
+generated tests put short numbers inside long barcodes, scan around an hour before the cart, repeat
+rows, move boxes between masters, and overlap the logs.
 The generated days are also played with a directory: a unit in place of its tenant has to give the same
 report, and an undecided name has to match by number as a blank one does. And they're played with
 pickup places, where the report has to be the one without them, but for what a plain model moves or drops.
