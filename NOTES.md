@@ -1,9 +1,7 @@
 # Notes
 
 ## Open questions
-- **Should a master label at a pickup place drop its shipment?** It doesn't, because of rule 5. The box
-  that has the master's number moves to COLLECTED, but that label may have been on another box. So its
-  shipment stays under UNCONFIRMED SHIPMENTS for good, and keeps the exit code at 1.
+None.
 
 ## Rules that must always hold
 1. Every parcel that we signed for is reported once, as received, tentative or missing, with its cart.
@@ -48,6 +46,8 @@
 - A box that has the master's number is only a tentative match, since that label may have been read
   from any box. Its shipment is at best "unconfirmed". It's only dropped if that box was collected under
   a wrong label, and the box isn't several equal rows, which one parcel can't stand for.
+- A master label at a pickup place doesn't drop its shipment. The box that has the master's number moves
+  to COLLECTED, but its shipment stays under UNCONFIRMED SHIPMENTS for good, and keeps the exit code at 1.
 - A barcode with several listed numbers, where no pattern decides, is a leftover for just those parcels.
   So is a bare number that two carriers list. It counts as one parcel for each tenant it's scanned for.
 - A master label supports no pattern, and a box's own number outranks it in the same barcode. If
