@@ -1,0 +1,50 @@
+// The owner's cases of parcels that could be hidden or miscounted, each with all that the command
+// has to print.
+import server/scenarios { CommandResult, run_command }
+import ./main
+
+// The logs are named in the order that they're given.
+fn expect_run(manifest: Str, logs: [Str], options: Str, expected: CommandResult) {
+  scenarios.run(main.main, autostart: false, () => {
+    var command = "m.csv {options}"
+    scenarios.write_file("m.csv", "{manifest}\n")
+    for at, rows in logs {
+      scenarios.write_file("s{at}.csv", "scanned,barcode,tenant,location\n{rows}\n")
+      command += " --scans s{at}.csv"
+    }
+
+    expect run_command(command) == expected
+  })
+}
+
+test "a number that's used again months later is refused" with scenarios {
+  manifest = """
+    carrier,cart,arrived,tracking,tenant
+    Bike,1,2027-01-04 09:00,N/A,Ann
+    Bike,1,2027-03-04 09:00,N/A,Ann
+    """
+  stderr = "mailroom: m.csv, line 3: N/A is listed on carts that came over 30 days apart\n"
+  expect_run(manifest, ["2027-03-04 09:20,N/A,Ann,Dock"], "", CommandResult {
+    exit_code: 2,
+    stderr,
+  })
+}
+
+test "a number that's listed again after just 30 days is one parcel" with scenarios {
+  manifest = """
+    carrier,cart,arrived,tracking,tenant
+    Bike,1,2027-01-04 09:00,4471,Ann
+    Bike,2,2027-02-03 09:00,4471,Ann
+    """
+  stdout = """
+    1 parcel signed for: 1 received, 0 tentative, 0 missing.
+
+    RECEIVED (1)
+      Bike 4471 for Ann
+        Listed on cart 2 (Bike, 2027-02-03 09:00).
+        Paired with barcode 4471.
+        Scanned 2027-02-03 09:20 at Dock.
+
+    """
+  expect_run(manifest, ["2027-02-03 09:20,4471,Ann,Dock"], "--all", CommandResult { stdout })
+}
