@@ -20,6 +20,7 @@ None.
 9. A shared name never counts as the same tenant as just one of those who share it.
 10. `--pickup` never changes which scan goes with which parcel. Without it, nothing is collected.
 11. A missing parcel is always reported as missing, and makes the exit code 1.
+12. Rows whose carts came over 30 days apart are never reported as one parcel.
 
 ## Other rules
 - Numbers and barcodes are compared by their letters and digits alone, in any case.
@@ -70,6 +71,8 @@ None.
   the same tenant on its last cart's date, the input is refused, at the first row that disagrees. It keeps
   the later row's name, or the earlier one's if that's blank, and that's looked up for the last cart too.
   So "12B" on Ann's last day and "12B" on Dee's first are one parcel, Dee's, even if the number was reused.
+- A number whose carts are over 30 days apart is refused at its latest cart's first row, ahead of any
+  names that disagree. That's only for the tracking column, so a master's number may span any time.
 - A shipment has the largest count of boxes that any row, or set of equal rows, gives for its master.
 - A box that's listed under two masters goes with the later cart's. The shipment that it leaves keeps
   its count. One whose boxes have all moved is withdrawn, and isn't reported.

@@ -37,6 +37,9 @@ Rows of one file with the same carrier, cart, arrival time and tracking number a
 if `boxes` said so, unless it says more or one of them names another master. So a row that's doubled by
 mistake raises an alarm. Rows in different files or on different carts are repeats, and don't add up.
 
+A repeat is taken for a redelivery, up to a limit of 30 days (720 hours). If a carrier lists one tracking
+number on carts that came further apart than that, in any manifests and for any tenants, it's bad input.
+
 | Scan column | |
 |-|-|
 | scanned, barcode | When the scan was made, and what it read. The barcode may be blank |

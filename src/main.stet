@@ -52,16 +52,28 @@ fn read_directory(files: [cli.File]) -> Directory {
 }
 
 fn read_parcels(files: [cli.File], tenants: Directory) -> List<Parcel> {
-  var listing = Listing(tenants.is_given)
+  var listing = Listing()
   for file in files {
-    text = read_text(file)
-    listing.add_manifest(text) catch e { fail bad_row(file, e) }
+    add_manifest(edit listing, file) catch e {
+      // With no directory, no later row can make two names agree, so that fault came first.
+      if not tenants.is_given { check_names(listing, files, tenants) }
+      fail e
+    }
   }
 
-  listing.check_names(tenants) catch e { fail bad_row(files[e.manifest], e.row) }
-  var parcels = listing.parcels()
+  var parcels = listing.parcels() catch e { fail bad_row(files[e.manifest], e.row) }
+  check_names(listing, files, tenants)
   manifests.look_up_tenants(edit parcels, tenants)
   parcels
+}
+
+fn add_manifest(edit listing: Listing, file: cli.File) {
+  text = read_text(file)
+  listing.add_manifest(text) catch e { fail bad_row(file, e) }
+}
+
+fn check_names(listing: Listing, files: [cli.File], tenants: Directory) {
+  listing.check_names(tenants) catch e { fail bad_row(files[e.manifest], e.row) }
 }
 
 fn read_scans(files: [cli.File], tenants: Directory) -> List<Scan> {

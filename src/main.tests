@@ -129,6 +129,15 @@ test "a later manifest can settle a number's names, and a refusal names its own 
   })
 }
 
+test "with no directory, another name is refused before any later row or file" with scenarios {
+  with_scans("", () => {
+    bad_row = each("UPS,7,noon,1Z0002,\n", "")
+    scenarios.write_file("m", "{manifest}UPS,8,2027-01-05 09:00,1Z0001,Bo\n{bad_row}")
+    expect run_command(each("m -s s", "m x -s s"))
+      == refused("m, line 3: 1Z0001 is already listed for Ann")
+  })
+}
+
 test "an empty directory lacks every name, which counts once for two logs and exits with 0"
     with scenarios {
   with_scans("2027-01-04 09:10,1Z0001,Ann,", () => {

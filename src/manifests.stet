@@ -4,6 +4,10 @@ import ./cells { Code, Name, Stamp }
 import ./directory { Directory, Lookup }
 import ./sheet { InvalidRow, Sheet }
 
+// A number that's listed again within this time is a redelivery. Any later, it may have been
+// reused.
+const max_redelivery_delay = 720h
+
 // Two carriers can use the same tracking number, so it only names a parcel with the carrier's key.
 pub data Number { carrier: Text, code: Code }
 
@@ -38,14 +42,17 @@ fn Cart.sort_key(self) -> (Moment, Str, Str) { (@arrived.at, @carrier.key, @name
 // The rows of all the manifests that have been read, with one for each parcel.
 pub type Listing {
   rows: Map<Number, Parcel>,
+  spans: Map<Number, Span> = Map(),
   box_counts: Map<Number, BoxCount> = Map(),  // The largest that any row gives each master.
   masters_of_equal_rows: Set<Number> = Set(),
   rows_read: Int = 0,
   manifests_read: Int = 0,
-  has_directory: Bool,
   renamings: List<Renaming> = [],
 }
   claim every number, parcel in @rows { parcel.number == number }
+
+// When a number's earliest and latest carts came, and where the latest is listed.
+data Span { earliest: Moment, latest: Moment, manifest: Int, line: Int }
 
 // The rows of one manifest that have the same number and cart.
 data EqualRows { first_row: Int, count: Int = 0, names_another_master: Bool = false }
@@ -57,9 +64,7 @@ data Renaming { number: Number, listed: Name, given: Name, refusal: Refusal }
 // `manifest` counts from 0, in the order that they were added.
 pub data Refusal { manifest: Int, row: InvalidRow }
 
-pub fn Listing.new(has_directory: Bool = false) -> Listing {
-  Listing { rows: Map(), has_directory }
-}
+pub fn Listing.new() -> Listing { Listing { rows: Map() } }
 
 pub fn Listing.add_manifest(edit self, text: Str) {
   // No row is lost, whether it's in this manifest or an earlier one.
@@ -78,11 +83,21 @@ pub fn Listing.add_manifest(edit self, text: Str) {
     }
   }
 
+  // Nor is the time of any row's cart.
+  claim every number, span in old @spans {
+    @spans.get(number) is some(now) and now.earliest <= span.earliest and span.latest <= now.latest
+  }
+
+  claim if succeeds {
+    every parse_parcel returned parcel { @covers(parcel.number, parcel.cart.arrived.at) }
+  }
+
   var rows = Sheet(text, ["carrier", "cart", "arrived", "tracking"], ["tenant", "master", "boxes"])
   var equal_rows = Map<(Number, Moment, Text), EqualRows>()
   while rows.next() {
     @rows_read += 1
     var parcel = parse_parcel(rows, @rows_read)
+    @widen_span(parcel.number, parcel.cart.arrived.at, rows.line())
     if parcel.master is some(master) and master.boxes is some(count) {
       @raise_box_count(master.number, count)
     }
@@ -98,7 +113,6 @@ pub fn Listing.add_manifest(edit self, text: Str) {
       // Merging these would hide one tenant's parcel, as when every row says "N/A".
       if listed.tenant.conflicts_with(parcel.tenant) {
         row = rows.invalid("{parcel.written} is already listed for {listed.tenant.name.written}")
-        if not @has_directory { fail row }
         @renamings.push(Renaming {
           number: parcel.number,
           listed: listed.tenant.name,
@@ -115,6 +129,17 @@ pub fn Listing.add_manifest(edit self, text: Str) {
 
   for (number, arrived, _), equal in equal_rows { @count_as_boxes(number, arrived, equal) }
   @manifests_read += 1
+}
+
+fn Listing.widen_span(edit self, number: Number, arrived: Moment, line: Int) {
+  own = Span { earliest: arrived, latest: arrived, manifest: @manifests_read, line }
+  edit span = @spans.get_or_insert(number, own)
+  span.earliest = min(span.earliest, arrived)
+  if arrived > span.latest { span = Span { ..own, earliest: span.earliest } }
+}
+
+spec fn Listing.covers(self, number: Number, arrived: Moment) -> Bool {
+  @spans.get(number) is some(span) and span.earliest <= arrived <= span.latest
 }
 
 // Once every manifest has been added, refuses the first row that gives a number another tenant.
@@ -155,11 +180,24 @@ spec fn Listing.has_at_least(self, master: Number, count: Int) -> Bool {
 }
 
 // Returns the parcels cart by cart in order of arrival, and within a cart in the manifest's order.
+// Refuses a number that may have been reused, since one of its parcels would hide the other.
 pub fn Listing.parcels(self) -> List<Parcel> {
-  claim is_permutation(result, @rows.values().map(parcel => @with_box_count(parcel)))
-  claim result.all_distinct(parcel => parcel.number)
-  claim every parcel in result {
-    if parcel.master is some(master) { master.boxes == @box_counts.get(master.number) }
+  claim succeeds == every _, span in @spans { span.latest - span.earliest <= 30 * 24h }
+  claim if succeeds {
+    is_permutation(result, @rows.values().map(parcel => @with_box_count(parcel)))
+  }
+
+  claim if succeeds { result.all_distinct(parcel => parcel.number) }
+  claim if succeeds {
+    every parcel in result {
+      if parcel.master is some(master) { master.boxes == @box_counts.get(master.number) }
+    }
+  }
+
+  for number, span in @spans {
+    if span.latest - span.earliest <= max_redelivery_delay { continue }
+    problem = "{@rows[number].written} is listed on carts that came over 30 days apart"
+    fail Refusal { manifest: span.manifest, row: InvalidRow { line: span.line, problem } }
   }
 
   var parcels = @rows.values().map(parcel => @with_box_count(parcel))

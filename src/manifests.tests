@@ -7,6 +7,7 @@ import ./sheet { InvalidRow }
 fn parcels_of(rows: [Str]) -> List<Parcel> {
   var listing = Listing()
   listing.add_manifest("carrier,cart,arrived,tracking,tenant,master,boxes\n{rows.join("\n")}")
+  listing.check_names(Directory())
   listing.parcels()
 }
 
@@ -35,7 +36,7 @@ test "two carriers may use one number, but two tenants may not" {
   expect parcels_of([
     "UPS,1,2027-01-04 09:00,A,Ann,,",
     "UPS,1,2027-01-04 09:00,A,Bo,,",
-  ]) fails InvalidRow { line: 3, problem: "A is already listed for Ann" }
+  ]) fails Refusal { row: InvalidRow { line: 3, problem: "A is already listed for Ann" }, .. }
 }
 
 test "a row has a master if it names another number, or has several boxes" {
@@ -233,7 +234,7 @@ test "a number is accepted just when its names are the same tenant on its last c
   second_file: NamedRows,
 ) {
   tenants = Directory([directory.parse(moving)])
-  var listing = Listing(has_directory: true), named = List<(Given, Int, Int)>()
+  var listing = Listing(), named = List<(Given, Int, Int)>()
   for manifest, file in [first_file, second_file] {
     lines = file.map(row => "UPS,A,2027-01-0{row.day} 09:00,N,{row.given.written}\n")
     listing.add_manifest("carrier,cart,arrived,tracking,tenant\n{lines.join("")}")
@@ -254,9 +255,4 @@ test "a number is accepted just when its names are the same tenant on its last c
   look_up_tenants(edit parcels, tenants)
   kept = parcels[0].tenant.tenants.map(all => all.value.map(one => tenants.tenant(one).written))
   expect (kept?.join(",") else "") == tenants_on(named.first()?.0 else :blank, last_day)
-}
-
-test "with no directory, another name is refused before any later row is read" {
-  rows = ["UPS,1,2027-01-04 09:00,A,Ann,,", "UPS,2,2027-01-05 09:00,A,Bo,,", "UPS,1,noon,B,,,"]
-  expect parcels_of(rows[..]) fails InvalidRow { line: 3, .. }
 }

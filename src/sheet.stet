@@ -48,6 +48,8 @@ pub fn Sheet.next(edit self) -> Bool {
   }
 }
 
+pub fn Sheet.line(self) -> Int { @reader.line }
+
 pub fn Sheet.invalid(self, problem: Str) -> InvalidRow {
   InvalidRow { line: @reader.line, problem }
 }
