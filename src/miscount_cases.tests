@@ -48,3 +48,33 @@ test "a number that's listed again after just 30 days is one parcel" with scenar
     """
   expect_run(manifest, ["2027-02-03 09:20,4471,Ann,Dock"], "--all", CommandResult { stdout })
 }
+
+test "a ZIP label with a short listed number in it is a parcel for each tenant" with scenarios {
+  manifest = """
+    carrier,cart,arrived,tracking,tenant
+    Bike,1,2027-01-04 09:00,100019,Cy
+    """
+  log = """
+    2027-01-04 09:10,100019,Cy,Dock
+    2027-03-01 10:00,420100019999,Ann,Dock
+    2027-06-01 10:00,420100019999,Bo,Dock
+    2027-06-01 16:00,420100019999,Bo,Desk
+    """
+  stdout = """
+    1 parcel signed for: 1 received, 0 tentative, 0 missing.
+
+    UNLISTED (1)
+      barcode 420100019999 for Ann
+        Scanned 2027-03-01 10:00 at Dock.
+        No nearby scan says which cart it came on.
+        The barcode could be read as BIKE 100019, but nothing settles that.
+
+    COLLECTED (1)
+      barcode 420100019999 for Bo
+        Scanned 2 times: first 2027-06-01 10:00 at Dock, last 2027-06-01 16:00 at Desk.
+        No nearby scan says which cart it came on.
+        The barcode could be read as BIKE 100019, but nothing settles that.
+
+    """
+  expect_run(manifest, [log], "--pickup Desk", CommandResult { exit_code: 1, stdout })
+}
