@@ -18,6 +18,13 @@ pub type Reading =
   | unlisted(List<Number>)  // What each pattern that fits reads in it, which no manifest has.
   | unknown
 
+// Whether the barcode's one listed number is short and unmatched, so that it may be any wrong label.
+pub fn Reading.is_chance(self) -> Bool {
+  claim result == (self is :doubtful([number]) and character_count(number.code) < 10)
+
+  self is :doubtful([number]) and character_count(number.code) <= max_chance_length
+}
+
 // A scan, its position in the log, and what its barcode holds.
 pub data Sighting { scan: Scan, position: Int, reading: Reading }
 

@@ -1,5 +1,6 @@
 // Short numbers, such as a courier's, that turn up by chance in other barcodes.
 import ./reconcile
+import ./report
 import ./samples { Tenant, cart, listed, scanned }
 
 const routing = "42010001"
@@ -152,4 +153,31 @@ test "a short number in no pattern takes a barcode just when a scan has its tena
   if not owners.is_empty() {
     expect unlisted.all(left => left.trail.sightings[0].reading is :doubtful([_]))
   }
+}
+
+type ManyCaptures = List<Capture> where it.size <= 6
+
+// Cy's courier parcel of December never came. Nor did Ann's and Bo's, which the label mustn't hide.
+test "a label with an unmatched short number is as many parcels as any wrong label, and never paired" (
+  kind: Listed,
+  role: Role,
+  captures: ManyCaptures,
+) {
+  barcode = "0{kind.number}0"
+  rows = captures.map(one => "{one.when.written},{barcode},{one.tenant.written}")
+  own = if role is :master { "BOX,Cy,{kind.number}" } else { "{kind.number},Cy" }
+  carts = cart("1", "2026-12-01 09:00", [own], "Bike") + cart("2", "09:00", ["A,Ann", "B,Bo"])
+  result = play(carts, rows)
+  if not kind.is_short {
+    expect result.unlisted.size <= 1
+    return
+  }
+
+  expect scans_of_unlisted(result) == scans_of_unlisted(play("", rows))
+  expect result.findings.all(finding => finding.outcome is :missing)
+  expect report.render(result, false).count("could be read as BIKE") == result.unlisted.size
+}
+
+fn scans_of_unlisted(result: reconcile.Reconciliation) -> List<List<Int>> {
+  result.unlisted.map(left => left.trail.sightings.map(seen => seen.position))
 }

@@ -1,5 +1,5 @@
 // Gathers the repeated scans of each parcel, so that it counts once.
-import ./addressees { Addressee, Identity, nobody }
+import ./addressees { Addressee, Identity, are_same_tenant, nobody }
 import ./barcodes { Sighting }
 import ./cells { Code }
 import ./manifests { Number, Parcel }
@@ -61,6 +61,17 @@ pub spec fn Trail.has_proof_of(self, parcel: Parcel, learned: [Pattern]) -> Bool
   }
 }
 
+// If a scan has only a short number that's there by chance, the others are for its tenant or none.
+pub spec fn Trail.keeps_tenants_apart(self) -> Bool {
+  every a in @sightings {
+    every b in @sightings {
+      if a.reading.is_chance() and not a.scan.tenant.is_blank() and not b.scan.tenant.is_blank() {
+        are_same_tenant(a.scan.tenant, b.scan.tenant)
+      }
+    }
+  }
+}
+
 // Each of the first `count` positions is in just one trail.
 pub spec fn partitions(gathered: Map<Subject, Trail>, count: Int) -> Bool {
   (every position in 0..count {
@@ -87,6 +98,8 @@ pub fn gather(sightings: [Sighting], window: Duration) -> Map<Subject, Trail> {
   claim every subject, trail in result {
     every seen in trail.sightings { is_subject_of(subject, seen) }
   }
+
+  claim every _, trail in result { trail.keeps_tenants_apart() }
 
   subjects = subjects_of(sightings, window)
   var gathered = Map<Subject, Trail>()
