@@ -21,6 +21,7 @@ None.
 10. `--pickup` never changes which scan goes with which parcel. Without it, nothing is collected.
 11. A missing parcel is always reported as missing, and makes the exit code 1.
 12. Rows whose carts came over 30 days apart are never reported as one parcel.
+13. A short number that's in a wrong label, unmatched, never joins different tenants' parcels.
 
 ## Other rules
 - Numbers and barcodes are compared by their letters and digits alone, in any case.
@@ -42,6 +43,8 @@ None.
   different tenant's box of that shipment is unlisted.
 - A short number that lacks both its tenant and its window is treated in the same way, even if it's
   really a repeat. For that, a master goes by any of its boxes, and the window opens when the cart comes.
+- If that unmatched number is under ten characters, its barcode's repeats are told as a wrong label's
+  are, and none of its parcels is paired, even with that number's. With a longer one, it's one parcel.
 - A pattern is a place in the barcode. One clear match with other routing turns those characters to `?`,
   and is received with the rest. If none stays fixed, the pattern stops reading unlisted numbers.
 - A box that has the master's number is only a tentative match, since that label may have been read

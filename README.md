@@ -104,7 +104,9 @@ number, its shipment stays, and the exit code is 1.
 
    A number of under ten characters can be in a barcode by chance. So outside a pattern, some scan of
    that longer barcode has to name the parcel's tenant or be within its window, or else the barcode is
-   unlisted. If such a parcel is only scanned late, and with no tenant, it's called missing.
+   unlisted. If such a parcel is only scanned late, and with no tenant, it's called missing. The
+   repeats of a barcode that isn't matched to its one short number are told from second parcels as for
+   any wrong label, by tenant and window.
 3. **It pairs the leftovers,** always tentatively. The scan has to be within the window, and not for
    another tenant. It has to name the same tenant, or be next to the parcel's neighbor on the manifest.
    The tenant counts most, then position, and then the shortest wait.
@@ -123,7 +125,8 @@ Proved, for the rows that were read, in any run that finishes:
   its carrier, no earlier than an hour before its cart came. That scan may name any tenant.
 - **Short numbers.** A number of under ten characters, inside a longer barcode and in no pattern, only
   matches if some scan of that barcode names the parcel's tenant or is within its window. A master goes
-  by any of its boxes. Counting the characters is only tested.
+  by any of its boxes. If it's taken to be the barcode's only listed number and isn't matched, the scans
+  that count as one parcel never name two tenants. Counting the characters is only tested.
 - **Patterns.** Each rests on at least three different listed parcels of its carrier, none with a
   master's number. Each of those was scanned in that pattern: for its own tenant or, where the names are
   blank or undecided, within the window. That its number was the longest in the barcode is only tested,

@@ -18,7 +18,8 @@ pub type Reading =
   | unlisted(List<Number>)  // What each pattern that fits reads in it, which no manifest has.
   | unknown
 
-// Whether the barcode's one listed number is short and unmatched, so that it may be any wrong label.
+// Whether the barcode's one listed number is short and unmatched, so that it may be any wrong
+// label.
 pub fn Reading.is_chance(self) -> Bool {
   claim result == (self is :doubtful([number]) and character_count(number.code) < 10)
 

@@ -152,6 +152,9 @@ fn could_be(trail: Trail, parcel: Parcel, window: Duration) -> Bool {
 
   // A carrier's label with a number of its own is on some other parcel.
   if trail.subject is :unlisted(_) { return false }
+
+  // A short number that's there by chance was already found not to be its own parcel's.
+  if trail.subject is :chance(_, _) { return false }
   if trail.sightings[0].reading is :doubtful(numbers) and not numbers.has(parcel.number) {
     return false
   }

@@ -101,9 +101,23 @@ test "a repeat of a shared number counts once, even days later" {
   expect scanned_for(carts, rows) == ["Ann,Ann", "Bo"]
 }
 
-test "a barcode with just one listed number is one parcel, whichever other tenants it's scanned for" {
-  expect scanned_for(cart("1", "09:00", ["AAAAA1,Ann"]), ["10:00,96AAAAA1,Bo", "10:01,96AAAAA1,Cy"])
-    == ["missing", "unlisted Bo,Cy"]
+test "another tenant's long number is one parcel, and a short one is a parcel for each tenant" {
+  (number, unlisted) =
+    each(("AAAAAAAAA1", "unlisted Bo,Cy"), ("AAAAAAAA1", "unlisted Bo|unlisted Cy"))
+  rows = ["10:00,96{number},Bo", "10:01,96{number},Cy"]
+  expect scanned_for(cart("1", "09:00", ["{number},Ann"]), rows.map(row => row[..])).join("|")
+    == "missing|{unlisted}"
+}
+
+test "a short number that's in other tenants' labels isn't paired by a scan that names nobody" {
+  rows = [
+    "09:10,A",
+    "09:11,96AAAAA1",
+    "2027-03-01 10:00,96AAAAA1,Bo",
+    "2027-03-01 10:01,96AAAAA1,Cy",
+  ]
+  expect scanned_for(cart("1", "09:00", ["A", "AAAAA1,Ann"]), rows[..])
+    == ["", "missing", "unlisted ", "unlisted Bo", "unlisted Cy"]
 }
 
 test "of two scans at the same time, the earlier one in the log is paired" {

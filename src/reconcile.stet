@@ -104,6 +104,12 @@ pub fn reconcile(
 
   claim every left in result.unlisted { left.trail.ends_with_latest() }
 
+  // A short number that's in a wrong label, unmatched, never joins different tenants' parcels.
+  claim every left in result.unlisted { left.trail.keeps_tenants_apart() }
+  claim every finding in result.findings {
+    if finding.trail() is some(trail) { trail.keeps_tenants_apart() }
+  }
+
   // If a barcode was matched by its number, every scan of it goes to that same parcel.
   claim every finding in result.findings {
     if finding.trail() is some(trail) and finding.guessed_trail() is none {
@@ -216,6 +222,7 @@ fn gather_trails(
   }
 
   claim every _, trail in result { trail.ends_with_latest() }
+  claim every _, trail in result { trail.keeps_tenants_apart() }
   claim every subject, trail in result {
     if subject is :listed(number) { catalog.lists(number) and trail.has_every_repeat(log) }
   }

@@ -44,22 +44,22 @@ test "a shipment says how many boxes aren't listed, and where its master label w
 test "an unlisted barcode has its latest tenant, and says what else it may be" {
   rows = [
     "09:10:00,,Ann",
-    "09:10:05,AAAAA1",
-    "2027-01-09 09:00,9AAAAA1,Bo",
-    "2027-01-09 09:01,9AAAAA1,Cy",
+    "09:10:05,AAAAAAAAA1",
+    "2027-01-09 09:00,9AAAAAAAAA1,Bo",
+    "2027-01-09 09:01,9AAAAAAAAA1,Cy",
   ]
-  expect report_on(cart("1", "09:00", ["AAAAA1,Ann"]), rows) == """
+  expect report_on(cart("1", "09:00", ["AAAAAAAAA1,Ann"]), rows) == """
     1 parcel signed for: 1 received, 0 tentative, 0 missing.
 
     UNLISTED (2)
       a scan with no barcode for Ann
         Scanned 2027-01-04 09:10:00.
         Probably came on cart 1 (USPS, 2027-01-04 09:00).
-        Tentative: it may only be another label on USPS AAAAA1 for Ann.
-      barcode 9AAAAA1 for Cy
+        Tentative: it may only be another label on USPS AAAAAAAAA1 for Ann.
+      barcode 9AAAAAAAAA1 for Cy
         Scanned 2 times: first 2027-01-09 09:00, last 2027-01-09 09:01.
         No nearby scan says which cart it came on.
-        The barcode could be read as USPS AAAAA1, but nothing settles that.
+        The barcode could be read as USPS AAAAAAAAA1, but nothing settles that.
 
     """
 }

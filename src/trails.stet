@@ -11,7 +11,8 @@ pub type Subject =
   | listed(Number)
   | unlisted(List<Number>)
   | doubtful(Code, tenant: Identity)
-  | other_label(first_position: Int)  // A product's label, say, or none at all.
+  | chance(tenant: Identity, first_position: Int)  // A wrong label with a short number in it.
+  | other_label(first_position: Int)               // A product's label, say, or none at all.
 
 // All the scans of one subject, in the log's order.
 pub data Trail { subject: Subject, sightings: List<Sighting> } where sightings.size > 0
@@ -127,12 +128,15 @@ pub fn gather(sightings: [Sighting], window: Duration) -> Map<Subject, Trail> {
   gathered
 }
 
-// A scan is of a listed number just when its barcode was read as that number.
+// A scan is of a listed number just when its barcode was read as that number. A label that has one
+// by chance goes by the tenant that the scan names.
 pub spec fn is_subject_of(subject: Subject, seen: Sighting) -> Bool {
-  match seen.reading {
-    :certain(number) | :likely(number) => subject == :listed(number)
-    else => subject is not :listed(_)
+  if seen.reading is :certain(number) | :likely(number) { return subject == :listed(number) }
+  if subject is :chance(tenant, _) {
+    return seen.scan.tenant.is_blank() or tenant == seen.scan.tenant.identity()
   }
+
+  subject is not :listed(_) and not seen.reading.is_chance()
 }
 
 pub proof fn repeats_stay_together(
@@ -162,6 +166,9 @@ fn subjects_of(sightings: [Sighting], window: Duration) -> List<Subject> {
     subjects.push(match seen.reading {
       :certain(number) | :likely(number) => :listed(number)
       :unlisted(numbers) => :unlisted(numbers)
+      :doubtful(_) if seen.reading.is_chance() => {
+        :chance(others.tenant_of(seen.scan), others.first_position(seen, window))
+      }
       :doubtful([_]) => :doubtful(barcode, nobody.identity())
       // Each of the numbers may be on a parcel of its own, as when two carriers use the same one.
       :doubtful(_) => :doubtful(barcode, others.tenant_of(seen.scan))
