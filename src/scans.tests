@@ -50,3 +50,58 @@ test "a heading may be repeated just when its column is ignored" (
   expect scan.tenant.name.written == if used.has(:tenant) { "tenant" } else { "" }
   expect scan.location == if used.has(:location) { "location" } else { "" }
 }
+
+type Place = dock | desk | shelf | locker
+
+// A scan as it really happened, and which of three logs have it.
+data Event { is_later: Bool, place: Place, is_in: [Bool; 3] }
+type Events = List<Event> where it.size <= 12
+
+fn log_of(rows: [(Bool, Place)]) -> List<Scan> {
+  lines = rows.map(((is_later, place)) => "2027-01-04 12:0{Int(is_later)},SP1,{place.name}\n")
+  parse("scanned,barcode,location\n{lines.join("")}")
+}
+
+fn keeps_order(whole: [Scan], log: [Scan]) -> Bool {
+  var wanted = log.sorted_by(scan => scan.time.at).reversed()
+  for scan in whole.sorted_by(scan => scan.time.at) {
+    if wanted.last() == scan { _ = wanted.pop() }
+  }
+
+  wanted.is_empty()
+}
+
+fn most_copies(logs: [List<Scan>], scan: Scan) -> Int {
+  logs.map(log => log.count(other => other == scan)).max() else 0
+}
+
+test "logs that are drawn from one history all keep their order, however they're named" (
+  events: Events,
+  owners: [Owner; 4],
+) {
+  // One log has every scan at each place, or else the logs wouldn't say how many there were.
+  logs = List.filled_by(3, log => {
+    own = events.filter(event => event.is_in[log] or owners[Int(event.place)] == log)
+    log_of(own.map(event => (event.is_later, event.place)))
+  })
+
+  whole = combine(logs)
+  expect whole.size == events.size
+  for log in logs { expect keeps_order(whole, log) }
+}
+
+type Owner = Int where 0 <= it <= 2
+type Rows = List<Place> where it.size <= 6
+type Logs = List<Rows> where 2 <= it.size <= 4
+
+test "whatever the logs say, no scan is lost or doubled, and the first longest log keeps its order" (
+  written: Logs,
+) {
+  logs = written.map(rows => log_of(rows.map(place => (false, place))))
+  whole = combine(logs)
+  for scan in whole + logs.flat_map(log => log) {
+    expect whole.count(other => other == scan) == most_copies(logs, scan)
+  }
+
+  expect keeps_order(whole, logs.sorted_by(log => -log.size)[0])
+}
