@@ -85,7 +85,7 @@ None.
   time. These are taken as corrections.
 - Logs may overlap. A row that's written alike in two logs is one scan, but twice in one log, it's two.
 - A pickup place that's only punctuation is blank. One that no scan names is no error.
-- Of a parcel's scans at the same time, the last is the later row, or the one in the log that's named
-  later. That's the one that the report calls last, and it decides whether the parcel was collected.
+- The order of scans with the same time, which README.md gives, decides which one the report calls last,
+  and so whether their parcel was collected.
 - A pickup scan that's taken for a second parcel, such as an unreadable label's, collects only that one.
 - One bad row stops the run, and so does a number that a spreadsheet rounded, such as 9.40011E+21.

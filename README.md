@@ -47,6 +47,10 @@ number on carts that came further apart than that, in any manifests and for any 
 
 Write times as `2027-01-04 09:30` or `2027-01-04T09:30:15-05:00`. Either all have an offset or none do.
 
+Logs may overlap. Scans with the same time keep the order that any log gives them, however the logs are
+named. Where that leaves a choice, the log that's named first goes first, unless another has its next row
+further on. Where logs disagree, the one with the most scans at that time wins, or else the first of those.
+
 ## The directory of tenants
 `--tenants FILE` says which names are whose, so that "12B" on a scan can be "Ann Lee" on a manifest.
 Repeat it for more files, which are read as one.

@@ -2,6 +2,7 @@
 import ./addressees { Addressee }
 import ./cells { Code, Name, Stamp }
 import ./directory { Directory, Lookup }
+import ./overlaps
 import ./sheet { Sheet }
 
 // The tenant and the location may be blank, and so may the barcode if a label couldn't be read.
@@ -22,22 +23,23 @@ pub fn parse(text: Str) -> List<Scan> {
   log
 }
 
-// Exports may overlap, so a row counts only as often as it's in any one log.
+// Exports may overlap, so a row counts only as often as it's in any one log. Scans with the same
+// time keep the order that the logs give them.
 pub fn combine(take logs: List<List<Scan>>) -> List<Scan> {
   if logs.size == 1 { return logs.remove(0) }
 
-  var combined = List<Scan>(), kept = Map<Scan, Int>()
+  var numbers = Map<Scan, Int>(), by_time = Map<Moment, List<List<Int>>>()
   for log in take logs {
-    var seen = Map<Scan, Int>()
-    for scan in take log {
-      seen.increment(scan)
-      if seen[scan] <= (kept.get(scan) else 0) { continue }
-      kept.increment(scan)
-      combined.push(scan)
+    var own = Map<Moment, List<Int>>()
+    for scan in log {
+      own.get_or_insert(scan.time.at, []).push(numbers.get_or_insert(scan, numbers.size))
     }
+
+    for at, rows in own { by_time.get_or_insert(at, []).push(rows) }
   }
 
-  combined
+  distinct = numbers.keys()
+  by_time.values().flat_map(parts => overlaps.merge(parts)).map(number => distinct[number])
 }
 
 pub fn look_up_tenants(edit log: List<Scan>, directory: Directory) {

@@ -56,3 +56,13 @@ timeout 60 "$PROGRAM" manifest.csv --scans handed.csv --pickup front-desk > left
 test "$code" = 1
 printf '\nMISSING (2,016)\n\nCOLLECTED (2,016)\n\nBARCODE PATTERNS (3)\n' >> expected
 grep -v '^ ' left | diff expected -
+
+# Two exports overlap by a third of the year, and the later one is named first.
+rows=$(wc -l < handed.csv)
+head -n $((rows * 2 / 3)) handed.csv > earlier.csv
+sed "2,$((rows / 3))d" handed.csv > later.csv
+
+code=0
+timeout 60 "$PROGRAM" manifest.csv -s later.csv -s earlier.csv --pickup front-desk > joined || code=$?
+test "$code" = 1
+cmp left joined
