@@ -22,6 +22,7 @@ None.
 11. A missing parcel is always reported as missing, and makes the exit code 1.
 12. Rows whose carts came over 30 days apart are never reported as one parcel.
 13. A short number that's in a wrong label, unmatched, never joins different tenants' parcels.
+14. A pattern never turns a scan of a box's own number into its master's label.
 
 ## Other rules
 - Numbers and barcodes are compared by their letters and digits alone, in any case.
@@ -54,7 +55,8 @@ None.
   to COLLECTED, but its shipment stays under UNCONFIRMED SHIPMENTS for good, and keeps the exit code at 1.
 - A barcode with several listed numbers, where no pattern decides, is a leftover for just those parcels.
   So is a bare number that two carriers list. It counts as one parcel for each tenant it's scanned for.
-- A master label supports no pattern, and a box's own number outranks it in the same barcode. If
+- A master label supports no pattern, and a box's own number outranks it in the same barcode, unless it's
+  only part of the master's. Where the master's fits a pattern, that's only so for its own boxes. If
   another carrier lists the master's number for a parcel, it's a number that two carriers list.
 - A barcode with a pattern's fixed routing characters and an unlisted number is never paired, even if
   several patterns fit it. A listed number elsewhere in it is taken for chance, unless that has ten or

@@ -104,7 +104,8 @@ number, its shipment stays, and the exit code is 1.
 2. **It matches by number.** A parcel is received if its own number was scanned, bare or in a pattern,
    no earlier than an hour before its cart came. If it's listed twice, that's the later cart. An earlier
    scan, or a number that's found anywhere else in a barcode, is a tentative match. Patterns also read
-   the numbers of unlisted parcels.
+   the numbers of unlisted parcels. A box's own number outranks its master's in the same barcode,
+   whatever pattern the master's fits.
 
    A number of under ten characters can be in a barcode by chance. So outside a pattern, some scan of
    that longer barcode has to name the parcel's tenant or be within its window, or else the barcode is

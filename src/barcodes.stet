@@ -34,6 +34,7 @@ pub type Catalog {
   carriers: Map<Code, List<Text>> = Map(),
   lengths: List<Size> = [],
   masters: Map<Number, Set<Delivery>> = Map(),  // With their boxes' deliveries.
+  masters_by_box: Map<Number, Number> = Map(),
   pub readonly deliveries: Map<Number, Delivery> = Map(),
 }
 
@@ -66,6 +67,7 @@ pub fn Catalog.new(parcels: [Parcel]) -> Catalog {
     if parcel.master is some(master) {
       catalog.add(master.number)
       catalog.masters.get_or_insert(master.number, Set()).add(delivery)
+      catalog.masters_by_box[parcel.number] = master.number
     }
 
     catalog.add(parcel.number)
@@ -219,8 +221,9 @@ fn Catalog.read(
 
   found = @occurrences(barcode)
   trusted = numbers_in(@most_specific(found.filter(hit => proves(barcode, hit.number, learned))))
-  if trusted is [number] { return :certain(number) }
-  if not trusted.is_empty() { return :doubtful(trusted) }
+  if not trusted.is_empty() and not trusted.any(number => @has_box_of(number, found)) {
+    return if trusted is [number] { :certain(number) } else { :doubtful(trusted) }
+  }
 
   if unlisted.get(barcode) is some(own) and found.all(hit => is_chance(hit.number, own)) {
     return :unlisted(own)
@@ -232,6 +235,14 @@ fn Catalog.read(
     [number] if @is_likely(number, repeats, window) => :likely(number)
     else => :doubtful(numbers)
   }
+}
+
+// Whether a box of this master has its own number in the barcode. That outranks the master's, in
+// any pattern, unless it's only part of a longer number.
+fn Catalog.has_box_of(self, master: Number, found: [Occurrence]) -> Bool {
+  found.any(hit => {
+    hit.number != master and @masters_by_box.get(hit.number) == master and is_whole(hit, found)
+  })
 }
 
 // Whether the barcode is this number, by itself or wrapped in one of its carrier's patterns.
@@ -319,7 +330,7 @@ fn Catalog.occurrences(self, barcode: Str) -> List<Occurrence> {
 fn Catalog.most_specific(self, found: [Occurrence]) -> List<Occurrence> {
   claim every hit in result { found.has(hit) }
 
-  whole = found.filter(hit => not found.any(other => is_inside(hit.layout, other.layout)))
+  whole = found.filter(hit => is_whole(hit, found))
   own = whole.filter(hit => not @is_master(hit.number))
   if own.is_empty() or own.size == whole.size { return whole }
   whole.filter(hit => own.any(other => other.number.code == hit.number.code))
@@ -328,6 +339,10 @@ fn Catalog.most_specific(self, found: [Occurrence]) -> List<Occurrence> {
 fn longest(found: [Occurrence]) -> List<Occurrence> {
   length = found.map(hit => hit.layout.length).max()
   found.filter(hit => hit.layout.length == length)
+}
+
+fn is_whole(hit: Occurrence, found: [Occurrence]) -> Bool {
+  not found.any(other => is_inside(hit.layout, other.layout))
 }
 
 fn is_inside(inner: Layout, outer: Layout) -> Bool {
