@@ -152,3 +152,85 @@ test "a box is matched though its master's number, in the same barcode, fits a p
     """
   expect_run(manifest, [log], "", CommandResult { exit_code: 1, stdout })
 }
+
+const two_carriers = """
+  carrier,cart,arrived,tracking,tenant
+  USPS,A,2027-01-04 09:00,100001,Ann
+  USPS,A,2027-01-04 09:00,100002,Ann
+  USPS,A,2027-01-04 09:00,100003,Ann
+  DHL,A,2027-01-04 09:00,200001,Ann
+  DHL,A,2027-01-04 09:00,200002,Ann
+  DHL,A,2027-01-04 09:00,200003,Ann
+  """
+
+test "an unlisted parcel counts once, whichever order two carriers' patterns were learned in"
+    with scenarios {
+  log = """
+    2027-01-04 09:10,420100001,Ann,Dock
+    2027-01-04 09:10,420100002,Ann,Dock
+    2027-01-04 09:10,420100003,Ann,Dock
+    2027-01-04 09:10,420200001,Ann,Dock
+    2027-01-04 09:10,420200002,Ann,Dock
+    2027-01-04 09:10,420200003,Ann,Dock
+    2027-01-04 09:30,420100009,Ida,Dock
+    2027-01-04 12:00,]C1420200001,Ann,Desk
+    2027-01-04 12:00,]C1420200002,Ann,Desk
+    2027-01-04 12:00,]C1420200003,Ann,Desk
+    2027-01-04 12:00,]C1420100001,Ann,Desk
+    2027-01-04 12:00,]C1420100002,Ann,Desk
+    2027-01-04 12:00,]C1420100003,Ann,Desk
+    2027-01-04 13:00,]C1420100009,Ida,Desk
+    """
+  stdout = """
+    6 parcels signed for: 6 received, 0 tentative, 0 missing.
+
+    COLLECTED (1)
+      barcode 420100009 for Ida
+        Scanned 2 times: first 2027-01-04 09:30 at Dock, last 2027-01-04 13:00 at Desk.
+        Probably came on cart A (DHL, 2027-01-04 09:00).
+        By the USPS pattern, its number is 100009.
+        By the DHL pattern, its number is 100009.
+
+    BARCODE PATTERNS (4)
+      USPS 420[number of 6], supported by 3 parcels
+      DHL 420[number of 6], supported by 3 parcels
+      DHL C1420[number of 6], supported by 3 parcels
+      USPS C1420[number of 6], supported by 3 parcels
+
+    """
+  expect_run(two_carriers, [log], "--pickup Desk", CommandResult { stdout })
+}
+
+test "an unlisted parcel counts once if only one carrier's pattern reads its second barcode"
+    with scenarios {
+  log = """
+    2027-01-04 09:10,420100001,Ann,Dock
+    2027-01-04 09:10,420100002,Ann,Dock
+    2027-01-04 09:10,420100003,Ann,Dock
+    2027-01-04 09:10,420200001,Ann,Dock
+    2027-01-04 09:10,420200002,Ann,Dock
+    2027-01-04 09:10,420200003,Ann,Dock
+    2027-01-04 09:30,420100009,Ida,Dock
+    2027-01-04 12:00,]C1420100001,Ann,Desk
+    2027-01-04 12:00,]C1420100002,Ann,Desk
+    2027-01-04 12:00,]C1420100003,Ann,Desk
+    2027-01-04 13:00,]C1420100009,Ida,Desk
+    """
+  stdout = """
+    6 parcels signed for: 6 received, 0 tentative, 0 missing.
+
+    COLLECTED (1)
+      barcode 420100009 for Ida
+        Scanned 2 times: first 2027-01-04 09:30 at Dock, last 2027-01-04 13:00 at Desk.
+        Probably came on cart A (DHL, 2027-01-04 09:00).
+        By the USPS pattern, its number is 100009.
+        By the DHL pattern, its number is 100009.
+
+    BARCODE PATTERNS (3)
+      USPS 420[number of 6], supported by 3 parcels
+      DHL 420[number of 6], supported by 3 parcels
+      USPS C1420[number of 6], supported by 3 parcels
+
+    """
+  expect_run(two_carriers, [log], "--pickup Desk", CommandResult { stdout })
+}
