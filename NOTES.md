@@ -1,7 +1,9 @@
 # Notes
 
 ## Open questions
-None.
+- **Are two barcodes one unlisted parcel if one pattern reads the same number in both, and another reads
+  different ones?** They are, since one shared reading is enough. But if the first pattern only fits them
+  by chance, and reads their routing digits as a number, one pickup collects two parcels.
 
 ## Rules that must always hold
 1. Every parcel that we signed for is reported once, as received, tentative or missing, with its cart.

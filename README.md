@@ -112,6 +112,10 @@ number, its shipment stays, and the exit code is 1.
    unlisted. If such a parcel is only scanned late, and with no tenant, it's called missing. The
    repeats of a barcode that isn't matched to its one short number are told from second parcels as for
    any wrong label, by tenant and window.
+
+   Two scans are one unlisted parcel if any carrier's patterns read the same number in both, whatever the
+   other patterns read. So is a chain of such scans. The entry is worded from the first barcode. A bare
+   number goes with the last label that it was read in.
 3. **It pairs the leftovers,** always tentatively. The scan has to be within the window, and not for
    another tenant. It has to name the same tenant, or be next to the parcel's neighbor on the manifest.
    The tenant counts most, then position, and then the shortest wait.

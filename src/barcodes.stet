@@ -284,7 +284,7 @@ fn names_only_others(repeats: [read Scan], tenant: Addressee) -> Bool {
 // The barcodes that have a pattern's fixed routing around a number that no carrier lists, and those
 // numbers by themselves, each with what the patterns read. Carriers may share a pattern.
 fn Catalog.unlisted_labels(self, log: [Scan], learned: [Pattern]) -> Map<Code, List<Number>> {
-  var labels = Map<Code, List<Number>>()
+  var labels = Map<Code, List<Number>>(), bare = Map<Code, List<Number>>()
   for scan in log {
     numbers = learned.filter_map(pattern => {
       if pattern.is_distinctive() { pattern.unwrap(scan.barcode) } else { none }
@@ -292,7 +292,13 @@ fn Catalog.unlisted_labels(self, log: [Scan], learned: [Pattern]) -> Map<Code, L
 
     if numbers.is_empty() or numbers.any(number => @carriers.has(number.code)) { continue }
     labels[scan.barcode] = numbers
-    for number in numbers { labels[number.code] = numbers }
+    for number in numbers { bare[number.code] = numbers }
+  }
+
+  // One pattern's number may be another's whole label.
+  for code, numbers in bare {
+    edit readings = labels.get_or_insert(code, [])
+    for number in numbers { readings.push_unique(number) }
   }
 
   labels

@@ -392,7 +392,7 @@ fn unlisted_entry(unlisted: Unlisted, directory: Directory) -> Entry {
     details.push("Tentative: it may only be another label on {describe(parcel, directory)}.")
   }
 
-  if trail.subject is :unlisted(numbers) {
+  if trail.sightings[0].reading is :unlisted(numbers) {
     for number in numbers {
       details.push("By the {number.carrier.upper_ascii()} pattern, its number is {number.code}.")
     }

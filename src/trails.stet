@@ -1,4 +1,5 @@
 // Gathers the repeated scans of each parcel, so that it counts once.
+import graph { UnionFind }
 import ./addressees { Addressee, Identity, are_same_tenant, nobody }
 import ./barcodes { Sighting }
 import ./cells { Code }
@@ -9,7 +10,7 @@ import ./scans { Scan }
 // What a scan is taken to be a scan of.
 pub type Subject =
   | listed(Number)
-  | unlisted(List<Number>)
+  | unlisted(first_position: Int)
   | doubtful(Code, tenant: Identity)
   | chance(tenant: Identity, first_position: Int)  // A wrong label with a short number in it.
   | other_label(first_position: Int)               // A product's label, say, or none at all.
@@ -161,11 +162,12 @@ fn subjects_of(sightings: [Sighting], window: Duration) -> List<Subject> {
   claim every at, seen in sightings { is_subject_of(result[at], seen) }
 
   var others = OtherLabels(sightings), subjects = List<Subject>()
-  for seen in sightings {
+  var unlisted = join_unlisted(sightings)
+  for at, seen in sightings {
     barcode = seen.scan.barcode
     subjects.push(match seen.reading {
       :certain(number) | :likely(number) => :listed(number)
-      :unlisted(numbers) => :unlisted(numbers)
+      :unlisted(_) => :unlisted(unlisted.find(at))
       :doubtful(_) if seen.reading.is_chance() => {
         :chance(others.tenant_of(seen.scan), others.first_position(seen, window))
       }
@@ -177,6 +179,19 @@ fn subjects_of(sightings: [Sighting], window: Duration) -> List<Subject> {
   }
 
   subjects
+}
+
+// Joins the positions of any two scans that are read as the same carrier's same unlisted number.
+fn join_unlisted(sightings: [Sighting]) -> UnionFind {
+  var parcels = UnionFind.new(), first_positions = Map<Number, Size>()
+  for at, seen in sightings {
+    :unlisted(numbers) = seen.reading else continue
+    for number in numbers {
+      _ = parcels.union(first_positions.get_or_insert(number, at), at)
+    }
+  }
+
+  parcels
 }
 
 // Tells repeats from new parcels among the barcodes that name no single parcel. One that's
