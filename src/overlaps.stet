@@ -5,6 +5,8 @@
 type Queue {
   rows: List<Int>,  // With the next one last.
   copies: Map<Int, Int>,
+  // Copies that were placed out of turn, and are still in `rows`.
+  overtaken: Map<Int, Int> = Map(),
   full_size: Int,
 }
 
@@ -16,6 +18,17 @@ fn Queue.new(log: [Int]) -> Queue {
 
 fn Queue.next(self) -> Int? { @rows.last() }
 fn Queue.count(self, row: Int) -> Int { @copies.get(row) else 0 }
+
+// Takes out the row's first copy. One that isn't next is skipped when its turn comes, since a log
+// in the opposite order would otherwise be searched for each row.
+fn Queue.remove(edit self, row: Int) {
+  @copies[row] -= 1
+  @overtaken.increment(row)
+  while @next() is some(next) and (@overtaken.get(next) else 0) > 0 {
+    @overtaken[next] -= 1
+    _ = @rows.pop()
+  }
+}
 
 // A row counts only as often as it's in any one log.
 pub fn merge(logs: [List<Int>]) -> List<Int> {
@@ -79,9 +92,6 @@ fn most_copies(queues: [Queue], row: Int) -> Int {
 fn place(edit queues: List<Queue>, row: Int) {
   most = most_copies(queues, row)
   for edit queue in queues {
-    if queue.next() != row and queue.count(row) < most { continue }
-    at = queue.rows.find_last(row) else panic("the row was chosen from a log, so it's counted")
-    queue.rows.remove(at)
-    queue.copies[row] -= 1
+    if queue.next() == row or queue.count(row) == most { queue.remove(row) }
   }
 }
