@@ -74,9 +74,9 @@
 - A wrong label within a minute of the same tenant's received parcel stays unlisted, with a hint that
   names the nearest such parcel. The minute is between their first scans. If it was really on their
   other parcel, that one is called missing. One that's caught later, at the shelf, can be paired.
-- A number that a carrier lists twice is one parcel, on the later cart. Unless all its rows' names are
-  the same tenant on its last cart's date, the input is refused, at the first row that disagrees. It keeps
-  the later row's name, or the earlier one's if that's blank, and that's looked up for the last cart too.
+- A number that a carrier lists twice within 30 days is one parcel, on the later cart. Unless all its rows'
+  names are the same tenant on its last cart's date, the input is refused, at the first row that disagrees.
+  It keeps the later row's name, or the earlier one's if that's blank, looked up for the last cart too.
   So "12B" on Ann's last day and "12B" on Dee's first are one parcel, Dee's, even if the number was reused.
 - A number whose carts are over 30 days apart is refused at its latest cart's first row, ahead of any
   names that disagree. That's only for the tracking column, so a master's number may span any time.

@@ -124,7 +124,8 @@ number, its shipment stays, and the exit code is 1.
 Proved, for the rows that were read, in any run that finishes:
 - **Parcels.** Each number that a carrier lists is one parcel, with exactly one outcome. Taking its cart,
   tenant and master from its rows is only tested, though the step that merges two rows is proved to
-  keep the later cart.
+  keep the later cart. No parcel has rows whose carts came over 30 days apart. That closer ones are
+  accepted, and which row a refusal names, are only tested.
 - **Tenants.** Each name is looked up for its parcel's or scan's own date, and stands for just the tenants
   who have it that day. Two names are the same tenant just when they stand for the same ones, and
   different just when they have none in common. So the directory never merges two tenants, and a shared
@@ -134,8 +135,8 @@ Proved, for the rows that were read, in any run that finishes:
   its carrier, no earlier than an hour before its cart came. That scan may name any tenant.
 - **Short numbers.** A number of under ten characters, inside a longer barcode and in no pattern, only
   matches if some scan of that barcode names the parcel's tenant or is within its window. A master goes
-  by any of its boxes. If it's taken to be the barcode's only listed number and isn't matched, the scans
-  that count as one parcel never name two tenants. Counting the characters is only tested.
+  by any of its boxes. If it's the only one that's found in a barcode, and isn't matched, the scans that
+  count as one parcel never name two tenants. Finding it and counting its characters are only tested.
 - **Patterns.** Each rests on at least three different listed parcels of its carrier, none with a
   master's number. Each of those was scanned in that pattern: for its own tenant or, where the names are
   blank or undecided, within the window. That its number was the longest in the barcode is only tested,
@@ -173,19 +174,21 @@ Proved, for the rows that were read, in any run that finishes:
 Those rules all rest on jobs that are only tested:
 - **Telling a repeat from a second parcel,** for any barcode that isn't matched by number. If two parcels
   are taken for one, a single pickup collects both.
-- **Finding the right match.** The proofs don't say that a well-scanned parcel is in fact received, which
-  guess is the best, or that a likely second label is left unpaired. With `--pickup`, a wrong guess can be
-  collected, so exit code 0 doesn't prove that every parcel came.
+- **Finding the right match.** The proofs don't say that a well-scanned parcel is in fact received, that
+  a box's number outranks its master's, which guess is the best, or that a likely second label is left
+  unpaired. With `--pickup`, a wrong guess can be collected, so exit code 0 doesn't prove that every
+  parcel came.
 - **Reading the input:** the files, their cells and the options, comparing spellings, removing the
   overlap between logs, and ordering scans that have the same time.
 - **Saying where things were:** which cart an unlisted parcel came on, and where a parcel was last seen.
 
-[REVIEWS.md](REVIEWS.md) has the known cases where these go wrong.
+[REVIEWS.md](REVIEWS.md) has the known cases where these go wrong, and says which have been fixed.
 
 Generated days compare the matches by number with a plain model, and read the printed report back. They
 have mistyped tenants, numbers that two carriers share, and parcels that are listed twice. Other
 generated tests put short numbers inside long barcodes, scan around an hour before the cart, repeat
-rows, move boxes between masters, and overlap the logs.
+rows, reuse numbers around the 30-day limit, move boxes between masters, put a box's number beside its
+master's, share patterns between carriers, and overlap the logs in any order.
 The generated days are also played with a directory: a unit in place of its tenant has to give the same
 report, and an undecided name has to match by number as a blank one does. And they're played with
 pickup places, where the report has to be the one without them, but for what a plain model moves or drops.
@@ -193,3 +196,4 @@ pickup places, where the report has to be the one without them, but for what a p
 A year of 200,000 parcels takes two or three seconds and 1 GB, with a directory of 2,000 rows or without.
 If every parcel is scanned again at a pickup place, it takes four or five seconds and 1.4 GB.
 Pairing weighs every plausible pair, so 4,000 wrong labels for one tenant in one window take about as much.
+Ordering overlapping logs is only slow if several each have hundreds of equal rows at one time, and disagree.

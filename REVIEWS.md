@@ -1,4 +1,6 @@
 # Reviews
+Fixed since these were written: bugs 1 and 2 of each review, and "A reused number hides a missing parcel",
+where the carts are over 30 days apart. That a master label drops no shipment is now a rule in NOTES.md.
 
 ## 2027-01-08, after `--pickup`
 Tried on the built program: shared wrong labels, short numbers, masters and equal rows, each with
