@@ -46,8 +46,8 @@
   different tenant's box of that shipment is unlisted.
 - A short number that lacks both its tenant and its window is treated in the same way, even if it's
   really a repeat. For that, a master goes by any of its boxes, and the window opens when the cart comes.
-- If that unmatched number is under ten characters, its barcode's repeats are told as a wrong label's
-  are, and none of its parcels is paired, even with that number's. With a longer one, it's one parcel.
+- A barcode that isn't matched to its one listed number is never paired, even with that number's parcel.
+  If the number has ten or more characters, it's one parcel, whichever tenants it's scanned for.
 - A pattern is a place in the barcode. One clear match with other routing turns those characters to `?`,
   and is received with the rest. If none stays fixed, the pattern stops reading unlisted numbers.
 - A box that has the master's number is only a tentative match, since that label may have been read
