@@ -50,6 +50,7 @@ Write times as `2027-01-04 09:30` or `2027-01-04T09:30:15-05:00`. Either all hav
 Logs may overlap. Scans with the same time keep the order that any log gives them, however the logs are
 named. Where that leaves a choice, the log that's named first goes first, unless another has its next row
 further on. Where logs disagree, the one with the most scans at that time wins, or else the first of those.
+That order decides which scan is a parcel's last, and so whether it was collected.
 
 ## The directory of tenants
 `--tenants FILE` says which names are whose, so that "12B" on a scan can be "Ann Lee" on a manifest.
