@@ -7,7 +7,8 @@
    an hour before its cart came. Any other match is marked as tentative.
 3. **Patterns.** A barcode pattern is used only after at least three different parcels support it.
 4. **Repeats.** Scanning a parcel again never makes it count twice, and one scan never stands for two
-   parcels. The other rules name the repeats that can't be told from a second parcel.
+   parcels. The other rules, and README.md's known limits, name the repeats that can't be told from a
+   second parcel.
 5. **Masters.** A master label never proves that a shipment's boxes arrived. One scan never clears several
    boxes that a manifest lists on one cart under their shipment's number, unless another row withdraws it.
    A pattern never turns a scan of a box's own number into its master's label.

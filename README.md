@@ -66,8 +66,7 @@ A blank tenant, a bad date, `from` after `until`, or a date with no name stops t
 
 A name stands for every tenant that has it on the date written in its scan's time, or for its parcel's
 cart. If none has it, it stands for itself alone. Names don't chain: if 3F is Fay Wong, and "Fay Wong" is
-also a name for Halden LLP, 3F still isn't Halden LLP. So there's a limit: a wrong label that's scanned
-under a unit just after it changed hands is taken for the new tenant's.
+also a name for Halden LLP, 3F still isn't Halden LLP.
 
 Two names are the same tenant if they stand for exactly the same tenants, and different tenants if they
 have none in common. Otherwise they're undecided, as a shared unit and one person who lives there are.
@@ -120,6 +119,53 @@ number, its shipment stays, and the exit code is 1.
 3. **It pairs the leftovers,** always tentatively. The scan has to be within the window, and not for
    another tenant. It has to name the same tenant, or be next to the parcel's neighbor on the manifest.
    The tenant counts most, then position, and then the shortest wait.
+
+## Known limits
+**These can hide a parcel behind exit code 0.**
+- **A reused master hides boxes.** The limit of 30 days covers only the tracking column. Two shipments
+  under one master, months apart, count as one, so the first one's boxes make up for those that the
+  second says it has but doesn't list.
+- **One wrong label on several parcels makes them one.** If `NOREAD` or a ZIP code's label is only ever
+  scanned for one tenant, or for none, it's one parcel however far apart the scans are, and one pickup
+  collects it. A label that several tenants share does the same within the window, and a pickup of it
+  with no tenant goes to whoever had it last.
+- **A wrong guess can be collected.** A parcel that never came can be paired with a product label, or with
+  an unlisted parcel's bare number, and that label's pickup then collects it.
+- **A listed number can claim another parcel's barcode.** An unlisted ORD10015 is taken for the same
+  tenant's ORD1001, and an unlisted box SH100200-3 for the label of its master SH100200. Once a ZIP label
+  is matched to a short number in it, every scan of that label goes to that parcel. A pattern confirms any
+  number that happens to fit it, even if it's all `?`, or the barcode has a longer listed number.
+- **Two unlisted parcels can count as one.** One shared reading makes two barcodes one unlisted parcel,
+  even if another pattern reads them differently. If the first only fits by chance, one pickup collects both.
+- **Separate rows can count as one parcel.** Rows with one number are repeats if their carts or times differ
+  at all, even by a second, so one scan clears them. And if two rows each end in a lone `"` as a ditto
+  mark, CSV reads them as one, and the second parcel is never reported.
+- **A pickup is taken on trust.** A parcel that was matched by number is collected even if it was scanned
+  out for another tenant. A later scan of a master label doesn't bring a dropped shipment back. And since
+  punctuation is ignored, "Level -1" is the pickup place "Level 1".
+- **A letter outside ASCII counts as several characters.** This is a bug. The number Ä12 matches inside the
+  barcode XXÄ1299, though a number of under six characters should only match a whole barcode.
+
+**These raise a false alarm, or mislead.**
+- **Some numbers with a letter outside ASCII are garbled.** This is a bug. The master MÜ-1000 is printed as
+  `M%C3%9C1000`, and the same goes for patterns and for the numbers that are read in an unlisted barcode.
+- **Some parcels that came are never paired with their scans.** That happens if the right label is only
+  scanned at pickup, if the wrong label has a short listed number in it, or if the tenant gets so many
+  parcels that each scan looks like a second label. If a unit changes hands overnight, the next morning's
+  scans are the new tenant's, so they only match the old tenant's parcel by a bare number or a pattern.
+- **Some shipments are miscounted or never clear.** One that's listed as equal rows stays in the report for
+  good, with boxes "not listed on any manifest", and those rows don't add to its other boxes. `N/A` in the
+  master column makes one shipment of all the carrier's parcels that have it.
+- **A cart that's scanned before it's signed for is poorly placed.** The report may give a later pickup as
+  the place where it was unloaded, and finds no cart for an unlisted parcel among its scans.
+
+**These are slow.** An ordinary year of 200,000 parcels takes two or three seconds and 1 GB, with a directory
+of 2,000 rows or without. If every parcel is also scanned at pickup, it takes four or five seconds and 1.4 GB.
+- **Barcodes whose text varies in length around the number,** as in a QR code with a name and an address,
+  make a year take over seven minutes. This is a bug.
+- **Many wrong labels in one window** are slow, since pairing weighs every plausible pair. 4,000 for one
+  tenant take about as long as a year, and a year of scans that all have one time takes minutes.
+- **Overlapping logs that disagree** are slow to order if several have hundreds of equal rows at one time.
 
 ## What's proved, and what's tested
 Proved, for the rows that were read, in any run that finishes:
@@ -183,7 +229,7 @@ Those rules all rest on jobs that are only tested:
   overlap between logs, and ordering scans that have the same time.
 - **Saying where things were:** which cart an unlisted parcel came on, and where a parcel was last seen.
 
-[REVIEWS.md](REVIEWS.md) has the known cases where these go wrong, and says which have been fixed.
+The known limits above are the cases where these are known to go wrong.
 
 Generated days compare the matches by number with a plain model, and read the printed report back. They
 have mistyped tenants, numbers that two carriers share, and parcels that are listed twice. Other
@@ -193,8 +239,3 @@ master's, share patterns between carriers, and overlap the logs in any order.
 The generated days are also played with a directory: a unit in place of its tenant has to give the same
 report, and an undecided name has to match by number as a blank one does. And they're played with
 pickup places, where the report has to be the one without them, but for what a plain model moves or drops.
-
-A year of 200,000 parcels takes two or three seconds and 1 GB, with a directory of 2,000 rows or without.
-If every parcel is scanned again at a pickup place, it takes four or five seconds and 1.4 GB.
-Pairing weighs every plausible pair, so 4,000 wrong labels for one tenant in one window take about as much.
-Ordering overlapping logs is only slow if several each have hundreds of equal rows at one time, and disagree.
