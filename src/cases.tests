@@ -1,26 +1,15 @@
 // The owner's cases, each with the whole report that the command has to print.
-import server/scenarios { CommandResult, run_command }
-import ./main
-
-fn expect_report(manifests: [Str], log: Str, report: Str, exit_code: Int, options: Str = "") {
-  scenarios.run(main.main, autostart: false, () => {
-    var command = "--scans s {options}"
-    scenarios.write_file("s", "scanned,barcode,tenant,location\n{log}\n")
-    for at, rows in manifests {
-      scenarios.write_file("m{at}", "carrier,cart,arrived,tracking,tenant,master,boxes\n{rows}\n")
-      command += " m{at}"
-    }
-
-    expect run_command(command) == CommandResult { exit_code, stdout: report }
-  })
-}
+import server/scenarios
+import ./commands { mailroom, printed }
 
 test "a scan from an earlier delivery doesn't confirm a parcel that's listed again" with scenarios {
   manifest = """
+    carrier,cart,arrived,tracking,tenant,master,boxes
     UPS,A,2027-01-04 09:00,1Z999AA10123456784,Ann Lee,,
     UPS,B,2027-01-05 09:00,1Z999AA10123456784,Ann Lee,,
     """
   log = """
+    scanned,barcode,tenant,location
     2027-01-04 09:30,1Z999AA10123456784,Ann Lee,Dock
     """
   report = """
@@ -34,17 +23,19 @@ test "a scan from an earlier delivery doesn't confirm a parcel that's listed aga
         Tentative: it was only scanned before this cart came.
 
     """
-  expect_report([manifest], log, report, 1)
+  expect mailroom([manifest], [log]) == printed(report, exit_code: 1)
 }
 
 test "only a scan from an hour before the cart, or later, makes a parcel received" with scenarios {
   manifest = """
+    carrier,cart,arrived,tracking,tenant,master,boxes
     UPS,B,2027-01-05 09:00,1Z999AA10123456784,Ann Lee,,
     UPS,B,2027-01-05 09:00,1Z999AA10123456793,Bo Diaz,,
     UPS,B,2027-01-05 09:00,1Z999AA10123456800,Cy Okafor,,
     UPS,B,2027-01-05 09:00,1Z999AA10123456819,Dee Park,,
     """
   log = """
+    scanned,barcode,tenant,location
     2027-01-04 09:30,1Z999AA10123456800,Cy Okafor,Dock
     2027-01-04 09:31,1Z999AA10123456819,Dee Park,Dock
     2027-01-05 07:59,1Z999AA10123456793,Bo Diaz,Dock
@@ -78,16 +69,18 @@ test "only a scan from an hour before the cart, or later, makes a parcel receive
         Scanned 2 times: first 2027-01-04 09:30 at Dock, last 2027-01-05 09:20 at Mailroom.
 
     """
-  expect_report([manifest], log, report, 1, "--all")
+  expect mailroom([manifest], [log], "--all") == printed(report, exit_code: 1)
 }
 
 test "three rows under a shipment's one number are three boxes" with scenarios {
   manifest = """
+    carrier,cart,arrived,tracking,tenant,master,boxes
     DHL,A,2027-01-04 09:00,4815162342,Halden LLP,,
     DHL,A,2027-01-04 09:00,4815162342,Halden LLP,4815162342,
     DHL,A,2027-01-04 09:00,4815162342,Halden LLP,,
     """
   log = """
+    scanned,barcode,tenant,location
     2027-01-04 09:30,4815162342,Halden LLP,Dock
     """
   report = """
@@ -107,11 +100,12 @@ test "three rows under a shipment's one number are three boxes" with scenarios {
         Tentative: its number is also the master's, which may have been on another box.
 
     """
-  expect_report([manifest], log, report, 1)
+  expect mailroom([manifest], [log]) == printed(report, exit_code: 1)
 }
 
 test "rows in two files, on two carts or under another master are repeats" with scenarios {
   manifest = """
+    carrier,cart,arrived,tracking,tenant,master,boxes
     UPS,A,2027-01-04 09:00,1Z999AA10123456784,Ann Lee,,
     UPS,A,2027-01-04 09:00,1Z48X2E30391000011,Halden LLP,1Z48X2E30391000002,2
     UPS,A,2027-01-04 09:00,1Z48X2E30391000011,Halden LLP,1Z48X2E30391000002,2
@@ -120,9 +114,11 @@ test "rows in two files, on two carts or under another master are repeats" with 
     UPS,A,2027-01-04 14:00,1Z999AA10123456793,Bo Diaz,,
     """
   second_manifest = """
+    carrier,cart,arrived,tracking,tenant,master,boxes
     UPS,A,2027-01-04 09:00,1Z999AA10123456784,Ann Lee,,
     """
   log = """
+    scanned,barcode,tenant,location
     2027-01-04 09:30,1Z999AA10123456784,Ann Lee,Dock
     2027-01-04 09:31,1Z48X2E30391000011,Halden LLP,Dock
     2027-01-04 09:32,1Z48X2E30391000020,Halden LLP,Dock
@@ -132,14 +128,16 @@ test "rows in two files, on two carts or under another master are repeats" with 
     4 parcels signed for: 4 received, 0 tentative, 0 missing.
 
     """
-  expect_report([manifest, second_manifest], log, report, 0)
+  expect mailroom([manifest, second_manifest], [log]) == printed(report, exit_code: 0)
 }
 
 test "a product's barcode isn't a repeat of a short number from months ago" with scenarios {
   manifest = """
+    carrier,cart,arrived,tracking,tenant,master,boxes
     Dash,A,2026-10-05 09:00,482913,,,
     """
   log = """
+    scanned,barcode,tenant,location
     2026-10-05 09:30,482913,,Dock
     2027-01-04 10:00,036004829137,,Dock
     """
@@ -153,18 +151,20 @@ test "a product's barcode isn't a repeat of a short number from months ago" with
         The barcode could be read as DASH 482913, but nothing settles that.
 
     """
-  expect_report([manifest], log, report, 1)
+  expect mailroom([manifest], [log]) == printed(report, exit_code: 1)
 }
 
 test "a number of under ten characters in no pattern needs its tenant or its window"
     with scenarios {
   manifest = """
+    carrier,cart,arrived,tracking,tenant,master,boxes
     Dash,A,2027-01-04 09:00,731905,,,
     Dash,A,2027-01-04 09:00,264810357,,,
     Dash,A,2027-01-04 09:00,5937104826,,,
     Dash,A,2027-01-04 09:00,618342,Ann Lee,,
     """
   log = """
+    scanned,barcode,tenant,location
     2027-01-05 09:00,DX731905,,Dock
     2027-01-05 09:01,DX264810357,,Dock
     2027-01-05 09:02,DX5937104826,,Dock
@@ -202,16 +202,18 @@ test "a number of under ten characters in no pattern needs its tenant or its win
         The barcode could be read as DASH 264810357, but nothing settles that.
 
     """
-  expect_report([manifest], log, report, 1)
+  expect mailroom([manifest], [log]) == printed(report, exit_code: 1)
 }
 
 test "an unlisted parcel is put on the cart of the tentative matches around it" with scenarios {
   manifest = """
+    carrier,cart,arrived,tracking,tenant,master,boxes
     UPS,A,2027-01-04 09:00,1Z999AA10123456784,Ann Lee,,
     FedEx,C,2027-01-04 13:15,774912345678,Bo Diaz,,
     FedEx,C,2027-01-04 13:15,774912345689,Cy Okafor,,
     """
   log = """
+    scanned,barcode,tenant,location
     2027-01-04 09:30,1Z999AA10123456784,Ann Lee,Dock
     2027-01-04 13:30,9622001900008000296100774912345678,Bo Diaz,Dock
     2027-01-04 13:31,9622001900008000296100774912340000,Ida Moss,Dock
@@ -238,5 +240,5 @@ test "an unlisted parcel is put on the cart of the tentative matches around it" 
         Probably came on cart C (FedEx, 2027-01-04 13:15).
 
     """
-  expect_report([manifest], log, report, 1)
+  expect mailroom([manifest], [log]) == printed(report, exit_code: 1)
 }

@@ -1,6 +1,6 @@
 // The owner's cases for --tenants, each with all that the command has to print.
-import server/scenarios { CommandResult, run_command }
-import ./main
+import server/scenarios
+import ./commands { mailroom, printed, refused }
 
 const tower = """
   tenant,name
@@ -11,28 +11,6 @@ const tower = """
   Halden LLP,Suite 900
   Halden LLP,Fay Wong
   """
-
-fn expect_run(
-  manifest: Str,
-  log: Str,
-  directory: [Str],
-  expected: CommandResult,
-  options: Str = "",
-) {
-  scenarios.run(main.main, autostart: false, files: [("m.csv", manifest), ("s.csv", log)], () => {
-    var command = "m.csv --scans s.csv {options}"
-    for at, text in directory {
-      scenarios.write_file("t{at}.csv", text)
-      command += " --tenants t{at}.csv"
-    }
-
-    expect run_command(command) == expected
-  })
-}
-
-fn refused(message: Str) -> CommandResult {
-  CommandResult { exit_code: 2, stderr: "mailroom: {message}\n" }
-}
 
 test "a wrong label is paired under any of its tenant's names" with scenarios {
   manifest = """
@@ -68,8 +46,7 @@ test "a wrong label is paired under any of its tenant's names" with scenarios {
         Tentative: not matched by number; same tenant, scanned 25 min after the cart came.
 
     """
-  expected = CommandResult { exit_code: 1, stdout: report }
-  expect_run(manifest, log, [tower], expected)
+  expect mailroom([manifest], [log], directory: [tower]) == printed(report, exit_code: 1)
 }
 
 test "a shared unit is no evidence for one of its tenants, and no bar" with scenarios {
@@ -110,8 +87,7 @@ test "a shared unit is no evidence for one of its tenants, and no bar" with scen
         Probably came on cart A (UPS, 2027-01-04 09:00).
 
     """
-  expected = CommandResult { exit_code: 1, stdout: report }
-  expect_run(manifest, log, [tower], expected)
+  expect mailroom([manifest], [log], directory: [tower]) == printed(report, exit_code: 1)
 }
 
 test "several files are one directory, and its names don't chain" with scenarios {
@@ -154,8 +130,8 @@ test "several files are one directory, and its names don't chain" with scenarios
         Scanned 2027-01-04 09:20 at Dock.
 
     """
-  expected = CommandResult { exit_code: 1, stdout: report }
-  expect_run(manifest, log, [tower, "name,tenant\n3F,Fay Wong\n"], expected, "--all")
+  expect mailroom([manifest], [log], "--all", directory: [tower, "name,tenant\n3F,Fay Wong\n"])
+    == printed(report, exit_code: 1)
 }
 
 test "a bad row of the directory stops the run" with scenarios {
@@ -172,8 +148,8 @@ test "a bad row of the directory stops the run" with scenarios {
     Ann Lee,A. Lee,2027-01-04,2027-01-04
     Ann Lee,12B,2027-01-05,2027-01-04
     """
-  expected = refused("t0.csv, line 3: from is after until")
-  expect_run(manifest, log, [directory], expected)
+  expect mailroom([manifest], [log], directory: [directory])
+    == refused("t1.csv, line 3: from is after until")
 }
 
 test "a number may be listed again under another of its tenant's names" with scenarios {
@@ -208,8 +184,7 @@ test "a number may be listed again under another of its tenant's names" with sce
         Tentative: it may only be another label on UPS 1Z999AA10000000011 for A. Lee (Ann Lee).
 
     """
-  expected = CommandResult { exit_code: 1, stdout: report }
-  expect_run(manifest, log, [tower], expected)
+  expect mailroom([manifest], [log], directory: [tower]) == printed(report, exit_code: 1)
 }
 
 test "a number may not be listed for a shared unit and for just one of its tenants" with scenarios {
@@ -222,8 +197,8 @@ test "a number may not be listed for a shared unit and for just one of its tenan
     scanned,barcode,tenant,location
     2027-01-05 09:20,1Z999AA10000000011,14C,Dock
     """
-  expected = refused("m.csv, line 3: 1Z999AA10000000011 is already listed for Bo Diaz")
-  expect_run(manifest, log, [tower], expected)
+  expect mailroom([manifest], [log], directory: [tower])
+    == refused("m1.csv, line 3: 1Z999AA10000000011 is already listed for Bo Diaz")
 }
 
 test "the directory lets a pattern be learned, and the names that it lacks come last"
@@ -258,8 +233,7 @@ test "the directory lets a pattern be learned, and the names that it lacks come 
       Gus Rao: 1 parcel, 0 scans
 
     """
-  expected = CommandResult { exit_code: 0, stdout: report }
-  expect_run(manifest, log, [tower], expected)
+  expect mailroom([manifest], [log], directory: [tower]) == printed(report, exit_code: 0)
 }
 
 test "a unit is looked up for the day of its scan or its cart" with scenarios {
@@ -310,6 +284,5 @@ test "a unit is looked up for the day of its scan or its cart" with scenarios {
       7A: 0 parcels, 1 scan
 
     """
-  expected = CommandResult { exit_code: 1, stdout: report }
-  expect_run(manifest, log, [directory], expected)
+  expect mailroom([manifest], [log], directory: [directory]) == printed(report, exit_code: 1)
 }

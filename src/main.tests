@@ -1,5 +1,6 @@
 // These tests run the real main on a simulated machine.
 import server/scenarios { CommandResult, run_command }
+import ./commands { refused }
 
 const manifest = "carrier,cart,arrived,tracking,tenant\nUPS,7,2027-01-04 09:00,1Z0001,Ann\n"
 
@@ -99,10 +100,6 @@ test "rows that differ in any cell are two scans, even in two logs" (a: LogRow, 
     write_log("b", [b])
     expect run_command("m -a -s a -s b") == run_command("m -a -s s")
   })
-}
-
-fn refused(message: Str) -> CommandResult {
-  CommandResult { exit_code: 2, stderr: "mailroom: {message}\n" }
 }
 
 test "bad input exits with 2, and prints no report" with scenarios {

@@ -1,21 +1,7 @@
 // The owner's cases of parcels that could be hidden or miscounted, each with all that the command
 // has to print.
-import server/scenarios { CommandResult, run_command }
-import ./main
-
-// The logs are named in the order that they're given.
-fn expect_run(manifest: Str, logs: [Str], options: Str, expected: CommandResult) {
-  scenarios.run(main.main, autostart: false, () => {
-    var command = "m.csv {options}"
-    scenarios.write_file("m.csv", "{manifest}\n")
-    for at, rows in logs {
-      scenarios.write_file("s{at}.csv", "scanned,barcode,tenant,location\n{rows}\n")
-      command += " --scans s{at}.csv"
-    }
-
-    expect run_command(command) == expected
-  })
-}
+import server/scenarios
+import ./commands { mailroom, printed, refused }
 
 test "a number that's used again months later is refused" with scenarios {
   manifest = """
@@ -23,11 +9,12 @@ test "a number that's used again months later is refused" with scenarios {
     Bike,1,2027-01-04 09:00,N/A,Ann
     Bike,1,2027-03-04 09:00,N/A,Ann
     """
-  stderr = "mailroom: m.csv, line 3: N/A is listed on carts that came over 30 days apart\n"
-  expect_run(manifest, ["2027-03-04 09:20,N/A,Ann,Dock"], "", CommandResult {
-    exit_code: 2,
-    stderr,
-  })
+  log = """
+    scanned,barcode,tenant,location
+    2027-03-04 09:20,N/A,Ann,Dock
+    """
+  expect mailroom([manifest], [log])
+    == refused("m1.csv, line 3: N/A is listed on carts that came over 30 days apart")
 }
 
 test "a number that's listed again after just 30 days is one parcel" with scenarios {
@@ -36,7 +23,11 @@ test "a number that's listed again after just 30 days is one parcel" with scenar
     Bike,1,2027-01-04 09:00,4471,Ann
     Bike,2,2027-02-03 09:00,4471,Ann
     """
-  stdout = """
+  log = """
+    scanned,barcode,tenant,location
+    2027-02-03 09:20,4471,Ann,Dock
+    """
+  report = """
     1 parcel signed for: 1 received, 0 tentative, 0 missing.
 
     RECEIVED (1)
@@ -46,7 +37,7 @@ test "a number that's listed again after just 30 days is one parcel" with scenar
         Scanned 2027-02-03 09:20 at Dock.
 
     """
-  expect_run(manifest, ["2027-02-03 09:20,4471,Ann,Dock"], "--all", CommandResult { stdout })
+  expect mailroom([manifest], [log], "--all") == printed(report, exit_code: 0)
 }
 
 test "a ZIP label with a short listed number in it is a parcel for each tenant" with scenarios {
@@ -55,12 +46,13 @@ test "a ZIP label with a short listed number in it is a parcel for each tenant" 
     Bike,1,2027-01-04 09:00,100019,Cy
     """
   log = """
+    scanned,barcode,tenant,location
     2027-01-04 09:10,100019,Cy,Dock
     2027-03-01 10:00,420100019999,Ann,Dock
     2027-06-01 10:00,420100019999,Bo,Dock
     2027-06-01 16:00,420100019999,Bo,Desk
     """
-  stdout = """
+  report = """
     1 parcel signed for: 1 received, 0 tentative, 0 missing.
 
     UNLISTED (1)
@@ -76,7 +68,7 @@ test "a ZIP label with a short listed number in it is a parcel for each tenant" 
         The barcode could be read as BIKE 100019, but nothing settles that.
 
     """
-  expect_run(manifest, [log], "--pickup Desk", CommandResult { exit_code: 1, stdout })
+  expect mailroom([manifest], [log], "--pickup Desk") == printed(report, exit_code: 1)
 }
 
 test "a parcel that came back isn't collected, however an overlapping export is named"
@@ -86,11 +78,12 @@ test "a parcel that came back isn't collected, however an overlapping export is 
     UPS,A,2027-01-04 09:00,1Z999AA10000000011,Ann
     """
   log = """
+    scanned,barcode,tenant,location
     2027-01-04 09:20,SP1,Ann,Dock
     2027-01-04 12:00,SP1,Ann,Desk
     2027-01-04 12:00,SP1,Ann,Shelf
     """
-  stdout = """
+  report = """
     1 parcel signed for: 0 received, 1 tentative, 0 missing.
 
     TENTATIVE MATCHES (1)
@@ -101,12 +94,13 @@ test "a parcel that came back isn't collected, however an overlapping export is 
         Tentative: not matched by number; same tenant, scanned 20 min after the cart came.
 
     """
-  export = each(
+  rows = each(
     "2027-01-04 12:00,SP1,Ann,Shelf",
     "2027-01-04 09:20,SP1,Ann,Dock\n2027-01-04 12:00,SP1,Ann,Desk",
   )
-  logs: [Str] = if each(false, true) { [log, export] } else { [export, log] }
-  expect_run(manifest, logs, "--pickup Desk", CommandResult { exit_code: 1, stdout })
+  export = "scanned,barcode,tenant,location\n{rows}"
+  logs: List<Text> = if each(false, true) { [log, export] } else { [export, log] }
+  expect mailroom([manifest], logs, "--pickup Desk") == printed(report, exit_code: 1)
 }
 
 test "a box is matched though its master's number, in the same barcode, fits a pattern"
@@ -120,13 +114,14 @@ test "a box is matched though its master's number, in the same barcode, fits a p
     DPD,A,2027-01-04 09:00,550009-02,Dee,550009,2
     """
   log = """
+    scanned,barcode,tenant,location
     2027-01-04 09:11,9955000101,Ann,Dock
     2027-01-04 09:12,9955000201,Ann,Dock
     2027-01-04 09:13,9955000301,Ann,Dock
     2027-01-04 09:21,9955000901,Dee,Dock
     2027-01-04 09:22,9955000902,Dee,Dock
     """
-  stdout = """
+  report = """
     5 parcels signed for: 3 received, 2 tentative, 0 missing.
 
     UNCONFIRMED SHIPMENTS (1)
@@ -150,7 +145,7 @@ test "a box is matched though its master's number, in the same barcode, fits a p
       DPD 99[number of 6]01, supported by 3 parcels
 
     """
-  expect_run(manifest, [log], "", CommandResult { exit_code: 1, stdout })
+  expect mailroom([manifest], [log]) == printed(report, exit_code: 1)
 }
 
 const two_carriers = """
@@ -166,6 +161,7 @@ const two_carriers = """
 test "an unlisted parcel counts once, whichever order two carriers' patterns were learned in"
     with scenarios {
   log = """
+    scanned,barcode,tenant,location
     2027-01-04 09:10,420100001,Ann,Dock
     2027-01-04 09:10,420100002,Ann,Dock
     2027-01-04 09:10,420100003,Ann,Dock
@@ -181,7 +177,7 @@ test "an unlisted parcel counts once, whichever order two carriers' patterns wer
     2027-01-04 12:00,]C1420100003,Ann,Desk
     2027-01-04 13:00,]C1420100009,Ida,Desk
     """
-  stdout = """
+  report = """
     6 parcels signed for: 6 received, 0 tentative, 0 missing.
 
     COLLECTED (1)
@@ -198,12 +194,13 @@ test "an unlisted parcel counts once, whichever order two carriers' patterns wer
       USPS C1420[number of 6], supported by 3 parcels
 
     """
-  expect_run(two_carriers, [log], "--pickup Desk", CommandResult { stdout })
+  expect mailroom([two_carriers], [log], "--pickup Desk") == printed(report, exit_code: 0)
 }
 
 test "an unlisted parcel counts once if only one carrier's pattern reads its second barcode"
     with scenarios {
   log = """
+    scanned,barcode,tenant,location
     2027-01-04 09:10,420100001,Ann,Dock
     2027-01-04 09:10,420100002,Ann,Dock
     2027-01-04 09:10,420100003,Ann,Dock
@@ -216,7 +213,7 @@ test "an unlisted parcel counts once if only one carrier's pattern reads its sec
     2027-01-04 12:00,]C1420100003,Ann,Desk
     2027-01-04 13:00,]C1420100009,Ida,Desk
     """
-  stdout = """
+  report = """
     6 parcels signed for: 6 received, 0 tentative, 0 missing.
 
     COLLECTED (1)
@@ -232,5 +229,5 @@ test "an unlisted parcel counts once if only one carrier's pattern reads its sec
       USPS C1420[number of 6], supported by 3 parcels
 
     """
-  expect_run(two_carriers, [log], "--pickup Desk", CommandResult { stdout })
+  expect mailroom([two_carriers], [log], "--pickup Desk") == printed(report, exit_code: 0)
 }

@@ -1,32 +1,28 @@
 // The owner's cases for --pickup, each with all that the command has to print.
-import server/scenarios { CommandResult, run_command }
-import ./main
-
-fn expect_run(manifest: Str, log: Str, options: Str, expected: CommandResult) {
-  scenarios.run(main.main, autostart: false, () => {
-    scenarios.write_file("m.csv", "carrier,cart,arrived,tracking,tenant,master,boxes\n{manifest}\n")
-    scenarios.write_file("s.csv", "scanned,barcode,tenant,location\n{log}\n")
-    scenarios.write_file("t.csv", "tenant,name\nAnn Lee,12B\nBo Diaz,14C\n")
-    expect run_command("m.csv --scans s.csv {options}") == expected
-  })
-}
+import server/scenarios
+import ./commands { mailroom, printed, refused }
 
 test "a blank place is refused" with scenarios {
-  manifest = "UPS,A,2027-01-04 09:00,1Z999AA10000000011,Ann Lee,,"
+  manifest = """
+    carrier,cart,arrived,tracking,tenant,master,boxes
+    UPS,A,2027-01-04 09:00,1Z999AA10000000011,Ann Lee,,
+    """
+  log = """
+    scanned,barcode,tenant,location
+    2027-01-04 09:20,SP40011,Ann Lee,
+    """
   options = each("--pickup ' '", "--pickup ''", "--pickup Desk --pickup .")
-  stderr = "mailroom: --pickup: can't be blank (see --help)\n"
-  expect_run(manifest, "2027-01-04 09:20,SP40011,Ann Lee,", options, CommandResult {
-    exit_code: 2,
-    stderr,
-  })
+  expect mailroom([manifest], [log], options) == refused("--pickup: can't be blank (see --help)")
 }
 
 test "a day is clean once its tentative and unlisted parcels are collected" with scenarios {
   manifest = """
+    carrier,cart,arrived,tracking,tenant,master,boxes
     UPS,A,2027-01-04 09:00,1Z999AA10000000011,Ann Lee,,
     UPS,A,2027-01-04 09:00,1Z999AA10000000022,Bo Diaz,,
     """
   log = """
+    scanned,barcode,tenant,location
     2027-01-04 09:20,1Z999AA10000000011,Ann Lee,Dock
     2027-01-04 09:23,SP40017,Ida Moss,Dock
     2027-01-04 09:25,036000291452,Bo Diaz,Dock
@@ -34,7 +30,7 @@ test "a day is clean once its tentative and unlisted parcels are collected" with
     2027-01-04 17:00,1Z999AA10000000011,Ann Lee,Front Desk
     2027-01-06 18:00,036000291452,Bo Diaz,FRONT DESK
     """
-  stdout = """
+  report = """
     2 parcels signed for: 1 received, 1 tentative, 0 missing.
 
     COLLECTED (2)
@@ -48,17 +44,19 @@ test "a day is clean once its tentative and unlisted parcels are collected" with
         Probably came on cart A (UPS, 2027-01-04 09:00).
 
     """
-  expect_run(manifest, log, "--pickup front-desk", CommandResult { exit_code: 0, stdout })
+  expect mailroom([manifest], [log], "--pickup front-desk") == printed(report, exit_code: 0)
 }
 
 test "a parcel that's scanned somewhere else afterward has come back" with scenarios {
   manifest = """
+    carrier,cart,arrived,tracking,tenant,master,boxes
     UPS,A,2027-01-04 09:00,1Z999AA10000000011,Ann Lee,,
     UPS,A,2027-01-04 09:00,1Z999AA10000000022,Bo Diaz,,
     UPS,A,2027-01-04 09:00,1Z999AA10000000033,Cy Okafor,,
     UPS,A,2027-01-04 09:00,1Z999AA10000000044,Dee Park,,
     """
   log = """
+    scanned,barcode,tenant,location
     2027-01-04 09:20,SP40011,Ann Lee,Dock
     2027-01-04 09:22,SP40022,Bo Diaz,Dock
     2027-01-04 09:24,SP40033,Cy Okafor,Dock
@@ -72,7 +70,7 @@ test "a parcel that's scanned somewhere else afterward has come back" with scena
     2027-01-04 15:00,SP40011,Ann Lee,Shelf 4
     2027-01-04 15:10,SP40022,Bo Diaz,
     """
-  stdout = """
+  report = """
     4 parcels signed for: 0 received, 3 tentative, 1 missing.
 
     MISSING (1)
@@ -108,19 +106,19 @@ test "a parcel that's scanned somewhere else afterward has come back" with scena
         No nearby scan says which cart it came on.
 
     """
-  expect_run(manifest, log, "--pickup Desk --pickup 'Locker 2'", CommandResult {
-    exit_code: 1,
-    stdout,
-  })
+  expect mailroom([manifest], [log], "--pickup Desk --pickup 'Locker 2'")
+    == printed(report, exit_code: 1)
 }
 
 test "a guess that was only scanned at pickup places isn't collected" with scenarios {
   manifest = """
+    carrier,cart,arrived,tracking,tenant,master,boxes
     UPS,A,2027-01-04 09:00,1Z999AA10000000011,Ann Lee,,
     UPS,A,2027-01-04 09:00,1Z999AA10000000022,Bo Diaz,,
     FedEx,C,2027-01-04 13:00,774912345678,Gus Rao,,
     """
   log = """
+    scanned,barcode,tenant,location
     2027-01-04 10:00,SP40011,Ann Lee,Locker
     2027-01-04 10:05,SP40022,Bo Diaz,
     2027-01-04 11:00,SP40011,Ann Lee,Desk
@@ -128,7 +126,7 @@ test "a guess that was only scanned at pickup places isn't collected" with scena
     2027-01-04 13:30,9622001900774912345678,Gus Rao,Desk
     2027-01-04 14:00,,Ida Moss,Desk
     """
-  stdout = """
+  report = """
     3 parcels signed for: 0 received, 3 tentative, 0 missing.
 
     TENTATIVE MATCHES (1)
@@ -154,19 +152,22 @@ test "a guess that was only scanned at pickup places isn't collected" with scena
         Probably came on cart C (FedEx, 2027-01-04 13:00).
 
     """
-  expect_run(manifest, log, "--pickup Desk --pickup Locker", CommandResult { exit_code: 1, stdout })
+  expect mailroom([manifest], [log], "--pickup Desk --pickup Locker")
+    == printed(report, exit_code: 1)
 }
 
 test "a scan from over an hour before the cart doesn't collect its parcel" with scenarios {
   manifest = """
+    carrier,cart,arrived,tracking,tenant,master,boxes
     FedEx,C,2027-01-04 13:00,774912345678,Gus Rao,,
     FedEx,C,2027-01-04 13:00,774912349012,Fay Wong,,
     """
   log = """
+    scanned,barcode,tenant,location
     2027-01-04 11:59,774912345678,Gus Rao,Desk
     2027-01-04 12:00,9622001900774912349012,Fay Wong,Desk
     """
-  stdout = """
+  report = """
     2 parcels signed for: 0 received, 2 tentative, 0 missing.
 
     TENTATIVE MATCHES (1)
@@ -184,23 +185,25 @@ test "a scan from over an hour before the cart doesn't collect its parcel" with 
         Tentative: its number is in the barcode, but not in a learned pattern.
 
     """
-  expect_run(manifest, log, "--pickup Desk", CommandResult { exit_code: 1, stdout })
+  expect mailroom([manifest], [log], "--pickup Desk") == printed(report, exit_code: 1)
 }
 
 test "the shipments that remain are worded as before" with scenarios {
   manifest = """
+    carrier,cart,arrived,tracking,tenant,master,boxes
     UPS,A,2027-01-04 09:00,1Z999AA10000000011,Halden LLP,1Z999AA10000000900,2
     UPS,A,2027-01-04 09:00,1Z999AA10000000022,Halden LLP,1Z999AA10000000900,2
     FedEx,C,2027-01-04 13:00,774912345678,Gus Rao,774900000001,2
     """
   log = """
+    scanned,barcode,tenant,location
     2027-01-04 09:20,55501Z999AA10000000011,Halden LLP,Dock
     2027-01-04 09:25,55501Z999AA10000000022,Halden LLP,Dock
     2027-01-04 13:30,9622001900774912345678,Gus Rao,Dock
     2027-01-04 16:00,55501Z999AA10000000022,Halden LLP,Desk
     2027-01-04 17:00,9622001900774912345678,Gus Rao,Desk
     """
-  stdout = """
+  report = """
     3 parcels signed for: 0 received, 3 tentative, 0 missing.
 
     INCOMPLETE SHIPMENTS (1)
@@ -233,22 +236,24 @@ test "the shipments that remain are worded as before" with scenarios {
         Tentative: its number is in the barcode, but not in a learned pattern.
 
     """
-  expect_run(manifest, log, "--pickup Desk", CommandResult { exit_code: 1, stdout })
+  expect mailroom([manifest], [log], "--pickup Desk") == printed(report, exit_code: 1)
 }
 
 test "the collected come between the unlisted and the received" with scenarios {
   manifest = """
+    carrier,cart,arrived,tracking,tenant,master,boxes
     UPS,A,2027-01-04 09:00,1Z999AA10000000011,Ann Lee,,
     UPS,A,2027-01-04 09:00,1Z999AA10000000022,14C,,
     """
   log = """
+    scanned,barcode,tenant,location
     2027-01-04 09:20,1Z999AA10000000011,12B,Dock
     2027-01-04 09:25,SP40022,Bo Diaz,Dock
     2027-01-04 09:30,SP40077,Ida Moss,Dock
     2027-01-04 16:00,SP40022,14C,Desk
     2027-01-04 17:00,1Z999AA10000000011,12B,Desk
     """
-  stdout = """
+  report = """
     2 parcels signed for: 1 received, 1 tentative, 0 missing.
 
     UNLISTED (1)
@@ -273,23 +278,24 @@ test "the collected come between the unlisted and the received" with scenarios {
       Ida Moss: 0 parcels, 1 scan
 
     """
-  expect_run(manifest, log, "--tenants t.csv --all --pickup Desk", CommandResult {
-    exit_code: 1,
-    stdout,
-  })
+  directory = "tenant,name\nAnn Lee,12B\nBo Diaz,14C\n"
+  expect mailroom([manifest], [log], "--all --pickup Desk", [directory])
+    == printed(report, exit_code: 1)
 }
 
 test "a shipment that rests on its master label stays in the report, and exits with 1"
     with scenarios {
   manifest = """
+    carrier,cart,arrived,tracking,tenant,master,boxes
     UPS,A,2027-01-04 09:00,1Z999AA10000000900,Halden LLP,1Z999AA10000000900,2
     UPS,A,2027-01-04 09:00,1Z999AA10000000022,Halden LLP,1Z999AA10000000900,2
     """
   log = """
+    scanned,barcode,tenant,location
     2027-01-04 09:20,1Z999AA10000000022,Halden LLP,Dock
     2027-01-04 16:00,1Z999AA10000000900,Halden LLP,Desk
     """
-  stdout = """
+  report = """
     2 parcels signed for: 1 received, 1 tentative, 0 missing.
 
     UNCONFIRMED SHIPMENTS (1)
@@ -306,20 +312,22 @@ test "a shipment that rests on its master label stays in the report, and exits w
         Tentative: its number is also the master's, which may have been on another box.
 
     """
-  expect_run(manifest, log, "--pickup Desk", CommandResult { exit_code: 1, stdout })
+  expect mailroom([manifest], [log], "--pickup Desk") == printed(report, exit_code: 1)
 }
 
 test "a shipment is dropped once each box was received or collected" with scenarios {
   manifest = """
+    carrier,cart,arrived,tracking,tenant,master,boxes
     UPS,A,2027-01-04 09:00,1Z999AA10000000011,Halden LLP,1Z999AA10000000900,2
     UPS,A,2027-01-04 09:00,1Z999AA10000000022,Halden LLP,1Z999AA10000000900,2
     """
   log = """
+    scanned,barcode,tenant,location
     2027-01-04 09:20,1Z999AA10000000011,Halden LLP,Dock
     2027-01-04 09:25,SP40022,Halden LLP,Dock
     2027-01-04 16:00,SP40022,Halden LLP,Desk
     """
-  stdout = """
+  report = """
     2 parcels signed for: 1 received, 1 tentative, 0 missing.
 
     COLLECTED (1)
@@ -330,5 +338,5 @@ test "a shipment is dropped once each box was received or collected" with scenar
         Tentative: not matched by number; same tenant, scanned 25 min after the cart came, next to its neighbor on the manifest.
 
     """
-  expect_run(manifest, log, "--pickup Desk", CommandResult { exit_code: 0, stdout })
+  expect mailroom([manifest], [log], "--pickup Desk") == printed(report, exit_code: 0)
 }

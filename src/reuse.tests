@@ -1,6 +1,6 @@
 // Tracking numbers that are listed again, days or months later.
-import server/scenarios { run_command }
-import ./main
+import server/scenarios
+import ./commands { mailroom }
 import ./samples { Tenant }
 
 // The clocks go forward in between, so the dates alone don't say how far apart these are.
@@ -36,7 +36,7 @@ fn refusals(files: [Rows]) -> List<Text> {
       (earliest, latest) = (times[0], times[times.size - 1])
       if latest - earliest > 720 * 3600 and [earliest, latest].has(row.arrival.seconds) {
         found.push(
-          "mailroom: m{file}, line {at + 2}: N/A is listed on carts that came over 30 days apart\n"
+          "mailroom: m{file + 1}.csv, line {at + 2}: N/A is listed on carts that came over 30 days apart\n"
         )
       }
     }
@@ -53,25 +53,17 @@ test "a number is refused if its earliest and latest carts are over 30 days apar
   files: Files,
   has_directory: Bool,
 ) with scenarios {
-  scenarios.run(main.main, autostart: false, () => {
-    scenarios.write_file("s", "scanned,barcode\n")
-    scenarios.write_file("t", "tenant\nAnn\nBo\n")
-    var command = if has_directory { "-s s --tenants t" } else { "-s s" }
-    for at, file in files {
-      lines = file.map(row => row.line()).join("")
-      scenarios.write_file("m{at}", "carrier,cart,arrived,tracking,tenant,master\n{lines}")
-      command += " m{at}"
-    }
-
-    (run, right) = (run_command(command), refusals(files))
-    rows = files.flat_map(file => file)
-    if not right.is_empty() {
-      expect run.exit_code == 2 and run.stdout == ""
-      expect right.has(run.stderr)
-    } else if has_two_tenants(rows) {
-      expect run.exit_code == 2 and run.stderr.contains("N/A is already listed for")
-    } else {
-      expect run.stderr == "" and run.exit_code == if rows.is_empty() { 0 } else { 1 }
-    }
-  })
+  header = "carrier,cart,arrived,tracking,tenant,master\n"
+  manifests = files.map(file => header + file.map(row => row.line()).join(""))
+  directory: List<Text> = if has_directory { ["tenant\nAnn\nBo\n"] } else { [] }
+  run = mailroom(manifests, ["scanned,barcode\n"], directory: directory)
+  (rows, right) = (files.flat_map(file => file), refusals(files))
+  if not right.is_empty() {
+    expect run.exit_code == 2 and run.stdout == ""
+    expect right.has(run.stderr)
+  } else if has_two_tenants(rows) {
+    expect run.exit_code == 2 and run.stderr.contains("N/A is already listed for")
+  } else {
+    expect run.stderr == "" and run.exit_code == if rows.is_empty() { 0 } else { 1 }
+  }
 }
