@@ -1,6 +1,6 @@
-// The owner's cases for --tenants, each with all that the command has to print.
+// The directory of tenants, which --tenants names.
 import server/scenarios
-import ./commands { mailroom, printed, refused }
+import /src/commands { mailroom, printed, refused }
 
 const tower = """
   tenant,name

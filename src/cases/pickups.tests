@@ -1,6 +1,6 @@
-// The owner's cases for --pickup, each with all that the command has to print.
+// The places where parcels are handed over, which --pickup names.
 import server/scenarios
-import ./commands { mailroom, printed, refused }
+import /src/commands { mailroom, printed, refused }
 
 test "a blank place is refused" with scenarios {
   manifest = """
