@@ -71,3 +71,35 @@ test "only a scan from an hour before the cart, or later, makes a parcel receive
     """
   expect mailroom([manifest], [log], "--all") == printed(report, exit_code: 1)
 }
+
+test "times with different offsets are compared as moments" with scenarios {
+  manifest = """
+    carrier,cart,arrived,tracking,tenant
+    UPS,A,2027-01-04T09:00-05:00,1Z999AA10000000011,Ann
+    UPS,A,2027-01-04T09:00-05:00,1Z999AA10000000022,Bo
+    UPS,A,2027-01-04T09:00-05:00,1Z999AA10000000033,Cy
+    """
+  log = """
+    scanned,barcode,tenant,location
+    2027-01-04T12:59Z,1Z999AA10000000022,Bo,Dock
+    2027-01-04T13:00Z,1Z999AA10000000011,Ann,Dock
+    2027-01-04T15:30+01:00,SP3,Cy,Dock
+    """
+  report = """
+    3 parcels signed for: 1 received, 2 tentative, 0 missing.
+
+    TENTATIVE MATCHES (2)
+      UPS 1Z999AA10000000022 for Bo
+        Listed on cart A (UPS, 2027-01-04T09:00-05:00).
+        Paired with barcode 1Z999AA10000000022.
+        Scanned 2027-01-04T12:59Z at Dock.
+        Tentative: it was only scanned before this cart came.
+      UPS 1Z999AA10000000033 for Cy
+        Listed on cart A (UPS, 2027-01-04T09:00-05:00).
+        Paired with barcode SP3.
+        Scanned 2027-01-04T15:30+01:00 at Dock.
+        Tentative: not matched by number; same tenant, scanned 30 min after the cart came, next to its neighbor on the manifest.
+
+    """
+  expect mailroom([manifest], [log]) == printed(report, exit_code: 1)
+}

@@ -97,3 +97,33 @@ test "a number that's listed again after just 30 days is one parcel" with scenar
     """
   expect mailroom([manifest], [log], "--all") == printed(report, exit_code: 0)
 }
+
+test "a reused number is refused ahead of an earlier row's other tenant" with scenarios {
+  manifest = """
+    carrier,cart,arrived,tracking,tenant
+    Bike,1,2027-01-04 09:00,4471,Ann
+    Bike,2,2027-01-05 09:00,4471,Bo
+    """
+  second_manifest = """
+    carrier,cart,arrived,tracking,tenant
+    Bike,1,2027-03-04 09:00,4471,Ann
+    """
+  log = """
+    scanned,barcode,tenant,location
+    """
+  expect mailroom([manifest, second_manifest], [log])
+    == refused("m2.csv, line 2: 4471 is listed on carts that came over 30 days apart")
+}
+
+test "another tenant is refused ahead of a later bad row" with scenarios {
+  manifest = """
+    carrier,cart,arrived,tracking,tenant
+    Bike,1,2027-01-04 09:00,4471,Ann
+    Bike,2,2027-01-05 09:00,4471,Bo
+    Bike,2,2027-01-05 09:00,9.40011E+21,Cy
+    """
+  log = """
+    scanned,barcode,tenant,location
+    """
+  expect mailroom([manifest], [log]) == refused("m1.csv, line 3: 4471 is already listed for Ann")
+}
