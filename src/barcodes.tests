@@ -1,12 +1,12 @@
-import ./samples { cart, listed, scanned }
+import ./samples { cart, listed, scanned, sighted }
 
 fn usps(code: Str) -> Number { Number { carrier: "usps", code } }
 
 // Reads one more scan, after three that teach the pattern 420, six characters and a check digit.
 fn read_after_learning(more_rows: Str, scan: Str) -> Reading {
-  catalog = Catalog(listed(cart("1", "09:00", ["AAAAA1", "BBBBB2", "CCCCC3"]) + more_rows))
-  log = scanned(["09:10,420AAAAA17", "09:11,420BBBBB28", "09:12,420CCCCC39", "09:13,{scan}"])
-  catalog.read_all(log, patterns.learn(catalog.clear_matches(log, 24h)), 24h)[3].reading
+  carts = cart("1", "09:00", ["AAAAA1", "BBBBB2", "CCCCC3"]) + more_rows
+  rows: List<Text> = ["09:10,420AAAAA17", "09:11,420BBBBB28", "09:12,420CCCCC39", "09:13,{scan}"]
+  sighted(carts, rows)[3].reading
 }
 
 test "a listed number is certain by itself or in a learned pattern, and otherwise only likely" {
@@ -61,11 +61,8 @@ test "a number that's only part of a longer listed one is passed over" {
 
 // What the last of these barcodes holds, where six parcels are listed.
 fn read_last(barcodes: [Str]) -> Reading {
-  numbers: [Str] = ["AAAAA1", "BBBBB2", "CCCCC3", "DDDDD4", "EEEEE5", "FFFFF6"]
-  catalog = Catalog(listed(cart("1", "09:00", numbers)))
-  rows = barcodes.map(barcode => "09:10,{barcode}")
-  log = scanned(rows.map(row => row[..]))
-  catalog.read_all(log, patterns.learn(catalog.clear_matches(log, 24h)), 24h)[log.size - 1].reading
+  carts = cart("1", "09:00", ["AAAAA1", "BBBBB2", "CCCCC3", "DDDDD4", "EEEEE5", "FFFFF6"])
+  sighted(carts, barcodes.map(barcode => "09:10,{barcode}"))[barcodes.size - 1].reading
 }
 
 test "an unlisted number is read by each pattern that fits, unless it has no fixed routing" {
@@ -80,13 +77,12 @@ test "in a pattern's label, a listed number is chance only if it's short, and no
   expect read_after_learning(cart("1", "09:00", ["DDDD40"]), "420DDDDD40") is :unlisted(_)
 
   part = each("234567890", "1234567890")
-  catalog =
-    Catalog(listed(cart("1", "09:00", ["AAAAAAAAAAA1", "BBBBBBBBBBB2", "CCCCCCCCCCC3", part])))
-  log = scanned([
+  carts = cart("1", "09:00", ["AAAAAAAAAAA1", "BBBBBBBBBBB2", "CCCCCCCCCCC3", part])
+  rows: List<Text> = [
     "09:10,420AAAAAAAAAAA1", "09:11,420BBBBBBBBBBB2", "09:12,420CCCCCCCCCCC3",
     "09:13,420921234567890",
-  ])
-  reading = catalog.read_all(log, patterns.learn(catalog.clear_matches(log, 24h)), 24h)[3].reading
+  ]
+  reading = sighted(carts, rows)[3].reading
   expect reading
     == if part.size == 10 { :likely(usps(part)) } else { :unlisted([usps("921234567890")]) }
 }

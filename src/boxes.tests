@@ -1,6 +1,6 @@
 // Barcodes that hold both a box's own number and its master's.
 import ./reconcile { Reconciliation }
-import ./samples { Tenant, cart, listed, scanned }
+import ./samples { Tenant, cart, reconciled }
 
 // M stands for the master's number, and # for a digit that differs between shipments.
 table Shape   | box: Str     | label: Str {
@@ -44,7 +44,7 @@ fn play(
   }
 
   rows += captures.map(one => "{one.when.written},{master.fill(label)},{one.tenant.written}")
-  reconcile.reconcile(listed(listings), scanned(rows.map(row => row[..])))
+  reconciled(listings, rows)
 }
 
 fn verdict(result: Reconciliation) -> (Bool, Bool, Int) {

@@ -1,11 +1,11 @@
 // Short numbers, such as a courier's, that turn up by chance in other barcodes.
 import ./reconcile
 import ./report
-import ./samples { Tenant, cart, listed, scanned }
+import ./samples { Tenant, cart, reconciled }
 
 const routing = "42010001"
 
-const numbers: [Str] = [
+const numbers: List<Text> = [
   "9400111899223100441017", "9400111899223100528324", "9400111899223100776548",
 ]
 
@@ -20,18 +20,14 @@ fn Piece.cut_from(self, barcode: Str) -> Text {
 
 fn teaching_scans() -> List<Text> { numbers.map(number => "09:10,{routing}{number}") }
 
-fn play(carts: Str, rows: [Text]) -> reconcile.Reconciliation {
-  reconcile.reconcile(listed(carts), scanned(rows.map(row => row[..])))
-}
-
 test "well-scanned parcels are received, and no others, whichever short numbers are in their barcodes" (
   pieces: List<Piece>,
 ) {
   short = pieces.map(piece => piece.cut_from(routing + numbers[0]))
-  carts = cart("1", "09:00", numbers) + cart("2", "09:05", short.map(row => row[..]), "Bike")
+  carts = cart("1", "09:00", numbers) + cart("2", "09:05", short, "Bike")
   received =
-    play(carts, teaching_scans()).findings.filter(finding => finding.outcome is :received(_))
-  expect received.map(finding => finding.parcel.written[..]) == numbers
+    reconciled(carts, teaching_scans()).findings.filter(finding => finding.outcome is :received(_))
+  expect received.map(finding => finding.parcel.written) == numbers
 }
 
 type Role = parcel | master
@@ -50,7 +46,7 @@ test "a pattern's label with an unlisted number is one unlisted parcel, whatever
   var rows = teaching_scans()
   if is_pattern_shared {
     others = numbers.map(number => "92612{number[5..]}")
-    carts += cart("2", "09:00", others.map(row => row[..]), "UPS")
+    carts += cart("2", "09:00", others, "UPS")
     rows += others.map(number => "09:05,{routing}{number}")
   }
 
@@ -64,7 +60,7 @@ test "a pattern's label with an unlisted number is one unlisted parcel, whatever
   var labels: List<Text> = [routing + stranger]
   if is_rescanned_bare { labels.push(stranger) }
   rows += labels.map(label => "09:20,{label},{tenant.written}")
-  unlisted = play(carts, rows).unlisted
+  unlisted = reconciled(carts, rows).unlisted
   expect unlisted.map(left => left.trail.sightings.map(seen => seen.scan.barcode)) == [labels]
 }
 
@@ -81,8 +77,7 @@ test "a barcode in no pattern is unlisted just when the number in it is only oth
 
   is_strangers = tenant is not :unnamed
     and [owner, second_owner][..rows.size].all(one => one is not :unnamed and one != tenant)
-  result =
-    play(cart("1", "09:00", rows.map(row => row[..])), ["09:30,99912345699,{tenant.written}"])
+  result = reconciled(cart("1", "09:00", rows), ["09:30,99912345699,{tenant.written}"])
   expect result.unlisted.size == Int(is_strangers)
 }
 
@@ -134,7 +129,8 @@ test "a short number in no pattern takes a barcode just when a scan has its tena
   barcode = "0{kind.number}0"
   var rows = captures.map(one => "{one.when.written},{barcode},{one.tenant.written}")
   if is_also_scanned_bare { rows.push("09:30,{kind.number}") }
-  unlisted = play(carts, rows).unlisted.filter(left => left.trail.first_scan().written == barcode)
+  unlisted =
+    reconciled(carts, rows).unlisted.filter(left => left.trail.first_scan().written == barcode)
 
   named = captures.map(one => one.tenant).filter(tenant => tenant is not :unnamed)
   tenants: List<Tenant> = if parcel is some(own) {
@@ -167,13 +163,13 @@ test "a label with an unmatched short number is as many parcels as any wrong lab
   rows = captures.map(one => "{one.when.written},{barcode},{one.tenant.written}")
   own = if role is :master { "BOX,Cy,{kind.number}" } else { "{kind.number},Cy" }
   carts = cart("1", "2026-12-01 09:00", [own], "Bike") + cart("2", "09:00", ["A,Ann", "B,Bo"])
-  result = play(carts, rows)
+  result = reconciled(carts, rows)
   if not kind.is_short {
     expect result.unlisted.size <= 1
     return
   }
 
-  expect scans_of_unlisted(result) == scans_of_unlisted(play("", rows))
+  expect scans_of_unlisted(result) == scans_of_unlisted(reconciled("", rows))
   expect result.findings.all(finding => finding.outcome is :missing)
   expect report.render(result, false).count("could be read as BIKE") == result.unlisted.size
 }

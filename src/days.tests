@@ -90,7 +90,7 @@ fn log_of(day: [Item], times_scanned: Int = 1) -> List<Scan> {
     }
   }
 
-  scanned(rows.map(row => row[..]))
+  scanned(rows)
 }
 
 // A plain model of matching by number, from the rules in README.md and NOTES.md.

@@ -1,6 +1,5 @@
-import ./reconcile
 import ./report
-import ./samples { cart, listed, scanned }
+import ./samples { cart, reconciled }
 
 // Around the cart that comes on the 5th at 09:00.
 table When          | written: Str          | is_too_early: Bool {
@@ -35,7 +34,7 @@ test "a parcel is received just when its label was scanned since an hour before 
 
   var rows: List<Text> = ["08:10,420AAAAA1", "08:11,420BBBBB2", "08:12,420CCCCC3"]
   rows += captures.map(one => "{one.when.written},{one.label.routing}DDDDD4,Ann")
-  result = reconcile.reconcile(listed(carts), scanned(rows.map(row => row[..])))
+  result = reconciled(carts, rows)
   :received(trail) | :tentative(trail, _) = result.findings[3].outcome else panic("it was scanned")
   expect trail.sightings.size == captures.size
 
@@ -57,7 +56,7 @@ test "a parcel is received just when its label was scanned since an hour before 
 
 test "a scan that's too early still supports a pattern, if it names its tenant" {
   carts = cart("1", "09:00", ["AAAAA1", "BBBBB2", "CCCCC3,Cy"])
-  log = scanned(["07:00,420CCCCC3,Cy", "09:10,420AAAAA1", "09:11,420BBBBB2"])
-  text = report.render(reconcile.reconcile(listed(carts), log), false)
+  result = reconciled(carts, ["07:00,420CCCCC3,Cy", "09:10,420AAAAA1", "09:11,420BBBBB2"])
+  text = report.render(result, false)
   expect text.starts_with("3 parcels signed for: 2 received, 1 tentative, 0 missing.\n")
 }

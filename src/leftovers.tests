@@ -1,9 +1,8 @@
-import ./reconcile
-import ./samples { cart, listed, scanned }
+import ./samples { cart, reconciled }
 
 // Lists the guesses as PARCEL=BARCODE, with a ? after a tie.
-fn guesses(carts: Str, rows: [Str]) -> Text {
-  result = reconcile.reconcile(listed(carts), scanned(rows))
+fn guesses(carts: Str, rows: [Text]) -> Text {
+  result = reconciled(carts, rows)
   result.findings
     .filter_map(finding => {
       :tentative(trail, :circumstances(_, is_tied)) = finding.outcome else return none
@@ -58,7 +57,9 @@ test "a repeated wrong label stands for one parcel, and a tie is flagged" {
 
 test "an unlisted parcel with a carrier's label doesn't hide a missing one" {
   carts = cart("1", "09:00", ["AAAAA1", "BBBBB2", "CCCCC3", "DDDDD4,Ann"])
-  rows = ["09:10,420AAAAA1", "09:11,420BBBBB2", "09:12,420CCCCC3", "09:13,420ZZZZZ9,Ann"]
+  rows: List<Text> = [
+    "09:10,420AAAAA1", "09:11,420BBBBB2", "09:12,420CCCCC3", "09:13,420ZZZZZ9,Ann",
+  ]
   expect guesses(carts, rows) == ""
 }
 
@@ -72,8 +73,8 @@ fn one_number_twice() -> Text {
 }
 
 // The tenants that each parcel's scans name, and then those of each unlisted parcel.
-fn scanned_for(carts: Str, rows: [Str]) -> List<Text> {
-  result = reconcile.reconcile(listed(carts), scanned(rows))
+fn scanned_for(carts: Str, rows: [Text]) -> List<Text> {
+  result = reconciled(carts, rows)
   matched = result.findings.map(finding => match finding.outcome {
     :received(trail) | :tentative(trail, _) => tenants_in(trail)
     :missing => "missing"
@@ -97,26 +98,25 @@ test "a number that two carriers share goes to each tenant's own parcel" {
 test "a repeat of a shared number counts once, even days later" {
   carts = one_number_twice()
   expect scanned_for(carts, ["10:00,12345678,Ann", "10:01,12345678"]) == ["Ann,", "missing"]
-  rows = ["10:00,12345678,Ann", "10:01,12345678,Bo", "2027-01-09 10:00,12345678,Ann"]
+  rows: List<Text> = ["10:00,12345678,Ann", "10:01,12345678,Bo", "2027-01-09 10:00,12345678,Ann"]
   expect scanned_for(carts, rows) == ["Ann,Ann", "Bo"]
 }
 
 test "another tenant's long number is one parcel, and a short one is a parcel for each tenant" {
   (number, unlisted) =
     each(("AAAAAAAAA1", "unlisted Bo,Cy"), ("AAAAAAAA1", "unlisted Bo|unlisted Cy"))
-  rows = ["10:00,96{number},Bo", "10:01,96{number},Cy"]
-  expect scanned_for(cart("1", "09:00", ["{number},Ann"]), rows.map(row => row[..])).join("|")
-    == "missing|{unlisted}"
+  rows: List<Text> = ["10:00,96{number},Bo", "10:01,96{number},Cy"]
+  expect scanned_for(cart("1", "09:00", ["{number},Ann"]), rows).join("|") == "missing|{unlisted}"
 }
 
 test "a short number that's in other tenants' labels isn't paired by a scan that names nobody" {
-  rows = [
+  rows: List<Text> = [
     "09:10,A",
     "09:11,96AAAAA1",
     "2027-03-01 10:00,96AAAAA1,Bo",
     "2027-03-01 10:01,96AAAAA1,Cy",
   ]
-  expect scanned_for(cart("1", "09:00", ["A", "AAAAA1,Ann"]), rows[..])
+  expect scanned_for(cart("1", "09:00", ["A", "AAAAA1,Ann"]), rows)
     == ["", "missing", "unlisted ", "unlisted Bo", "unlisted Cy"]
 }
 
@@ -127,7 +127,7 @@ test "of two scans at the same time, the earlier one in the log is paired" {
 test "an unlisted label that fits two carriers' patterns is one parcel, and hides no missing one" {
   carts = cart("1", "09:00", ["AAAAA1", "BBBBB2", "CCCCC3", "GGGGG7,Ann"])
     + cart("2", "09:00", ["DDDDD4", "EEEEE5", "FFFFF6"], "UPS")
-  rows = [
+  rows: List<Text> = [
     "09:10,420AAAAA1", "09:11,420BBBBB2", "09:12,420CCCCC3",
     "09:13,420DDDDD4", "09:14,420EEEEE5", "09:15,420FFFFF6",
     "09:20,420ZZZZZ9,Ann", "09:30,ZZZZZ9,Ann",

@@ -1,50 +1,43 @@
 import ./directory
 import ./reconcile
 import ./report
-import ./samples { scanned }
+import ./samples { listed, listing_of, scanned }
 import ./sheet { InvalidRow }
 
-fn parcels_of(rows: [Str]) -> List<Parcel> {
-  var listing = Listing()
-  listing.add_manifest("carrier,cart,arrived,tracking,tenant,master,boxes\n{rows.join("\n")}")
-  listing.check_names(Directory())
-  listing.parcels()
-}
-
 test "parcels are in order of their carts, and then of their rows" {
-  parcels = parcels_of([
-    "UPS,2,2027-01-04 11:00,C,,,",
-    "UPS,1,2027-01-04 09:00,B,,,",
-    "UPS,1,2027-01-04 09:00,A,,,",
-  ])
+  parcels = listed("""
+    UPS,2,2027-01-04 11:00,C,,,
+    UPS,1,2027-01-04 09:00,B,,,
+    UPS,1,2027-01-04 09:00,A,,,
+    """)
   expect parcels.map(parcel => parcel.written) == ["B", "A", "C"]
 }
 
 test "a parcel that's listed twice takes its place on the later cart" {
-  parcels = parcels_of([
-    "UPS,1,2027-01-04 09:00,A,Ann,M,3",
-    "UPS,2,2027-01-05 09:00,B,,,",
-    "ups,2,2027-01-05 09:00,a,,,",
-  ])
+  parcels = listed("""
+    UPS,1,2027-01-04 09:00,A,Ann,M,3
+    UPS,2,2027-01-05 09:00,B,,,
+    ups,2,2027-01-05 09:00,a,,,
+    """)
   expect parcels.map(parcel => parcel.number.code) == ["B", "A"]
   expect parcels[1].cart.name.written == "2"
   expect parcels[1].tenant.name.written == "Ann" and parcels[1].master?.boxes == 3
 }
 
 test "two carriers may use one number, but two tenants may not" {
-  expect parcels_of(["UPS,1,2027-01-04 09:00,A,Ann,,", "DHL,1,2027-01-04 09:00,A,Bo,,"]).size == 2
-  expect parcels_of([
-    "UPS,1,2027-01-04 09:00,A,Ann,,",
-    "UPS,1,2027-01-04 09:00,A,Bo,,",
-  ]) fails Refusal { row: InvalidRow { line: 3, problem: "A is already listed for Ann" }, .. }
+  expect listed("UPS,1,2027-01-04 09:00,A,Ann,,\nDHL,1,2027-01-04 09:00,A,Bo,,").size == 2
+  expect listed("""
+    UPS,1,2027-01-04 09:00,A,Ann,,
+    UPS,1,2027-01-04 09:00,A,Bo,,
+    """) fails Refusal { row: InvalidRow { line: 3, problem: "A is already listed for Ann" }, .. }
 }
 
 test "a row has a master if it names another number, or has several boxes" {
-  parcels = parcels_of([
-    "UPS,1,2027-01-04 09:00,A,,A,1",
-    "UPS,1,2027-01-04 09:00,B,,M,",
-    "UPS,1,2027-01-04 09:00,C,,,2",
-  ])
+  parcels = listed("""
+    UPS,1,2027-01-04 09:00,A,,A,1
+    UPS,1,2027-01-04 09:00,B,,M,
+    UPS,1,2027-01-04 09:00,C,,,2
+    """)
   expect parcels.map(parcel => parcel.master?.written else "") == ["", "M", "C"]
 }
 
@@ -58,20 +51,20 @@ test "a bad row is refused with its line" {
     "UPS,1,2027-01-04 09:00,A,,,0",
     "UPS,1,2027-01-04 09:00,A,,,two",
   )
-  expect parcels_of([row]) fails InvalidRow { line: 2, .. }
+  expect listed(row) fails InvalidRow { line: 2, .. }
 }
 
 test "a box that's listed twice keeps its shipment's larger count, in either order" {
   (first, second) = each(("3", "2"), ("2", "3"), ("3", ""), ("", "3"))
-  parcels = parcels_of([
-    "UPS,1,2027-01-04 09:00,A,,M,{first}",
-    "UPS,2,2027-01-04 {each("08:00", "09:00", "10:00")},A,,M,{second}",
-  ])
+  parcels = listed("""
+    UPS,1,2027-01-04 09:00,A,,M,{first}
+    UPS,2,2027-01-04 {each("08:00", "09:00", "10:00")},A,,M,{second}
+    """)
   expect parcels.map(parcel => parcel.master?.boxes else 0) == [3]
 }
 
 test "a box that's listed under two masters goes with the later cart's" {
-  parcels = parcels_of(["UPS,2,2027-01-05 09:00,A,,N,2", "UPS,1,2027-01-04 09:00,A,,M,3"])
+  parcels = listed("UPS,2,2027-01-05 09:00,A,,N,2\nUPS,1,2027-01-04 09:00,A,,M,3")
   expect parcels.size == 1 and parcels[0].master?.written == "N" and parcels[0].master?.boxes == 2
 }
 
@@ -103,7 +96,7 @@ test "a box has the last master named for it, and a shipment the largest count t
   rows: List<BoxRow>,
 ) {
   lines = rows.map(row => row.line())
-  parcels = parcels_of(lines.map(line => line[..]))
+  parcels = listed(lines.join("\n"))
   for parcel in parcels {
     named =
       rows.filter(row => row.tracking.name == parcel.written and row.master_in(rows) is not none)
@@ -118,8 +111,8 @@ test "a box has the last master named for it, and a shipment the largest count t
 }
 
 test "a rounded number is refused with a decimal comma, or with no plus sign" {
-  row = "UPS,1,2027-01-04 09:00,{each("\"9,40011E+21\"", "9.40011E21")},,,"
-  expect parcels_of([row, row, row]) fails InvalidRow { line: 2, .. }
+  row = "UPS,1,2027-01-04 09:00,{each("\"9,40011E+21\"", "9.40011E21")},,,\n"
+  expect listed(row.repeat(3)) fails InvalidRow { line: 2, .. }
 }
 
 // Each cart differs from the first in just one way.
@@ -154,13 +147,8 @@ fn FileRow.line(self, least_boxes: Int) -> Text {
   if @is_respelled { line.upper_ascii().replace(":00,", ":00:00,") } else { line }
 }
 
-fn reconcile_files(files: [Text], rows: [Str]) -> reconcile.Reconciliation {
-  var listing = Listing()
-  for file in files {
-    listing.add_manifest("carrier,cart,arrived,tracking,tenant,master,boxes\n{file}")
-  }
-
-  reconcile.reconcile(listing.parcels(), scanned(rows))
+fn reconcile_files(files: [Text], rows: [Text]) -> reconcile.Reconciliation {
+  reconcile.reconcile(listing_of(files).parcels(), scanned(rows))
 }
 
 test "equal rows are reported as if `boxes` gave their count, and no other rows add up" (
@@ -170,7 +158,8 @@ test "equal rows are reported as if `boxes` gave their count, and no other rows 
 
   // With each row in a file of its own, only `boxes` can give a count.
   counted = files.flat_map(file => file.map(row => row.line(row.boxes_in(file))))
-  log = ["11:00,a", "11:01,b"][..each(0..=2)]
+  scans: List<Text> = ["11:00,a", "11:01,b"]
+  log = scans[..each(0..=2)]
   expect report.render(reconcile_files(as_sent, log), true)
     == report.render(reconcile_files(counted, log), true)
 }
@@ -183,16 +172,17 @@ test "no scan clears several boxes under one number, whatever else their manifes
   box = "UPS,A,2027-01-04 09:00,N,,,\n"
   others = [before, between].map(rows => rows.map(row => row.line(1)).join(""))
   file = others[0] + box + others[1] + box.repeat(boxes)
-  result = reconcile_files([file], ["09:30,N", "09:31,N"][..each(1, 2)])
+  scans: List<Text> = ["09:30,N", "09:31,N"]
+  result = reconcile_files([file], scans[..each(1, 2)])
   own = result.shipments.filter(shipment => shipment.master.code == "N")
   expect own.map(shipment => (shipment.status(), shipment.box_count()))
     == [(:incomplete, boxes + 1)]
 }
 
 test "equal rows keep their place among masters that are named at the same time" {
-  (box, moved) = ("UPS,A,2027-01-04 09:00,N,,,", "UPS,B,2027-01-04 09:00,N,,M,")
-  expect parcels_of([box, moved, box])[0].master?.written == "N"
-  expect parcels_of([moved, box, box])[0].master?.written == "M"
+  (box, moved) = ("UPS,A,2027-01-04 09:00,N,,,\n", "UPS,B,2027-01-04 09:00,N,,M,\n")
+  expect listed(box + moved + box)[0].master?.written == "N"
+  expect listed(moved + box + box)[0].master?.written == "M"
 }
 
 // 12B is Ann's on the 1st, Ann and Bo's on the 2nd, and Bo's on the 3rd.

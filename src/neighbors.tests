@@ -1,19 +1,17 @@
-import ./reconcile
-import ./samples { cart, listed, scanned }
+import ./samples { cart, reconciled }
 
 fn two_carts() -> Text {
   cart("1", "09:00", ["A,Ann", "B,Ann", "C,Ann", "D,Ann"]) + cart("2", "10:00", ["E,Ann", "F,Ann"])
 }
 
 test "a row's neighbors are the nearest received parcels on its own cart" {
-  nearby =
-    reconcile.reconcile(listed(two_carts()), scanned(["10:10,A", "10:11,D", "10:12,F"])).neighbors
+  nearby = reconciled(two_carts(), ["10:10,A", "10:11,D", "10:12,F"]).neighbors
   expect nearby.of_row(1) == [0, 3] and nearby.of_row(2) == [0, 3]
   expect nearby.of_row(4) == [5]
 }
 
-fn carts_of_unlisted(rows: [Str]) -> List<Text> {
-  result = reconcile.reconcile(listed(two_carts()), scanned(rows))
+fn carts_of_unlisted(rows: [Text]) -> List<Text> {
+  result = reconciled(two_carts(), rows)
   result.unlisted[0].carts.map(origin => origin.name.written)
 }
 
@@ -30,7 +28,7 @@ test "a cart that hadn't come yet, or came too long ago, isn't suggested" {
 
 test "carts that came at the same time are told apart by their names and carriers" {
   other = each(cart("2", "09:00", ["B"]), cart("1", "09:00", ["B"], "DHL"))
-  result = reconcile.reconcile(listed(cart("1", "09:00", ["A"]) + other), scanned(["09:10,B"]))
+  result = reconciled(cart("1", "09:00", ["A"]) + other, ["09:10,B"])
   expect result.neighbors.of_row(0).is_empty() and result.neighbors.of_row(1).is_empty()
 }
 
@@ -42,14 +40,14 @@ test "any tentative match by number places an unlisted parcel, and a guess doesn
     ("AAAAA1,Ann", "10:10,Y,Ann", "1"),
   )
   carts = cart("1", "08:00", ["B"]) + cart("2", "10:00", [row])
-  result = reconcile.reconcile(listed(carts), scanned(["08:10,B", scan, "10:11,X,Zed"]))
+  result = reconciled(carts, ["08:10,B", scan, "10:11,X,Zed"])
   expect result.findings[1].outcome is :tentative(_, _)
   expect result.unlisted[0].carts.map(origin => origin.name.written) == [expected]
 }
 
 test "a tentative match is no neighbor for pairing, for a second label or for a missing parcel" {
   carts = cart("1", "09:00", ["AAAAA1,Ann", "B"])
-  result = reconcile.reconcile(listed(carts), scanned(["09:10,96AAAAA1,Ann", "09:10,X,Ann"]))
+  result = reconciled(carts, ["09:10,96AAAAA1,Ann", "09:10,X,Ann"])
   expect result.findings[1].outcome is :missing and result.neighbors.of_row(1).is_empty()
   expect result.unlisted[0].second_label_on is none
 }

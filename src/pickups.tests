@@ -1,18 +1,18 @@
 import ./reconcile { Reconciliation }
-import ./samples { cart, listed, scanned }
+import ./samples { cart, reconciled }
 
-fn play(rows: [Str], scan_rows: [Str]) -> Reconciliation {
-  reconcile.reconcile(listed(cart("1", "09:00", rows)), scanned(scan_rows))
+fn play(rows: [Text], scan_rows: [Text]) -> Reconciliation {
+  reconciled(cart("1", "09:00", rows), scan_rows)
 }
 
 // Whether Ann's one parcel, which these scans have to match tentatively, was collected at the desk.
-fn is_collected(scan_rows: [Str]) -> Bool {
+fn is_collected(scan_rows: [Text]) -> Bool {
   finding = play(["AAAAA1,Ann"], scan_rows).findings[0]
   expect finding.outcome is :tentative(_, _)
   Pickups(["Desk"]).has_collected(finding)
 }
 
-fn is_unlisted_collected(place: Location, scan_rows: [Str]) -> Bool {
+fn is_unlisted_collected(place: Location, scan_rows: [Text]) -> Bool {
   [only] = play([], scan_rows).unlisted else panic("the scans are of one parcel")
   Pickups([place]).saw_last(only.trail)
 }
@@ -50,7 +50,8 @@ test "a scan from over an hour before the cart collects nothing" {
 }
 
 test "only a guess needs a scan from somewhere else" {
-  expect not is_collected(["09:10,UPC,Ann,Desk", "10:00,UPC,Ann,Desk"][..each(1, 2)])
+  at_desk: List<Text> = ["09:10,UPC,Ann,Desk", "10:00,UPC,Ann,Desk"]
+  expect not is_collected(at_desk[..each(1, 2)])
   expect is_collected(["09:10,UPC,Ann,", "10:00,UPC,Ann,Desk"])
   expect is_collected(["09:10,UPC,Ann,Desk", "09:20,UPC,Ann,Shelf", "10:00,UPC,Ann,Desk"])
   expect is_collected(["09:10,420AAAAA1,Ann,Desk"])
@@ -63,8 +64,8 @@ test "a received or missing parcel is never collected" {
   expect not found.any(finding => Pickups(["Desk"]).has_collected(finding))
 }
 
-fn is_settled(carts: Str, scan_rows: [Str]) -> Bool {
-  result = reconcile.reconcile(listed(carts), scanned(scan_rows))
+fn is_settled(carts: Str, scan_rows: [Text]) -> Bool {
+  result = reconciled(carts, scan_rows)
   Pickups(["Desk"]).settles(result.shipments[0])
 }
 
@@ -82,8 +83,8 @@ test "a master label at a pickup place collects the box with its number, but set
 
   // If another carrier lists that number too, the label is only paired by its tenant.
   carts += each("", cart("2", "09:05", ["MASTER,Bo"], "UPS"))
-  rows = ["09:10,BOX002,Ann,Dock", "09:20,MASTER,Ann,Dock", "10:00,MASTER,Ann,Desk"]
-  result = reconcile.reconcile(listed(carts), scanned(rows))
+  rows: List<Text> = ["09:10,BOX002,Ann,Dock", "09:20,MASTER,Ann,Dock", "10:00,MASTER,Ann,Desk"]
+  result = reconciled(carts, rows)
   expect Pickups(["Desk"]).has_collected(result.findings[0])
   expect not is_settled(carts, rows)
 }
@@ -94,7 +95,7 @@ test "nor does the label of another shipment, whose master is one of this one's 
 }
 
 test "a wrong label can settle a box that has the master's number, but not two such rows" {
-  rows = ["09:10,BOX002,Ann,Dock", "09:20,UPC,Ann,Dock", "10:00,UPC,Ann,Desk"]
+  rows: List<Text> = ["09:10,BOX002,Ann,Dock", "09:20,UPC,Ann,Dock", "10:00,UPC,Ann,Desk"]
   carts = cart("1", "09:00", [each("MASTER,Ann", "MASTER,Ann,,2"), "BOX002,Ann,MASTER"])
   expect is_settled(carts, rows)
   expect not is_settled(carts + cart("1", "09:00", ["MASTER,Ann"]), rows)

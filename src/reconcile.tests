@@ -1,9 +1,9 @@
-import ./samples { cart, listed, scanned }
+import ./samples { cart, reconciled }
 
 // One letter for each parcel: R for received, T for tentative and M for missing. Then a U for each
 // unlisted parcel.
-fn outcomes(carts: Str, rows: [Str]) -> Text {
-  result = reconcile(listed(carts), scanned(rows))
+fn outcomes(carts: Str, rows: [Text]) -> Text {
+  result = reconciled(carts, rows)
   letters = result.findings.map(finding => match finding.outcome {
     :received(_) => "R"
     :tentative(_, _) => "T"
@@ -27,7 +27,7 @@ test "either side may be empty" {
 }
 
 test "a master label confirms no box, even one that shares its number" {
-  scans = ["09:10,MASTER,Ann", "09:11,MASTER,Ann"]
+  scans: List<Text> = ["09:10,MASTER,Ann", "09:11,MASTER,Ann"]
   expect outcomes(cart("1", "09:00", ["BOX001,Ann,MASTER", "BOX002,Ann,MASTER"]), scans) == "MM"
   expect outcomes(cart("1", "09:00", ["MASTER,Ann", "BOX002,Ann,MASTER"]), scans) == "TM"
 }
@@ -35,19 +35,19 @@ test "a master label confirms no box, even one that shares its number" {
 test "a wrong label just before the right one is pointed out, if it's the same tenant's" {
   (row, is_second_label) =
     each(("09:10,X,Ann", true), ("09:09,X,Ann", false), ("09:10,X,Bo", false))
-  result = reconcile(listed(cart("1", "09:00", ["A,Ann"])), scanned([row, "09:11,A"]))
+  result = reconciled(cart("1", "09:00", ["A,Ann"]), [row, "09:11,A"])
   expect (result.unlisted[0].second_label_on is not none) == is_second_label
 }
 
 // The parcel that the one unlisted barcode may be another label on.
-fn hint(carts: Str, rows: [Str]) -> Text? {
-  [unlisted] = reconcile(listed(carts), scanned(rows)).unlisted else panic("one is unlisted")
+fn hint(carts: Str, rows: [Text]) -> Text? {
+  [unlisted] = reconciled(carts, rows).unlisted else panic("one is unlisted")
   unlisted.second_label_on?.written
 }
 
 test "what may be a second label doesn't hide the same tenant's missing parcel" {
   carts = cart("1", "09:00", ["A,Ann", "B,Ann"])
-  rows = ["09:10:00,X,Ann", "{each("09:10:05", "09:11:00", "09:09:00")},A,Ann"]
+  rows: List<Text> = ["09:10:00,X,Ann", "{each("09:10:05", "09:11:00", "09:09:00")},A,Ann"]
   expect outcomes(carts, rows) == "RMU" and hint(carts, rows) == "A"
   expect outcomes(carts, ["09:10:00,X,Ann", "{each("09:11:01", "09:08:59")},A,Ann"]) == "RT"
 }
@@ -74,12 +74,12 @@ test "one carrier's master label doesn't confirm another's parcel that has the s
 test "short numbers that turn up in product labels, months away, teach no pattern" {
   carts = cart("1", "09:00", ["111111,Ann", "222222,Bo", "333333,Cy"])
   tenant = each("Zed", "")
-  rows = [
+  rows: List<Text> = [
     "2027-03-01 10:00,036111111452,{tenant}",
     "2027-05-01 10:00,741222222903,{tenant}",
     "2027-07-01 10:00,885333333017,{tenant}",
   ]
-  expect outcomes(carts, rows.map(row => row[..])) == "MMMUUU"
+  expect outcomes(carts, rows) == "MMMUUU"
 }
 
 test "a third parcel supports a pattern by its tenant, or if there's none, by its time" {
@@ -98,21 +98,23 @@ test "a third parcel supports a pattern by its tenant, or if there's none, by it
 
 test "another tenant's barcode supports no pattern, even if a repeat names nobody" {
   carts = cart("1", "09:00", ["AAAAA1", "BBBBB2", "CCCCC3,Cy"])
-  rows = ["09:10,420AAAAA1", "09:11,420BBBBB2", "09:12,420CCCCC3,Zed", "10:00,420CCCCC3"]
+  rows: List<Text> = [
+    "09:10,420AAAAA1", "09:11,420BBBBB2", "09:12,420CCCCC3,Zed", "10:00,420CCCCC3",
+  ]
   expect outcomes(carts, rows) == "TTMU"
 }
 
 test "a courier's number in another carrier's routing digits doesn't block that pattern" {
   carts =
     cart("1", "09:00", ["9400111", "9400222", "9400333"]) + cart("2", "09:05", ["100019"], "Bike")
-  rows = ["09:10,420100019400111", "09:11,420100019400222", "09:12,420100019400333"]
+  rows: List<Text> = ["09:10,420100019400111", "09:11,420100019400222", "09:12,420100019400333"]
   expect outcomes(carts, rows) == "RRRM"
 }
 
 test "an unlisted parcel isn't taken for a repeat of a short number that's in its label" {
   carts = cart("1", "09:00", ["94000001", "94000002", "94000003"])
     + cart("2", "09:05", ["123456"], "Bike")
-  rows = [
+  rows: List<Text> = [
     "09:10,42094000001", "09:11,42094000002", "09:12,42094000003", "09:13,42094123456",
     "09:20,123456",
   ]

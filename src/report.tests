@@ -1,9 +1,6 @@
-import ./reconcile
-import ./samples { cart, listed, scanned }
+import ./samples { cart, reconciled }
 
-fn report_on(carts: Str, rows: [Str]) -> Text {
-  render(reconcile.reconcile(listed(carts), scanned(rows)), false)
-}
+fn report_on(carts: Str, rows: [Text]) -> Text { render(reconciled(carts, rows), false) }
 
 test "a missing parcel is placed by where its neighbor was first scanned, if it has one" {
   carts = cart("1", "09:00", ["A", "B"]) + cart("2", "10:00", ["C"])
@@ -42,7 +39,7 @@ test "a shipment says how many boxes aren't listed, and where its master label w
 }
 
 test "an unlisted barcode has its latest tenant, and says what else it may be" {
-  rows = [
+  rows: List<Text> = [
     "09:10:00,,Ann",
     "09:10:05,AAAAAAAAA1",
     "2027-01-09 09:00,9AAAAAAAAA1,Bo",

@@ -1,6 +1,8 @@
 // Short ways to write manifests and scan logs in tests.
+import ./barcodes { Catalog, Sighting }
 import ./directory { Directory }
 import ./manifests { Listing, Parcel }
+import ./patterns
 import ./reconcile { Reconciliation }
 import ./scans { Scan }
 
@@ -11,20 +13,42 @@ pub table Tenant | written: Str {
 }
 
 // The rows of one cart, each written as "tracking,tenant,master,boxes" or the start of that.
-pub fn cart(name: Str, time: Str, rows: [Str], carrier: Str = "USPS") -> Text {
+pub fn cart(name: Str, time: Str, rows: [Text], carrier: Str = "USPS") -> Text {
   rows.map(row => "{carrier},{name},{dated(time)},{padded(row)}\n").join("")
 }
 
-pub fn listed(carts: Str) -> List<Parcel> {
+// Each manifest is given as its rows, which `cart` can write.
+pub fn listing_of(files: [Text]) -> Listing {
   var listing = Listing()
-  listing.add_manifest("carrier,cart,arrived,tracking,tenant,master,boxes\n{carts}")
-  listing.parcels()
+  for rows in files {
+    listing.add_manifest("carrier,cart,arrived,tracking,tenant,master,boxes\n{rows}")
+  }
+
+  listing
+}
+
+// The parcels of one manifest, which is refused as it would be with no directory.
+pub fn listed(carts: Str) -> List<Parcel> {
+  listing = listing_of([carts])
+  parcels = listing.parcels()
+  listing.check_names(Directory())
+  parcels
 }
 
 // Each row is "time,barcode,tenant,location" or the start of that.
-pub fn scanned(rows: [Str]) -> List<Scan> {
+pub fn scanned(rows: [Text]) -> List<Scan> {
   lines = rows.map(row => padded(dated(row)))
   scans.parse("scanned,barcode,tenant,location\n{lines.join("\n")}")
+}
+
+// What each scan's barcode holds, by the patterns that these same scans teach.
+pub fn sighted(carts: Str, rows: [Text]) -> List<Sighting> {
+  (catalog, log) = (Catalog(listed(carts)), scanned(rows))
+  catalog.read_all(log, patterns.learn(catalog.clear_matches(log, 24h)), 24h)
+}
+
+pub fn reconciled(carts: Str, rows: [Text]) -> Reconciliation {
+  reconcile.reconcile(listed(carts), scanned(rows))
 }
 
 // Each of the directory's lines is "tenant,name,from,until".

@@ -30,7 +30,7 @@ table Given | written: Str | letters: Str {
 fn Given.is_same(self, other: Given) -> Bool { @letters == other.letters }
 
 fn play(carts: Str, rows: [Text]) -> Reconciliation {
-  reconcile_with(tower, listed(carts), scanned(rows.map(row => row[..])))
+  reconcile_with(tower, listed(carts), scanned(rows))
 }
 
 test "a wrong label, or a number that two carriers list, is a repeat only for the same tenant" {

@@ -1,9 +1,8 @@
-import ./reconcile
-import ./samples { cart, listed, scanned }
+import ./samples { cart, reconciled }
 
 fn statuses(carts: Str, barcodes: [Str]) -> List<Status> {
   rows = barcodes.map(barcode => "11:00,{barcode},Ann")
-  result = reconcile.reconcile(listed(carts), scanned(rows.map(row => row[..])))
+  result = reconciled(carts, rows)
   result.shipments.map(shipment => shipment.status())
 }
 
@@ -26,8 +25,8 @@ test "a first box that shares the master's number leaves the shipment unconfirme
 test "boxes that no manifest lists leave a shipment incomplete" {
   expect statuses(cart("1", "09:00", ["MASTER,Ann,,3"]), ["MASTER"]) == [:incomplete]
 
-  parcels = listed(cart("1", "09:00", ["BOX001,Ann,MASTER,2"]))
-  expect not reconcile.reconcile(parcels, scanned(["09:10,BOX001"])).is_clean()
+  carts = cart("1", "09:00", ["BOX001,Ann,MASTER,2"])
+  expect not reconciled(carts, ["09:10,BOX001"]).is_clean()
 }
 
 test "a single parcel that's its own master isn't a shipment" {
@@ -35,9 +34,8 @@ test "a single parcel that's its own master isn't a shipment" {
 }
 
 test "another tenant's barcode that happens to hold a master's number is reported" {
-  parcels = listed(cart("1", "09:00", ["BOX001,Ann,123456", "BOX002,Ann,123456"]))
-  result =
-    reconcile.reconcile(parcels, scanned(["09:10,BOX001", "09:11,BOX002", "09:30,99912345699,Bo"]))
+  carts = cart("1", "09:00", ["BOX001,Ann,123456", "BOX002,Ann,123456"])
+  result = reconciled(carts, ["09:10,BOX001", "09:11,BOX002", "09:30,99912345699,Bo"])
   expect result.unlisted.size == 1 and result.shipments[0].label is none
 }
 
@@ -58,7 +56,7 @@ test "a shipment's count doesn't depend on the order of the manifests" {
 }
 
 test "a shipment whose boxes have all moved is withdrawn" {
-  first = each(["A,,M,3", "B,,M"][..], ["A", "A", "A"][..])
-  carts = cart("1", "09:00", first) + cart("2", "10:00", ["A,,N", "B,,N"])
+  first = each(cart("1", "09:00", ["A,,M,3", "B,,M"]), cart("1", "09:00", ["A", "A", "A"]))
+  carts = first + cart("2", "10:00", ["A,,N", "B,,N"])
   expect statuses(carts, ["A", "B"]) == [:complete]
 }

@@ -1,14 +1,9 @@
-import ./barcodes { Catalog }
-import ./patterns
-import ./reconcile
 import ./report
-import ./samples { cart, listed, scanned }
+import ./samples { cart, reconciled, sighted }
 
 // The positions of the scans in each trail.
-fn groups(rows: [Str]) -> List<List<Int>> {
-  catalog = Catalog(listed(cart("1", "09:00", ["AAAAA1", "BBBBB2", "CCCCC3"])))
-  log = scanned(rows)
-  sightings = catalog.read_all(log, patterns.learn(catalog.clear_matches(log, 24h)), 24h)
+fn groups(rows: [Text]) -> List<List<Int>> {
+  sightings = sighted(cart("1", "09:00", ["AAAAA1", "BBBBB2", "CCCCC3"]), rows)
   gather(sightings, 24h).map((_, trail) => trail.sightings.map(seen => seen.position))
 }
 
@@ -90,7 +85,7 @@ test "scans are one unlisted parcel just when some carrier's patterns read them 
     }
   }
 
-  result = reconcile.reconcile(listed(carts), scanned(rows.map(row => row[..])))
+  result = reconciled(carts, rows)
   parcels = Set.of(List.filled_by(strays.size, at => chain_from(at, strays, lessons))).keys()
   expect result.unlisted.map(left => left.trail.sightings.map(seen => seen.position)) == parcels
 
@@ -116,7 +111,7 @@ test "a barcode that's one pattern's label and another's bare number joins both,
   labels: List<Text> = ["420100009", "96100009", "C1420100009"]
   first = each(0..3)
   rows += (labels[first..] + labels[..first]).map(label => "09:10,{label}")
-  unlisted = reconcile.reconcile(listed(carts), scanned(rows.map(row => row[..]))).unlisted
+  unlisted = reconciled(carts, rows).unlisted
   expect unlisted.map(left => left.trail.sightings.size) == [3]
 }
 
@@ -125,6 +120,6 @@ test "a bare number joins the last label that it was read in, and never two carr
     + cart("2", "09:00", ["200001", "200002", "200003"], "DHL")
   var rows: List<Text> = ["09:10,100009", "09:11,420100009", "09:12,96100009"]
   for digit in 1..=3 { rows += ["09:20,42010000{digit}", "09:20,9620000{digit}"] }
-  unlisted = reconcile.reconcile(listed(carts), scanned(rows.map(row => row[..]))).unlisted
+  unlisted = reconciled(carts, rows).unlisted
   expect unlisted.map(left => left.trail.sightings.map(seen => seen.position)) == [[0, 2], [1]]
 }

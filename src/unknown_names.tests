@@ -2,7 +2,7 @@ import ./report
 import ./samples { cart, listed, reconcile_with, scanned }
 
 // Runs with a directory of these rows, and returns the lines under the report's last title.
-fn unknown_in(rows: Str, carts: Str, scan_rows: [Str]) -> List<Text> {
+fn unknown_in(rows: Str, carts: Str, scan_rows: [Text]) -> List<Text> {
   text = report.render(reconcile_with(rows, listed(carts), scanned(scan_rows)), true)
   (_, some(section)) = text.cut_text("\nNAMES NOT IN THE DIRECTORY ") else return []
   section.lines()[1..].map(line => Text(line.trim()))
@@ -10,9 +10,14 @@ fn unknown_in(rows: Str, carts: Str, scan_rows: [Str]) -> List<Text> {
 
 test "a name is counted, and spelled, only from the days when no tenant had it" {
   carts = cart("1", "09:00", ["A,12B"]) + cart("1", "2027-01-05 09:00", ["B,12-b", "C,Ann", "D,?"])
-  log = ["23:59,A,12B", "2027-01-05 00:00,B,12B", "2027-01-05 09:10,C,ann", "2027-01-05 09:11,D"]
-  expect unknown_in("Ann,12B,,2027-01-04", carts, log[..]) == ["12-b: 1 parcel, 1 scan"]
-  expect unknown_in("Ann,12B,,", carts, log[..]).is_empty()
+  log: List<Text> = [
+    "23:59,A,12B",
+    "2027-01-05 00:00,B,12B",
+    "2027-01-05 09:10,C,ann",
+    "2027-01-05 09:11,D",
+  ]
+  expect unknown_in("Ann,12B,,2027-01-04", carts, log) == ["12-b: 1 parcel, 1 scan"]
+  expect unknown_in("Ann,12B,,", carts, log).is_empty()
 }
 
 test "a name is spelled as on its earliest parcel, or else its earliest scan" {
