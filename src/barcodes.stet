@@ -9,21 +9,41 @@ import ./scans { Scan }
 const min_embedded_length = 6
 
 // Over a year of scans, a few numbers of up to this length turn up by chance too.
-const max_chance_length = 9
+const max_chance_characters = 9
 
+// An unlisted parcel's label may have a listed number of up to this size in it. It's in bytes of a
+// code, where a letter outside ASCII takes six or more.
+const max_part_bytes = 9
+
+// In no pattern, a barcode's only listed number is `likely` if it's matched. If not, it's
+// `for_others` or `chance`, by its length.
 pub type Reading =
-  | certain(Number)         // A listed number, by itself or in a learned pattern.
-  | likely(Number)          // The only listed number in the barcode, but in no learned pattern.
-  | doubtful(List<Number>)  // Several listed numbers, or one that may be there by chance.
-  | unlisted(List<Number>)  // What each pattern that fits reads in it, which no manifest has.
+  | certain(Number)          // A listed number, by itself or in a learned pattern.
+  | likely(Number)           // The only listed number in the barcode, but in no learned pattern.
+  | for_others(Number)       // Too long to be there by chance, but only scanned for other tenants.
+  | chance(Number)           // A short number that's there by chance, so it may be any wrong label.
+  | ambiguous(List<Number>)  // Several listed numbers, and nothing chooses among them.
+  | unlisted(List<Number>)   // What each pattern that fits reads in it, which no manifest has.
   | unknown
 
-// Whether the barcode's one listed number is short and unmatched, so that it may be any wrong
-// label.
-pub fn Reading.is_chance(self) -> Bool {
-  claim result == (self is :doubtful([number]) and character_count(number.code) < 10)
+// The listed numbers that the barcode has, but wasn't matched to.
+pub fn Reading.unmatched_numbers(self) -> List<Number> {
+  match self {
+    :for_others(number) | :chance(number) => [number]
+    :ambiguous(numbers) => numbers
+    :certain(_) | :likely(_) | :unlisted(_) | :unknown => []
+  }
+}
 
-  self is :doubtful([number]) and character_count(number.code) <= max_chance_length
+// A barcode that isn't matched is read as `chance` just when it has one listed number, of under ten
+// characters.
+pub spec fn Reading.tells_chance_apart(self) -> Bool {
+  match self {
+    :chance(number) => character_count(number.code) < 10
+    :for_others(number) => character_count(number.code) >= 10
+    :ambiguous(numbers) => numbers.size >= 2
+    :certain(_) | :likely(_) | :unlisted(_) | :unknown => true
+  }
 }
 
 // A scan, its position in the log, and what its barcode holds.
@@ -163,6 +183,8 @@ pub fn Catalog.read_all(self, log: [Scan], learned: [Pattern], window: Duration)
     }
   }
 
+  claim every seen in result { seen.reading.tells_chance_apart() }
+
   unlisted = @unlisted_labels(log, learned)
 
   // A reading may look at all of a barcode's scans, and a ZIP code's has thousands.
@@ -215,6 +237,7 @@ fn Catalog.read(
 ) -> Reading {
   claim if result is :certain(number) { is_label_of(barcode, number, learned) }
   claim if result is :certain(number) | :likely(number) { @lists(number) }
+  claim result.tells_chance_apart()
   claim if result is :likely(number) {
     character_count(number.code) >= 10 or any scan in repeats { @expects(number, scan, window) }
   }
@@ -222,18 +245,18 @@ fn Catalog.read(
   found = @occurrences(barcode)
   trusted = numbers_in(@most_specific(found.filter(hit => proves(barcode, hit.number, learned))))
   if not trusted.is_empty() and not trusted.any(number => @has_box_of(number, found)) {
-    return if trusted is [number] { :certain(number) } else { :doubtful(trusted) }
+    return if trusted is [number] { :certain(number) } else { :ambiguous(trusted) }
   }
 
-  if unlisted.get(barcode) is some(own) and found.all(hit => is_chance(hit.number, own)) {
+  if unlisted.get(barcode) is some(own) and found.all(hit => is_part_of_label(hit.number, own)) {
     return :unlisted(own)
   }
 
   numbers = numbers_in(@most_specific(found))
   match numbers {
     [] => :unknown
-    [number] if @is_likely(number, repeats, window) => :likely(number)
-    else => :doubtful(numbers)
+    [number] => @read_outside_pattern(number, repeats, window)
+    else => :ambiguous(numbers)
   }
 }
 
@@ -257,11 +280,20 @@ fn proves(barcode: Str, number: Number, learned: [Pattern]) -> Bool {
   barcode == number.code or learned.any(pattern => pattern.unwrap(barcode) == number)
 }
 
-// Whether to believe a number that's in a barcode, but in no learned pattern.
-fn Catalog.is_likely(self, number: Number, repeats: [read Scan], window: Duration) -> Bool {
-  if @is_for_someone_else(number, repeats) { return false }
-  character_count(number.code) > max_chance_length
-    or repeats.any(scan => @expects(number, scan, window))
+// Decides whether to believe a barcode's only listed number, which is in no learned pattern.
+fn Catalog.read_outside_pattern(
+  self,
+  number: Number,
+  repeats: [read Scan],
+  window: Duration,
+) -> Reading {
+  is_short = character_count(number.code) <= max_chance_characters
+  if @is_for_someone_else(number, repeats) {
+    return if is_short { :chance(number) } else { :for_others(number) }
+  }
+
+  if is_short and not repeats.any(scan => @expects(number, scan, window)) { return :chance(number) }
+  :likely(number)
 }
 
 // The scan has the tenant or the time of this number's parcel, or of any box with it as master.
@@ -305,8 +337,8 @@ fn Catalog.unlisted_labels(self, log: [Scan], learned: [Pattern]) -> Map<Code, L
 }
 
 // Whether a listed number is only part of a label whose own number is one of `own`.
-fn is_chance(listed: Number, own: [Number]) -> Bool {
-  listed.code.size <= max_chance_length and own.any(number => listed.code.size <= number.code.size)
+fn is_part_of_label(listed: Number, own: [Number]) -> Bool {
+  listed.code.size <= max_part_bytes and own.any(number => listed.code.size <= number.code.size)
 }
 
 fn Catalog.occurrences(self, barcode: Str) -> List<Occurrence> {

@@ -13,7 +13,7 @@ test "a listed number is certain by itself or in a learned pattern, and otherwis
   rows = cart("1", "09:00", ["DDDDD4,Ann"])
   expect read_after_learning(rows, each("DDDDD4", "420DDDDD40,Bo")) == :certain(usps("DDDDD4"))
   expect read_after_learning(rows, "96DDDDD4") == :likely(usps("DDDDD4"))
-  expect read_after_learning(rows, "96DDDDD4,Bo") == :doubtful([usps("DDDDD4")])
+  expect read_after_learning(rows, "96DDDDD4,Bo") == :chance(usps("DDDDD4"))
 }
 
 test "one carrier's pattern says nothing about another's parcel" {
@@ -26,10 +26,10 @@ test "a learned pattern chooses among overlapping numbers" {
   expect read_after_learning(rows, "420DDDDD40") == :certain(usps("DDDDD4"))
 }
 
-test "two numbers that no pattern chooses between are doubtful" {
-  expect read_after_learning("", "AAAAA1BBBBB2") == :doubtful([usps("AAAAA1"), usps("BBBBB2")])
+test "two numbers that no pattern chooses between are ambiguous" {
+  expect read_after_learning("", "AAAAA1BBBBB2") == :ambiguous([usps("AAAAA1"), usps("BBBBB2")])
   rows = cart("2", "09:00", ["AAAAA1"], carrier: "DHL")
-  expect read_after_learning(rows, "AAAAA1") is :doubtful([_, _])
+  expect read_after_learning(rows, "AAAAA1") is :ambiguous([_, _])
 }
 
 test "a learned pattern finds the number of an unlisted parcel" {
@@ -72,7 +72,7 @@ test "an unlisted number is read by each pattern that fits, unless it has no fix
     == :unlisted([usps("ZZZZZ9"), usps("1ZZZZZ")])
 }
 
-test "in a pattern's label, a listed number is chance only if it's short, and no longer than the pattern's" {
+test "in a pattern's label, a listed number is passed over only if it's short, and no longer than the pattern's" {
   expect read_after_learning(cart("1", "09:00", ["DDDDD40"]), "420DDDDD40") is :likely(_)
   expect read_after_learning(cart("1", "09:00", ["DDDD40"]), "420DDDDD40") is :unlisted(_)
 

@@ -146,8 +146,10 @@ test "a short number in no pattern takes a barcode just when a scan has its tena
 
   is_taken = may_be_theirs and (is_expected or not kind.is_short)
   expect unlisted.sum(left => left.trail.sightings.size) == if is_taken { 0 } else { captures.size }
-  if not owners.is_empty() {
-    expect unlisted.all(left => left.trail.sightings[0].reading is :doubtful([_]))
+  if owners.is_empty() { return }
+  for left in unlisted {
+    reading = left.trail.first_reading()
+    expect if kind.is_short { reading is :chance(_) } else { reading is :for_others(_) }
   }
 }
 

@@ -1,7 +1,8 @@
 // Pairs the parcels and scans that no tracking number ties together.
 import ./addressees { are_different_tenants, are_same_tenant }
+import ./barcodes { Reading }
 import ./findings { Evidence, Finding }
-import ./manifests { Parcel }
+import ./manifests { Number, Parcel }
 import ./neighbors { Neighbors, could_be_from }
 import ./trails { Trail }
 
@@ -149,17 +150,20 @@ fn candidates(
 
 fn could_be(trail: Trail, parcel: Parcel, window: Duration) -> Bool {
   if trail.sightings.any(seen => seen.scan.tenant.conflicts_with(parcel.tenant)) { return false }
+  may_be_on(trail.first_reading(), parcel.number)
+    and could_be_from(parcel.cart, trail.first_scan().time.at, window)
+}
 
-  // A carrier's label with a number of its own is on some other parcel.
-  if trail.subject is :unlisted(_) { return false }
-
-  // A short number that's there by chance was already found not to be its own parcel's.
-  if trail.subject is :chance(_, _) { return false }
-  if trail.sightings[0].reading is :doubtful(numbers) and not numbers.has(parcel.number) {
-    return false
+// Whether a barcode that's read this way may be a wrong label on the parcel with this number.
+fn may_be_on(reading: Reading, number: Number) -> Bool {
+  match reading {
+    :unknown => true
+    :ambiguous(numbers) => numbers.has(number)
+    // Its one listed number was already found not to be that parcel's.
+    :for_others(_) | :chance(_) => false
+    // A carrier's label with a number of its own is on some other parcel.
+    :certain(_) | :likely(_) | :unlisted(_) => false
   }
-
-  could_be_from(parcel.cart, trail.first_scan().time.at, window)
 }
 
 // Takes the options in order. It never gives up a better pair in order to make more pairs, since a

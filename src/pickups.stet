@@ -73,7 +73,7 @@ pub fn Pickups.settles(self, shipment: Shipment) -> Bool {
   claim if result {
     every box in shipment.boxes {
       if box.parcel.number == shipment.master and box.outcome is :tentative(trail, _) {
-        trail.subject is not :listed(_) | :doubtful(_, _) | :chance(_, _)
+        trail.subject is not :listed(_) | :for_others(_) | :chance(_, _) | :ambiguous(_, _)
       }
     }
   }

@@ -392,14 +392,15 @@ fn unlisted_entry(unlisted: Unlisted, directory: Directory) -> Entry {
     details.push("Tentative: it may only be another label on {describe(parcel, directory)}.")
   }
 
-  if trail.sightings[0].reading is :unlisted(numbers) {
+  if trail.first_reading() is :unlisted(numbers) {
     for number in numbers {
       details.push("By the {number.carrier.upper_ascii()} pattern, its number is {number.code}.")
     }
   }
 
-  if trail.sightings[0].reading is :doubtful(numbers) {
-    listed = numbers.map(number => "{number.carrier.upper_ascii()} {number.code}").join(" or ")
+  unmatched = trail.first_reading().unmatched_numbers()
+  if not unmatched.is_empty() {
+    listed = unmatched.map(number => "{number.carrier.upper_ascii()} {number.code}").join(" or ")
     details.push("The barcode could be read as {listed}, but nothing settles that.")
   }
 

@@ -1,24 +1,27 @@
 // Gathers the repeated scans of each parcel, so that it counts once.
 import graph { UnionFind }
 import ./addressees { Addressee, Identity, are_same_tenant, nobody }
-import ./barcodes { Sighting }
+import ./barcodes { Reading, Sighting }
 import ./cells { Code }
 import ./manifests { Number, Parcel }
 import ./patterns { Pattern }
 import ./scans { Scan }
 
-// What a scan is taken to be a scan of.
+// What a scan is taken to be a scan of. Each kind of reading has its own way to tell a repeat from
+// a second parcel, and two scans are of one parcel just when their subjects are equal.
 pub type Subject =
   | listed(Number)
+  | for_others(barcode: Code)
+  | chance(tenant: Identity, first_position: Int)
+  | ambiguous(barcode: Code, tenant: Identity)
   | unlisted(first_position: Int)
-  | doubtful(Code, tenant: Identity)
-  | chance(tenant: Identity, first_position: Int)  // A wrong label with a short number in it.
-  | other_label(first_position: Int)               // A product's label, say, or none at all.
+  | other_label(first_position: Int)  // A product's label, say, or none at all.
 
 // All the scans of one subject, in the log's order.
 pub data Trail { subject: Subject, sightings: List<Sighting> } where sightings.size > 0
 
 pub fn Trail.position(self) -> Int { @sightings[0].position }
+pub fn Trail.first_reading(self) -> read Reading { @sightings[0].reading }
 pub fn Trail.first_scan(self) -> read Scan { @sightings[0].scan }
 pub fn Trail.last_scan(self) -> read Scan { @sightings[@sightings.size - 1].scan }
 
@@ -67,7 +70,7 @@ pub spec fn Trail.has_proof_of(self, parcel: Parcel, learned: [Pattern]) -> Bool
 pub spec fn Trail.keeps_tenants_apart(self) -> Bool {
   every a in @sightings {
     every b in @sightings {
-      if a.reading.is_chance() and not a.scan.tenant.is_blank() and not b.scan.tenant.is_blank() {
+      if a.reading is :chance(_) and not a.scan.tenant.is_blank() and not b.scan.tenant.is_blank() {
         are_same_tenant(a.scan.tenant, b.scan.tenant)
       }
     }
@@ -137,7 +140,7 @@ pub spec fn is_subject_of(subject: Subject, seen: Sighting) -> Bool {
     return seen.scan.tenant.is_blank() or tenant == seen.scan.tenant.identity()
   }
 
-  subject is not :listed(_) and not seen.reading.is_chance()
+  subject is not :listed(_) and seen.reading is not :chance(_)
 }
 
 pub proof fn repeats_stay_together(
@@ -167,13 +170,11 @@ fn subjects_of(sightings: [Sighting], window: Duration) -> List<Subject> {
     barcode = seen.scan.barcode
     subjects.push(match seen.reading {
       :certain(number) | :likely(number) => :listed(number)
-      :unlisted(_) => :unlisted(unlisted.find(at))
-      :doubtful(_) if seen.reading.is_chance() => {
-        :chance(others.tenant_of(seen.scan), others.first_position(seen, window))
-      }
-      :doubtful([_]) => :doubtful(barcode, nobody.identity())
+      :for_others(_) => :for_others(barcode)
+      :chance(_) => :chance(others.tenant_of(seen.scan), others.first_position(seen, window))
       // Each of the numbers may be on a parcel of its own, as when two carriers use the same one.
-      :doubtful(_) => :doubtful(barcode, others.tenant_of(seen.scan))
+      :ambiguous(_) => :ambiguous(barcode, others.tenant_of(seen.scan))
+      :unlisted(_) => :unlisted(unlisted.find(at))
       :unknown => :other_label(others.first_position(seen, window))
     })
   }
@@ -209,8 +210,9 @@ data LatestScan { at: Moment, first_position: Int }
 fn OtherLabels.new(sightings: [Sighting]) -> OtherLabels {
   var labels = OtherLabels {}
   for seen in sightings {
+    if seen.reading is not :chance(_) | :ambiguous(_) | :unknown { continue }
     scan = seen.scan
-    if seen.reading is not :unknown | :doubtful(_) or scan.tenant.is_blank() { continue }
+    if scan.tenant.is_blank() { continue }
     tenant = scan.tenant.identity()
     if labels.tenants.get_or_insert(scan.barcode, tenant) != tenant {
       labels.shared.add(scan.barcode)

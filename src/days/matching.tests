@@ -83,8 +83,8 @@ test "a guess keeps to its tenant and window, and no tenant's pair is left over"
       }
 
       if is_beside_own_parcel(left.trail, result) { continue }
-      reading = left.trail.sightings[0].reading
-      if reading is :doubtful(numbers) and not numbers.has(finding.parcel.number) { continue }
+      numbers = left.trail.first_reading().unmatched_numbers()
+      if not numbers.is_empty() and not numbers.has(finding.parcel.number) { continue }
       expect not arrived <= left.trail.first_scan().time.at <= arrived + 2h
     }
   }
