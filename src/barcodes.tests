@@ -1,4 +1,4 @@
-import ./samples { cart, listed, scanned, sighted }
+import ./samples { cart, sighted }
 
 fn usps(code: Str) -> Number { Number { carrier: "usps", code } }
 
@@ -46,12 +46,6 @@ test "a short number only matches a whole barcode" {
 test "a box's own number outranks the master's in the same barcode" {
   rows = cart("1", "09:00", ["DDDDD4,,MASTER"])
   expect read_after_learning(rows, "MASTERDDDDD4") == :likely(usps("DDDDD4"))
-}
-
-test "a master label, a bare number and an ambiguous barcode aren't clear matches" {
-  catalog = Catalog(listed(cart("1", "09:00", ["AAAAA1,,MASTER", "BBBBB2,,MASTER"])))
-  barcode = each("420MASTER", "AAAAA1", "AAAAA1BBBBB2", "AAAAA1AAAAA1")
-  expect catalog.clear_matches(scanned(["09:10,{barcode}"]), 24h).is_empty()
 }
 
 test "a number that's only part of a longer listed one is passed over" {

@@ -121,6 +121,18 @@ pub fn Pattern.unwrap(self, barcode: Str) -> Number? {
   Number { carrier: @layout.carrier, code }
 }
 
+// Whether the barcode is this number, by itself or wrapped in one of its carrier's patterns.
+pub spec fn is_label_of(barcode: Str, number: Number, learned: [Pattern]) -> Bool {
+  barcode == number.code or any pattern in learned { pattern.wraps(number, barcode) }
+}
+
+pub fn proves(barcode: Str, number: Number, learned: [Pattern]) -> Bool {
+  claim if result { barcode == number.code or barcode.contains(number.code) }
+  claim result == is_label_of(barcode, number, learned)
+
+  barcode == number.code or learned.any(pattern => pattern.unwrap(barcode) == number)
+}
+
 // Without a fixed routing character, a pattern fits any barcode of the right length.
 pub fn Pattern.is_distinctive(self) -> Bool {
   (@prefix + @suffix).any(character => character != varies)

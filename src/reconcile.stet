@@ -2,14 +2,16 @@
 part proofs/reconcile
 
 import ./addressees { are_different_tenants, are_same_tenant }
-import ./barcodes { Catalog }
+import ./barcodes
+import ./catalog { Catalog, is_listed }
 import ./cells { character_count }
+import ./clear_matches
 import ./directory { Directory }
 import ./findings { Finding, Outcome }
 import ./leftovers
 import ./manifests { Cart, Number, Parcel }
 import ./neighbors { Neighbors }
-import ./patterns { Pattern }
+import ./patterns { Pattern, is_label_of }
 import ./pickups { Pickups }
 import ./places
 import ./scans { Scan }
@@ -59,7 +61,7 @@ pub fn reconcile(
   claim every finding in result.findings {
     if finding.outcome is :received(_) {
       any scan in all_scans {
-        barcodes.is_label_of(scan.barcode, finding.parcel.number, result.patterns)
+        is_label_of(scan.barcode, finding.parcel.number, result.patterns)
       }
     }
   }
@@ -169,7 +171,7 @@ pub fn reconcile(
 
   log = in_time_order(all_scans)
   catalog = Catalog(parcels)
-  learned = patterns.learn(catalog.clear_matches(log, window))
+  learned = patterns.learn(clear_matches.find(catalog, log, window))
   gathered = gather_trails(log, catalog, learned, window)
   proof listed_trails_are_beyond_chance(gathered, catalog, parcels, log, learned, window)
   var found = parcels.map(parcel => Finding { parcel, outcome: look_up(parcel, gathered, catalog) })
@@ -229,22 +231,20 @@ fn gather_trails(
 
   claim every _, trail in result {
     every seen in trail.sightings {
-      if seen.reading is :certain(number) {
-        barcodes.is_label_of(seen.scan.barcode, number, learned)
-      }
+      if seen.reading is :certain(number) { is_label_of(seen.scan.barcode, number, learned) }
     }
   }
 
   claim every subject, trail in result {
     if subject is :listed(number) {
       every seen in trail.sightings {
-        barcodes.is_label_of(seen.scan.barcode, number, learned)
-          or catalog.is_long_or_expected(number, seen.scan.barcode, log, window)
+        is_label_of(seen.scan.barcode, number, learned)
+          or barcodes.is_long_or_expected(catalog, number, seen.scan.barcode, log, window)
       }
     }
   }
 
-  sightings = catalog.read_all(log, learned, window)
+  sightings = barcodes.read_all(catalog, log, learned, window)
   gathered = trails.gather(sightings, window)
   proof trails.repeats_stay_together(gathered, sightings, log)
   gathered
@@ -296,7 +296,7 @@ spec fn is_beyond_chance(
   window: Duration,
 ) -> Bool {
   character_count(number.code) >= 10 or every seen in trail.sightings {
-    barcodes.is_label_of(seen.scan.barcode, number, learned) or any scan in log {
+    is_label_of(seen.scan.barcode, number, learned) or any scan in log {
       scan.barcode == seen.scan.barcode and any parcel in parcels {
         (parcel.number == number or parcel.master?.number == number)
           and (are_same_tenant(scan.tenant, parcel.tenant)

@@ -1,5 +1,7 @@
 // Short ways to write manifests and scan logs in tests.
-import ./barcodes { Catalog, Sighting }
+import ./barcodes { Sighting }
+import ./catalog { Catalog }
+import ./clear_matches
 import ./directory { Directory }
 import ./manifests { Listing, Parcel }
 import ./patterns
@@ -44,7 +46,7 @@ pub fn scanned(rows: [Text]) -> List<Scan> {
 // What each scan's barcode holds, by the patterns that these same scans teach.
 pub fn sighted(carts: Str, rows: [Text]) -> List<Sighting> {
   (catalog, log) = (Catalog(listed(carts)), scanned(rows))
-  catalog.read_all(log, patterns.learn(catalog.clear_matches(log, 24h)), 24h)
+  barcodes.read_all(catalog, log, patterns.learn(clear_matches.find(catalog, log, 24h)), 24h)
 }
 
 pub fn reconciled(carts: Str, rows: [Text]) -> Reconciliation {

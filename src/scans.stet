@@ -55,3 +55,13 @@ pub fn look_up_tenants(edit log: List<Scan>, directory: Directory) {
     scan.tenant = lookup.addressee(scan.tenant.name, scan.time.date)
   }
 }
+
+pub fn by_barcode(log: [Scan]) -> Map<Str, List<read Scan>> {
+  claim every barcode, repeats in result {
+    every scan in repeats { scan.barcode == barcode and log.has(scan) }
+  }
+
+  var grouped = Map<Str, List<read Scan>>()
+  for scan in log { grouped.get_or_insert(scan.barcode, []).push(scan) }
+  grouped
+}

@@ -1,5 +1,5 @@
 // Shipments of several boxes under one master number.
-import ./barcodes { Catalog }
+import ./catalog { Catalog }
 import ./findings { Finding }
 import ./manifests { Number, Parcel }
 import ./trails { Subject, Trail }

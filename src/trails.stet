@@ -61,7 +61,7 @@ pub spec fn Trail.has_every_repeat(self, log: [Scan]) -> Bool {
 
 pub spec fn Trail.has_proof_of(self, parcel: Parcel, learned: [Pattern]) -> Bool {
   any seen in @sightings {
-    barcodes.is_label_of(seen.scan.barcode, parcel.number, learned)
+    patterns.is_label_of(seen.scan.barcode, parcel.number, learned)
       and seen.scan.time.at - parcel.cart.arrived.at >= -1h
   }
 }

@@ -33,9 +33,7 @@ proof fn received_were_scanned(
 
   claim every finding in found {
     if finding.outcome is :received(_) {
-      any scan in all_scans {
-        barcodes.is_label_of(scan.barcode, finding.parcel.number, learned)
-      }
+      any scan in all_scans { is_label_of(scan.barcode, finding.parcel.number, learned) }
     }
   }
 }
@@ -52,8 +50,8 @@ proof fn listed_trails_are_beyond_chance(
   require every subject, trail in gathered {
     if subject is :listed(number) {
       every seen in trail.sightings {
-        barcodes.is_label_of(seen.scan.barcode, number, learned)
-          or catalog.is_long_or_expected(number, seen.scan.barcode, log, window)
+        is_label_of(seen.scan.barcode, number, learned)
+          or barcodes.is_long_or_expected(catalog, number, seen.scan.barcode, log, window)
       }
     }
   }
@@ -70,7 +68,7 @@ proof fn listed_numbers_have_places(reconciled: Reconciliation, parcels: [Parcel
   require every row, finding in reconciled.findings { finding.parcel == parcels[row] }
   require shipments.groups(reconciled.shipments, reconciled.findings)
   claim every number: Number {
-    if barcodes.is_listed(number, parcels) {
+    if is_listed(number, parcels) {
       (any finding in reconciled.findings { finding.parcel.number == number })
         or any shipment in reconciled.shipments { shipment.master == number }
     }
