@@ -2,12 +2,12 @@
 import ./catalog { Catalog }
 import ./cells { character_count }
 import ./manifests { Number }
-import ./patterns { Occurrence, Pattern, is_label_of, proves }
-import ./precedence { has_box_of, most_specific }
+import ./patterns { Occurrence, Pattern, is_label_of }
+import ./precedence
 import ./scans { Scan }
 import ./unlisted_labels { UnlistedLabels }
 
-// Over a year of scans, a few numbers of up to this length turn up by chance too.
+// Over a year of scans, a few numbers of up to this length turn up in other barcodes by chance.
 const max_chance_characters = 9
 
 // In no pattern, a barcode's only listed number is `likely` if it's matched. If not, it's
@@ -131,15 +131,14 @@ fn read_barcode(
   }
 
   found = catalog.occurrences(barcode)
-  trusted =
-    numbers_in(most_specific(catalog, found.filter(hit => proves(barcode, hit.number, learned))))
-  if not trusted.is_empty() and not trusted.any(number => has_box_of(catalog, number, found)) {
-    return if trusted is [number] { :certain(number) } else { :ambiguous(trusted) }
+  leaders = precedence.leaders(catalog, found, learned)
+  numbers = numbers_in(leaders.hits)
+  if leaders.are_certain {
+    return if numbers is [number] { :certain(number) } else { :ambiguous(numbers) }
   }
 
   if unlisted.numbers_of(barcode, found) is some(own) { return :unlisted(own) }
 
-  numbers = numbers_in(most_specific(catalog, found))
   match numbers {
     [] => :unknown
     [number] => read_outside_pattern(catalog, number, repeats, window)

@@ -1,7 +1,7 @@
 // Finds the scans that patterns are learned from.
 import ./catalog { Catalog }
 import ./patterns { Occurrence }
-import ./precedence { most_specific }
+import ./precedence
 import ./scans { Scan }
 
 // A clear match is a parcel's number that's wrapped in just one place, is longer than any other in
@@ -19,7 +19,8 @@ pub fn find(catalog: Catalog, log: [Scan], window: Duration) -> List<Occurrence>
 
   by_barcode = scans.by_barcode(log)
   log.filter_map(scan => {
-    [only] = longest(most_specific(catalog, catalog.occurrences(scan.barcode))) else return none
+    leaders = precedence.leaders(catalog, catalog.occurrences(scan.barcode), learned: [])
+    [only] = longest(leaders.hits) else return none
     if only.number.code == scan.barcode or catalog.is_master(only.number) { return none }
     if not catalog.deliveries[only.number].explains(scan, window) { return none }
     if catalog.is_for_someone_else(only.number, by_barcode[scan.barcode]) { none } else { only }
