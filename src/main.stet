@@ -3,7 +3,8 @@ import cli
 import io
 import system
 import ./directory { Directory }
-import ./manifests { Listing, Parcel }
+import ./listings { Listing }
+import ./manifests { Parcel }
 import ./pickups { Location, Pickups }
 import ./reconcile
 import ./report

@@ -3,7 +3,8 @@ import ./barcodes { Sighting }
 import ./catalog { Catalog }
 import ./clear_matches
 import ./directory { Directory }
-import ./manifests { Listing, Parcel }
+import ./listings { Listing }
+import ./manifests { Parcel }
 import ./patterns
 import ./reconcile { Reconciliation }
 import ./scans { Scan }
