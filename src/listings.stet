@@ -129,35 +129,52 @@ fn later_master(a: NamedMaster?, b: NamedMaster?) -> NamedMaster? {
   }
 }
 
-// Once every manifest has been added, refuses the first row that gives a number another tenant.
-pub fn Listing.check_names(self, directory: Directory) {
+// Decides which fault is reported, if the rows have several. Unless the listing `is_whole`, the
+// reading stopped at a bad row or file, which is the fault to report if this finds none.
+pub fn Listing.first_refusal(self, directory: Directory, is_whole: Bool) -> Refusal? {
+  claim if is_whole and result is none { @reuses_no_number() }
+
+  if is_whole { return @reused_number() else @other_tenant(directory) }
+
+  // With no directory, no later row can make two names agree, so that fault came first.
+  if directory.is_given { none } else { @other_tenant(directory) }
+}
+
+pub spec fn Listing.reuses_no_number(self) -> Bool {
+  every _, entry in @entries { entry.row.cart.arrived.at - entry.first_arrived <= 30 * 24h }
+}
+
+// Refuses a number that may have been reused, since one of its parcels would hide the other.
+fn Listing.reused_number(self) -> Refusal? {
+  claim (result is none) == @reuses_no_number()
+
+  for _, entry in @entries {
+    if entry.row.cart.arrived.at - entry.first_arrived <= max_redelivery_delay { continue }
+    return entry.row.refusal("{entry.row.written} is listed on carts that came over 30 days apart")
+  }
+
+  none
+}
+
+// Refuses the first row that gives a number another tenant.
+fn Listing.other_tenant(self, directory: Directory) -> Refusal? {
   var lookup = Lookup(directory)
   for found in @renamings {
     day = @entries[found.number].row.cart.arrived.date
     listed = lookup.addressee(found.listed, day)
-    if not listed.agrees_with(lookup.addressee(found.given, day)) { fail found.refusal }
+    if not listed.agrees_with(lookup.addressee(found.given, day)) { return found.refusal }
   }
+
+  none
 }
 
 // Returns the parcels cart by cart in order of arrival, and within a cart in the manifest's order.
-// Refuses a number that may have been reused, since one of its parcels would hide the other.
 pub fn Listing.parcels(self) -> List<Parcel> {
-  claim succeeds
-    == every _, entry in @entries { entry.row.cart.arrived.at - entry.first_arrived <= 30 * 24h }
-  claim if succeeds {
-    is_permutation(result, @entries.values().map(entry => @parcel_of(entry.row)))
-  }
-
-  claim if succeeds { result.all_distinct(parcel => parcel.number) }
-  claim if succeeds {
-    every parcel in result {
-      if parcel.master is some(master) { master.boxes == @box_counts.count_of(master.number) }
-    }
-  }
-
-  for _, entry in @entries {
-    if entry.row.cart.arrived.at - entry.first_arrived <= max_redelivery_delay { continue }
-    fail entry.row.refusal("{entry.row.written} is listed on carts that came over 30 days apart")
+  proved require @reuses_no_number()
+  claim is_permutation(result, @entries.values().map(entry => @parcel_of(entry.row)))
+  claim result.all_distinct(parcel => parcel.number)
+  claim every parcel in result {
+    if parcel.master is some(master) { master.boxes == @box_counts.count_of(master.number) }
   }
 
   var parcels = @entries.map((_, entry) => @parcel_of(entry.row))

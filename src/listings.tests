@@ -210,13 +210,13 @@ test "a number is accepted just when its names are the same tenant on its last c
   }
 
   last_day = (first_file + second_file).map(row => row.day).max() else return
+  refusal = listing.first_refusal(tenants, is_whole: true)
   if named.first_where(row => not is_same_on(row.0, named[0].0, last_day)) is some(odd) {
-    expect listing.check_names(tenants) fails Refusal { .. }
-    listing.check_names(tenants) catch e { expect (e.manifest, e.row.line) == (odd.1, odd.2) }
+    expect refusal is some(found) and (found.manifest, found.row.line) == (odd.1, odd.2)
     return
   }
 
-  listing.check_names(tenants)
+  expect refusal is none
   var parcels = listing.parcels()
   manifests.look_up_tenants(edit parcels, tenants)
   kept = parcels[0].tenant.tenants.map(all => all.value.map(one => tenants.tenant(one).written))

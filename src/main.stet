@@ -53,28 +53,24 @@ fn read_directory(files: [cli.File]) -> Directory {
 }
 
 fn read_parcels(files: [cli.File], tenants: Directory) -> List<Parcel> {
-  var listing = Listing()
-  for file in files {
-    add_manifest(edit listing, file) catch e {
-      // With no directory, no later row can make two names agree, so that fault came first.
-      if not tenants.is_given { check_names(listing, files, tenants) }
-      fail e
-    }
+  var listing = Listing(), stopped_at: BadInput? = none
+  add_manifests(edit listing, files) catch e { stopped_at = e }
+  if listing.first_refusal(tenants, is_whole: stopped_at is none) is some(refusal) {
+    fail bad_row(files[refusal.manifest], refusal.row)
   }
 
-  var parcels = listing.parcels() catch e { fail bad_row(files[e.manifest], e.row) }
-  check_names(listing, files, tenants)
+  if stopped_at is some(bad_input) { fail bad_input }
+
+  var parcels = listing.parcels()
   manifests.look_up_tenants(edit parcels, tenants)
   parcels
 }
 
-fn add_manifest(edit listing: Listing, file: cli.File) {
-  text = read_text(file)
-  listing.add_manifest(text) catch e { fail bad_row(file, e) }
-}
-
-fn check_names(listing: Listing, files: [cli.File], tenants: Directory) {
-  listing.check_names(tenants) catch e { fail bad_row(files[e.manifest], e.row) }
+fn add_manifests(edit listing: Listing, files: [cli.File]) {
+  for file in files {
+    text = read_text(file)
+    listing.add_manifest(text) catch e { fail bad_row(file, e) }
+  }
 }
 
 fn read_scans(files: [cli.File], tenants: Directory) -> List<Scan> {

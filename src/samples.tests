@@ -33,9 +33,8 @@ pub fn listing_of(files: [Text]) -> Listing {
 // The parcels of one manifest, which is refused as it would be with no directory.
 pub fn listed(carts: Str) -> List<Parcel> {
   listing = listing_of([carts])
-  parcels = listing.parcels()
-  listing.check_names(Directory())
-  parcels
+  if listing.first_refusal(Directory(), is_whole: true) is some(refusal) { fail refusal }
+  listing.parcels()
 }
 
 // Each row is "time,barcode,tenant,location" or the start of that.

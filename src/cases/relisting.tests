@@ -127,3 +127,17 @@ test "another tenant is refused ahead of a later bad row" with scenarios {
     """
   expect mailroom([manifest], [log]) == refused("m1.csv, line 3: 4471 is already listed for Ann")
 }
+
+test "a bad row comes ahead of a reused number, and with a directory, of another tenant"
+    with scenarios {
+  (second_row, directory): (Str, List<Text>) =
+    each(("Bike,2,2027-03-05 09:00,4471,Ann", []), ("Bike,2,2027-01-05 09:00,4471,Bo", ["tenant"]))
+  manifest = """
+    carrier,cart,arrived,tracking,tenant
+    Bike,1,2027-01-04 09:00,4471,Ann
+    {second_row}
+    Bike,2,2027-01-05 09:00,,Cy
+    """
+  expect mailroom([manifest], ["scanned,barcode"], directory: directory)
+    == refused("m1.csv, line 4: tracking is blank")
+}
