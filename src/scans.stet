@@ -2,7 +2,7 @@
 import ./addressees { Addressee }
 import ./cells { Code, Name, Stamp }
 import ./directory { Directory, Lookup }
-import ./overlaps
+import ./overlaps { RowId }
 import ./sheet { Sheet }
 
 // The tenant and the location may be blank, and so may the barcode if a label couldn't be read.
@@ -28,18 +28,18 @@ pub fn parse(text: Str) -> List<Scan> {
 pub fn combine(take logs: List<List<Scan>>) -> List<Scan> {
   if logs.size == 1 { return logs.remove(0) }
 
-  var numbers = Map<Scan, Int>(), by_time = Map<Moment, List<List<Int>>>()
+  var ids = Map<Scan, RowId>(), by_time = Map<Moment, List<List<RowId>>>()
   for log in take logs {
-    var own = Map<Moment, List<Int>>()
+    var own = Map<Moment, List<RowId>>()
     for scan in log {
-      own.get_or_insert(scan.time.at, []).push(numbers.get_or_insert(scan, numbers.size))
+      own.get_or_insert(scan.time.at, []).push(ids.get_or_insert(scan, RowId { index: ids.size }))
     }
 
     for at, rows in own { by_time.get_or_insert(at, []).push(rows) }
   }
 
-  distinct = numbers.keys()
-  by_time.values().flat_map(parts => overlaps.merge(parts)).map(number => distinct[number])
+  distinct = ids.keys()
+  by_time.values().flat_map(parts => overlaps.merge(parts)).map(id => distinct[id.index])
 }
 
 pub fn look_up_tenants(edit log: List<Scan>, directory: Directory) {
