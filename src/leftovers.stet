@@ -128,14 +128,14 @@ fn candidates(
     scanned = trail.first_scan().time.at
     start = missing.partition_point(row => scanned - found[row].parcel.cart.arrived.at > window)
     end = missing.partition_point(row => found[row].parcel.cart.arrived.at <= scanned)
-    beside = nearby.of_trail(trail, found, window)
+    beside = nearby.received_near_scan(trail, found, window)
     tenant = trail.tenant()
     for row in missing[start..end] {
       parcel = found[row].parcel
       if not could_be(trail, parcel, window) { continue }
       evidence = Evidence {
         same_tenant: tenant.agrees_with(parcel.tenant),
-        shared_neighbors: beside.count(other => nearby.of_row(row).has(other)),
+        shared_neighbors: beside.count(other => nearby.received_near_row(row).has(other)),
         neighbors_from_cart: beside.count(other => found[other].parcel.cart.is_same(parcel.cart)),
         delay: scanned - parcel.cart.arrived.at,
       }

@@ -10,9 +10,9 @@ const max_rescan_delay = 1m
 // Each inner list holds up to two positions in the findings: the neighbor before, and the one
 // after.
 pub type Neighbors {
-  by_row: List<List<Int>>,
-  by_scan: List<List<Int>>,
-  matches_by_scan: List<List<Int>>,  // With the tentative matches by number too.
+  received_by_row: List<List<Int>>,
+  received_by_scan: List<List<Int>>,
+  matched_by_scan: List<List<Int>>,  // With the tentative matches by number too.
   by_time: List<FirstScan>,
 }
 
@@ -20,8 +20,8 @@ pub type Neighbors {
 data FirstScan { row: Int, at: Moment, position: Int }
 
 pub fn Neighbors.new(found: [Finding], scan_count: Size) -> Neighbors {
-  claim result.by_row.size == found.size and result.by_scan.size == scan_count
-  claim result.matches_by_scan.size == scan_count
+  claim result.received_by_row.size == found.size and result.received_by_scan.size == scan_count
+  claim result.matched_by_scan.size == scan_count
 
   var rows = List<Int?>(), scans = List<Int?>.filled(scan_count, none)
   var matches = List<Int?>.filled(scan_count, none), by_time = List<FirstScan>()
@@ -42,32 +42,42 @@ pub fn Neighbors.new(found: [Finding], scan_count: Size) -> Neighbors {
 
   by_time.sort_by_int(first => first.position)
 
-  var by_row = nearest_on_each_side(rows)
+  var received_by_row = nearest_on_each_side(rows)
   for row, finding in found {
-    by_row[row].retain(other => found[other].parcel.cart.is_same(finding.parcel.cart))
+    received_by_row[row].retain(other => found[other].parcel.cart.is_same(finding.parcel.cart))
   }
 
   Neighbors {
-    by_row,
-    by_scan: nearest_on_each_side(scans),
-    matches_by_scan: nearest_on_each_side(matches),
+    received_by_row,
+    received_by_scan: nearest_on_each_side(scans),
+    matched_by_scan: nearest_on_each_side(matches),
     by_time,
   }
 }
 
 // The received parcels that are listed nearest to this one, on its cart.
-pub fn Neighbors.of_row(self, row: Int) -> [Int] { @by_row[row] }
+pub fn Neighbors.received_near_row(self, row: Int) -> [Int] { @received_by_row[row] }
 
 // The received parcels that were first scanned nearest to this one, if it could be from their
 // carts.
-pub fn Neighbors.of_trail(self, trail: Trail, found: [Finding], window: Duration) -> List<Int> {
-  within_window(@by_scan[trail.position()], trail, found, window)
+pub fn Neighbors.received_near_scan(
+  self,
+  trail: Trail,
+  found: [Finding],
+  window: Duration,
+) -> List<Int> {
+  within_window(@received_by_scan[trail.position()], trail, found, window)
 }
 
 // The same among all the matches by number. A tentative one is enough to suggest a cart, though not
 // to rest a guess on.
-pub fn Neighbors.matches_near(self, trail: Trail, found: [Finding], window: Duration) -> List<Int> {
-  within_window(@matches_by_scan[trail.position()], trail, found, window)
+pub fn Neighbors.matched_by_number_near_scan(
+  self,
+  trail: Trail,
+  found: [Finding],
+  window: Duration,
+) -> List<Int> {
+  within_window(@matched_by_scan[trail.position()], trail, found, window)
 }
 
 fn within_window(rows: [Int], trail: Trail, found: [Finding], window: Duration) -> List<Int> {

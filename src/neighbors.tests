@@ -6,8 +6,8 @@ fn two_carts() -> Text {
 
 test "a row's neighbors are the nearest received parcels on its own cart" {
   nearby = reconciled(two_carts(), ["10:10,A", "10:11,D", "10:12,F"]).neighbors
-  expect nearby.of_row(1) == [0, 3] and nearby.of_row(2) == [0, 3]
-  expect nearby.of_row(4) == [5]
+  expect nearby.received_near_row(1) == [0, 3] and nearby.received_near_row(2) == [0, 3]
+  expect nearby.received_near_row(4) == [5]
 }
 
 fn carts_of_unlisted(rows: [Text]) -> List<Text> {
@@ -29,7 +29,8 @@ test "a cart that hadn't come yet, or came too long ago, isn't suggested" {
 test "carts that came at the same time are told apart by their names and carriers" {
   other = each(cart("2", "09:00", ["B"]), cart("1", "09:00", ["B"], "DHL"))
   result = reconciled(cart("1", "09:00", ["A"]) + other, ["09:10,B"])
-  expect result.neighbors.of_row(0).is_empty() and result.neighbors.of_row(1).is_empty()
+  expect result.neighbors.received_near_row(0).is_empty()
+    and result.neighbors.received_near_row(1).is_empty()
 }
 
 test "any tentative match by number places an unlisted parcel, and a guess doesn't" {
@@ -48,6 +49,6 @@ test "any tentative match by number places an unlisted parcel, and a guess doesn
 test "a tentative match is no neighbor for pairing, for a second label or for a missing parcel" {
   carts = cart("1", "09:00", ["AAAAA1,Ann", "B"])
   result = reconciled(carts, ["09:10,96AAAAA1,Ann", "09:10,X,Ann"])
-  expect result.findings[1].outcome is :missing and result.neighbors.of_row(1).is_empty()
+  expect result.findings[1].outcome is :missing and result.neighbors.received_near_row(1).is_empty()
   expect result.unlisted[0].second_label_on is none
 }

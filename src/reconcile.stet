@@ -13,7 +13,7 @@ import ./manifests { Cart, Number, Parcel }
 import ./neighbors { Neighbors }
 import ./patterns { Pattern, is_label_of }
 import ./pickups { Pickups }
-import ./places
+import ./proofs/destinations
 import ./scans { Scan }
 import ./shipments { Shipment }
 import ./trails { Subject, Trail }
@@ -165,9 +165,9 @@ pub fn reconcile(
   }
 
   // Each scan is in exactly one place: with a parcel, as a shipment's master label, or unlisted.
-  claim places.drops_no_scan(result, in_time_order(all_scans))
-  claim places.uses_no_scan_twice(result, in_time_order(all_scans))
-  claim places.invents_no_scan(result, in_time_order(all_scans))
+  claim destinations.drops_no_scan(result, in_time_order(all_scans))
+  claim destinations.uses_no_scan_twice(result, in_time_order(all_scans))
+  claim destinations.invents_no_scan(result, in_time_order(all_scans))
 
   log = in_time_order(all_scans)
   catalog = Catalog(parcels)
@@ -192,8 +192,8 @@ pub fn reconcile(
     unknown_names: if directory.is_given { unknown_names.tally(parcels, log) } else { [] },
   }
 
-  proof listed_numbers_have_places(reconciled, parcels)
-  proof places.each_scan_has_one_place(reconciled, log, gathered, strays, unpaired)
+  proof listed_numbers_have_destinations(reconciled, parcels)
+  proof destinations.each_scan_has_one_destination(reconciled, log, gathered, strays, unpaired)
   reconciled
 }
 
@@ -322,7 +322,8 @@ fn look_up(parcel: Parcel, gathered: Map<Subject, Trail>, catalog: Catalog) -> O
 fn locate(trail: Trail, found: [Finding], nearby: Neighbors, window: Duration) -> Unlisted {
   claim result.trail == trail
 
-  var carts = nearby.matches_near(trail, found, window).map(row => found[row].parcel.cart)
+  var carts =
+    nearby.matched_by_number_near_scan(trail, found, window).map(row => found[row].parcel.cart)
   if carts.size == 2 and carts[0].is_same(carts[1]) { carts.truncate(1) }
   twin = nearby.second_label_on(trail, found)
   Unlisted { trail, carts, second_label_on: twin.map(row => found[row].parcel) }

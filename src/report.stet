@@ -106,7 +106,7 @@ fn outline(reconciled: Reconciliation, lists_received: Bool, pickups: Pickups) -
         if pickups.has_collected(finding) { collected.push(entry) } else { tentative.push(entry) }
       }
       :received(trail) => if lists_received {
-        received.push(received_entry(finding.parcel, trail, directory))
+        received.push(matched_entry(finding.parcel, trail, directory))
       }
     }
   }
@@ -257,7 +257,7 @@ fn missing_entry(reconciled: Reconciliation, row: Int) -> Entry {
 
   parcel = reconciled.findings[row].parcel
   var details: List<Text> = ["Should have come on {describe_cart(parcel.cart)}."]
-  nearby = reconciled.neighbors.of_row(row)
+  nearby = reconciled.neighbors.received_near_row(row)
   if nearby.is_empty() {
     details.push("Nothing on that cart was confirmed as received.")
   }
@@ -326,7 +326,7 @@ fn tentative_entry(parcel: Parcel, trail: Trail, basis: Basis, directory: Direct
   claim names_parcel(result, parcel)
   claim is_marked_tentative(result)
 
-  var entry = received_entry(parcel, trail, directory)
+  var entry = matched_entry(parcel, trail, directory)
   entry.details.push("Tentative: {explain(basis)}.")
   entry
 }
@@ -357,7 +357,8 @@ fn clues(evidence: Evidence) -> List<Text> {
   found
 }
 
-fn received_entry(parcel: Parcel, trail: Trail, directory: Directory) -> Entry {
+// A received parcel's whole entry, and the start of a tentative one's.
+fn matched_entry(parcel: Parcel, trail: Trail, directory: Directory) -> Entry {
   claim names_parcel(result, parcel)
 
   Entry {

@@ -63,7 +63,7 @@ proof fn listed_trails_are_beyond_chance(
   }
 }
 
-proof fn listed_numbers_have_places(reconciled: Reconciliation, parcels: [Parcel]) {
+proof fn listed_numbers_have_destinations(reconciled: Reconciliation, parcels: [Parcel]) {
   require reconciled.findings.size == parcels.size
   require every row, finding in reconciled.findings { finding.parcel == parcels[row] }
   require shipments.groups(reconciled.shipments, reconciled.findings)

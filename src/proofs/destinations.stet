@@ -1,18 +1,18 @@
 // What it means for a reconciliation to account for every scan exactly once. It's only for proofs.
-import ./leftovers
-import ./reconcile { Reconciliation }
-import ./scans { Scan }
-import ./trails { Subject, Trail }
+import ../leftovers
+import ../reconcile { Reconciliation }
+import ../scans { Scan }
+import ../trails { Subject, Trail }
 
 // Where a trail can end up, as a position in the findings, the shipments or the unlisted parcels.
-pub type Place = parcel(Int) | master_label(Int) | unlisted(Int)
+pub type Destination = parcel(Int) | master_label(Int) | unlisted(Int)
 
-pub spec fn trail_at(result: Reconciliation, place: Place) -> Trail? {
-  match place {
+pub spec fn trail_at(result: Reconciliation, end: Destination) -> Trail? {
+  match end {
     :parcel(row) => (try result.findings.get(row)).trail()
     :unlisted(at) => (try result.unlisted.get(at)).trail
     :master_label(at) => {
-      // If a parcel has the master's number, the label's place is with that parcel.
+      // If a parcel has the master's number, the label goes with that parcel.
       shipment = try result.shipments.get(at)
       is_lent = any finding in result.findings { finding.parcel.number == shipment.master }
       if is_lent { none } else { shipment.label }
@@ -20,20 +20,20 @@ pub spec fn trail_at(result: Reconciliation, place: Place) -> Trail? {
   }
 }
 
-spec fn holds(result: Reconciliation, place: Place, position: Int) -> Bool {
-  trail_at(result, place) is some(trail) and trail.holds(position)
+spec fn holds(result: Reconciliation, end: Destination, position: Int) -> Bool {
+  trail_at(result, end) is some(trail) and trail.holds(position)
 }
 
 pub spec fn drops_no_scan(result: Reconciliation, log: [Scan]) -> Bool {
   every position in 0..log.size {
-    any place: Place { holds(result, place, position) }
+    any end: Destination { holds(result, end, position) }
   }
 }
 
 pub spec fn uses_no_scan_twice(result: Reconciliation, log: [Scan]) -> Bool {
   every position in 0..log.size {
-    every a: Place {
-      every b: Place {
+    every a: Destination {
+      every b: Destination {
         if holds(result, a, position) and holds(result, b, position) { a == b }
       }
     }
@@ -41,8 +41,8 @@ pub spec fn uses_no_scan_twice(result: Reconciliation, log: [Scan]) -> Bool {
 }
 
 pub spec fn invents_no_scan(result: Reconciliation, log: [Scan]) -> Bool {
-  every place: Place {
-    if trail_at(result, place) is some(trail) { trail.is_from(log) }
+  every end: Destination {
+    if trail_at(result, end) is some(trail) { trail.is_from(log) }
   }
 }
 
@@ -79,7 +79,7 @@ spec fn is_dealt_from(
     }
 }
 
-pub proof fn each_scan_has_one_place(
+pub proof fn each_scan_has_one_destination(
   result: Reconciliation,
   log: [Scan],
   gathered: Map<Subject, Trail>,
@@ -92,18 +92,18 @@ pub proof fn each_scan_has_one_place(
   claim uses_no_scan_twice(result, log)
   claim invents_no_scan(result, log)
 
-  prove every place: Place {
-    if trail_at(result, place) is some(trail) { gathered.get(trail.subject) == trail }
+  prove every end: Destination {
+    if trail_at(result, end) is some(trail) { gathered.get(trail.subject) == trail }
   }
 
-  prove every a: Place {
-    every b: Place {
+  prove every a: Destination {
+    every b: Destination {
       if trail_at(result, a) is some(trail) and trail_at(result, b) == trail { a == b }
     }
   }
 
   prove every subject, trail in gathered {
-    any place: Place { trail_at(result, place) == trail }
+    any end: Destination { trail_at(result, end) == trail }
   } by {
     if result.findings.find_where(finding => finding.trail() == trail) is some(row) {
       prove trail_at(result, :parcel(row)) == trail
