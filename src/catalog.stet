@@ -4,6 +4,7 @@ import ./cells { Code }
 import ./manifests { Number, Parcel }
 import ./patterns { Layout, Occurrence }
 import ./scans { Scan }
+import ./windows { is_in_window }
 
 // A shorter number turns up inside long barcodes by chance, so it has to be the whole barcode.
 // It's in bytes of a code, where a letter outside ASCII takes six or more.
@@ -27,7 +28,7 @@ pub fn Delivery.explains(self, scan: Scan, window: Duration) -> Bool {
 }
 
 fn Delivery.has_tenant_or_time_of(self, scan: Scan, window: Duration) -> Bool {
-  scan.tenant.agrees_with(@tenant) or 0s <= scan.time.at - @arrived <= window
+  scan.tenant.agrees_with(@tenant) or is_in_window(scan.time.at, @arrived, window)
 }
 
 pub fn Catalog.new(parcels: [Parcel]) -> Catalog {

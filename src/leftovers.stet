@@ -3,8 +3,9 @@ import ./addressees { are_different_tenants, are_same_tenant }
 import ./barcodes { Reading }
 import ./findings { Evidence, Finding }
 import ./manifests { Number, Parcel }
-import ./neighbors { Neighbors, could_be_from }
+import ./neighbors { Neighbors }
 import ./trails { Trail }
+import ./windows { is_in_window }
 
 // `row` is a position in the findings, and `stray` is one in the trails that have no parcel.
 data Guess { row: Int, stray: Int, evidence: Evidence }
@@ -151,7 +152,7 @@ fn candidates(
 fn could_be(trail: Trail, parcel: Parcel, window: Duration) -> Bool {
   if trail.sightings.any(seen => seen.scan.tenant.conflicts_with(parcel.tenant)) { return false }
   may_be_on(trail.first_reading(), parcel.number)
-    and could_be_from(parcel.cart, trail.first_scan().time.at, window)
+    and is_in_window(trail.first_scan().time.at, parcel.cart.arrived.at, window)
 }
 
 // Whether a barcode that's read this way may be a wrong label on the parcel with this number.

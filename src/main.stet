@@ -10,6 +10,7 @@ import ./reconcile
 import ./report
 import ./scans { Scan }
 import ./sheet { InvalidRow }
+import ./windows { default_window }
 
 // Pairs carriers' manifests with the mailroom's scans, and reports what's missing.
 data Options {
@@ -17,7 +18,7 @@ data Options {
   scans: Files,  // CSV with scanned, barcode, and maybe tenant, location
   tenants: List<cli.File>,  // CSV with tenant, and maybe name, from, until
   pickup: List<Location>,  // a place where parcels are handed over
-  window: Window = reconcile.default_window,  // the longest that a cart waits to be scanned
+  window: Window = default_window,  // the longest that a cart waits to be scanned
   all: Bool,  // list the received parcels too
 }
 

@@ -1,8 +1,8 @@
 // The received parcels on either side of a manifest row or a scan. A cart is scanned in one go,
 // often in the manifest's order or its reverse, so they place whatever lies between them.
 import ./findings { Finding }
-import ./manifests { Cart }
 import ./trails { Trail }
+import ./windows { is_in_window }
 
 // A clerk who catches the wrong label often scans the right one at once.
 const max_rescan_delay = 1m
@@ -81,7 +81,8 @@ pub fn Neighbors.matched_by_number_near_scan(
 }
 
 fn within_window(rows: [Int], trail: Trail, found: [Finding], window: Duration) -> List<Int> {
-  rows.filter(row => could_be_from(found[row].parcel.cart, trail.first_scan().time.at, window))
+  scanned = trail.first_scan().time.at
+  rows.filter(row => is_in_window(scanned, found[row].parcel.cart.arrived.at, window))
 }
 
 // The received parcel that this may only be another label on: the same tenant's nearest one, if it
@@ -94,11 +95,6 @@ pub fn Neighbors.second_label_on(self, trail: Trail, found: [Finding]) -> Int? {
   end = @by_time.partition_point(first => first.at - scanned <= max_rescan_delay)
   own = @by_time[start..end].filter(first => tenant.agrees_with(found[first.row].parcel.tenant))
   own.min_by(first => ((first.at - scanned).abs(), (first.position - trail.position()).abs()))?.row
-}
-
-// `window` is the longest that a cart waits to be scanned.
-pub fn could_be_from(cart: Cart, scanned: Moment, window: Duration) -> Bool {
-  cart.arrived.at <= scanned and scanned - cart.arrived.at <= window
 }
 
 fn nearest_on_each_side(marks: [Int?]) -> List<List<Int>> {

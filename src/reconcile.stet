@@ -18,8 +18,7 @@ import ./scans { Scan }
 import ./shipments { Shipment }
 import ./trails { Subject, Trail }
 import ./unknown_names { UnknownName }
-
-pub const default_window = 24h
+import ./windows { default_window }
 
 // A parcel that no manifest lists, and the carts that were being scanned around it.
 pub data Unlisted {

@@ -4,7 +4,6 @@ import ./addressees { Addressee }
 import ./directory { Directory }
 import ./findings { Basis, Evidence, Finding }
 import ./manifests { Cart, Parcel }
-import ./neighbors { could_be_from }
 import ./patterns { Pattern }
 import ./pickups { Pickups }
 import ./reconcile { Reconciliation, Unlisted }
@@ -12,6 +11,7 @@ import ./scans { Scan }
 import ./shipments { Shipment }
 import ./trails { Trail }
 import ./unknown_names { UnknownName }
+import ./windows { is_in_window }
 
 data Entry { heading: Text, details: List<Text> = [] }
 
@@ -273,7 +273,8 @@ fn missing_entry(reconciled: Reconciliation, row: Int) -> Entry {
 }
 
 fn describe_unloading(trail: Trail, cart: Cart, window: Duration) -> Text {
-  first = trail.sightings.first_where(seen => could_be_from(cart, seen.scan.time.at, window))
+  arrived = cart.arrived.at
+  first = trail.sightings.first_where(seen => is_in_window(seen.scan.time.at, arrived, window))
     else return "was only scanned outside the window, first {when_and_where(trail.first_scan())}"
   "came off it {when_and_where(first.scan)}"
 }

@@ -8,6 +8,7 @@ import ./manifests { Parcel }
 import ./patterns
 import ./reconcile { Reconciliation }
 import ./scans { Scan }
+import ./windows { default_window }
 
 pub table Tenant | written: Str {
   ann            | "Ann"
@@ -58,7 +59,7 @@ pub fn reconcile_with(
   lines: Str,
   take parcels: List<Parcel>,
   take log: List<Scan>,
-  window: Duration = reconcile.default_window,
+  window: Duration = default_window,
 ) -> Reconciliation {
   tenants = Directory([directory.parse("tenant,name,from,until\n{lines}")])
   manifests.look_up_tenants(edit parcels, tenants)
