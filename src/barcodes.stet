@@ -86,6 +86,8 @@ pub fn read_all(
       }
     }
 
+    invariant every _, reading in readings { reading.tells_chance_apart() }
+
     readings[barcode] = read_barcode(catalog, barcode, repeats, learned, unlisted, window)
   }
 

@@ -24,8 +24,15 @@ pub fn BoxCounts.master(self, number: Number) -> Master {
 
 pub spec fn BoxCounts.count_of(self, master: Number) -> BoxCount? { @largest.get(master) }
 
-pub spec fn BoxCounts.has_at_least(self, master: Number, count: Int) -> Bool {
+spec fn BoxCounts.has_at_least(self, master: Number, count: Int) -> Bool {
   @count_of(master) is some(kept) and kept >= count
+}
+
+// If the row gives a count, its shipment has at least that many boxes.
+pub spec fn BoxCounts.covers(self, row: Row) -> Bool {
+  if row.master is some(master) and master.boxes is some(count) {
+    @has_at_least(master.number, count)
+  }
 }
 
 pub spec fn BoxCounts.keeps_all_of(self, earlier: BoxCounts) -> Bool {

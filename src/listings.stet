@@ -36,22 +36,28 @@ pub fn Listing.add_manifest(edit self, text: Str) {
   // Nor is a count of a shipment's boxes, even if its row's box moves to another.
   claim @box_counts.keeps_all_of(old @box_counts)
   claim if succeeds {
-    every parse_row returned row {
-      if row.master is some(master) and master.boxes is some(count) {
-        @box_counts.has_at_least(master.number, count)
-      }
-    }
+    every parse_row returned row { @box_counts.covers(row) }
   }
 
   var sheet = manifests.open(text), equal_rows = EqualRows()
   while sheet.next() {
+    invariant @spans_all_of(old self) and @box_counts.keeps_all_of(old @box_counts)
+    invariant every parse_row returned done { @box_counts.covers(done) }
+    invariant every parse_row returned done { @spans(done.number, done.cart.arrived.at) }
+
     @rows_read += 1
     row = parse_row(sheet, @manifests_read, @rows_read)
     equal_rows.add(row)
     @add_row(row)
   }
 
-  for master in equal_rows.masters() { @add_equal_rows(master) }
+  spec before = self
+  for master in equal_rows.masters() {
+    invariant @spans_all_of(before) and @box_counts.keeps_all_of(before.box_counts)
+
+    @add_equal_rows(master)
+  }
+
   @manifests_read += 1
 }
 
@@ -70,6 +76,9 @@ spec fn Listing.spans_all_of(self, earlier: Listing) -> Bool {
 }
 
 fn Listing.add_row(edit self, take row: Row) {
+  claim @spans_all_of(old self) and @spans(old row.number, old row.cart.arrived.at)
+  claim @box_counts.keeps_all_of(old @box_counts) and @box_counts.covers(old row)
+
   if row.master is some(master) { @box_counts.add(master) }
 
   (number, arrived) = (row.number, row.cart.arrived.at)
@@ -94,6 +103,8 @@ fn renaming(listed: Row, row: Row) -> Renaming? {
 
 // The equal rows have this master's number, and have been added already.
 fn Listing.add_equal_rows(edit self, master: NamedMaster) {
+  claim @spans_all_of(old self) and @box_counts.keeps_all_of(old @box_counts)
+
   @box_counts.add_equal_rows(master)
   edit row = @entries[master.number].row
   row.master = later_master(row.master, master)
@@ -102,6 +113,7 @@ fn Listing.add_equal_rows(edit self, master: NamedMaster) {
 // A parcel that's listed again missed its first delivery, so it should have come on the later cart.
 // If they came at the same time, `a` is kept.
 fn merge(a: Row, b: Row) -> Row {
+  claim result.number == a.number or result.number == b.number
   claim result.cart == a.cart or result.cart == b.cart
   claim result.cart.arrived.at == max(a.cart.arrived.at, b.cart.arrived.at)
   claim result.master == a.master or result.master == b.master
