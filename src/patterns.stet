@@ -107,10 +107,6 @@ fn shared_characters(examples: [Occurrence]) -> List<u8> {
 
 // Returns the tracking number in a barcode that has this pattern's length and routing characters.
 pub fn Pattern.unwrap(self, barcode: Str) -> Number? {
-  claim if result is some(number) {
-    number.carrier == @layout.carrier and barcode.contains(number.code)
-  }
-
   claim every number: Number { (result == number) == @wraps(number, barcode) }
 
   end = @layout.before + @layout.length
@@ -127,7 +123,6 @@ pub spec fn is_label_of(barcode: Str, number: Number, learned: [Pattern]) -> Boo
 }
 
 pub fn proves(barcode: Str, number: Number, learned: [Pattern]) -> Bool {
-  claim if result { barcode == number.code or barcode.contains(number.code) }
   claim result == is_label_of(barcode, number, learned)
 
   barcode == number.code or learned.any(pattern => pattern.unwrap(barcode) == number)

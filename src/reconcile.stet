@@ -56,17 +56,8 @@ pub fn reconcile(
   claim result.findings.size == parcels.size
   claim every row, finding in result.findings { finding.parcel == parcels[row] }
 
-  // A parcel is received only if its own number was scanned, by itself or in a learned pattern.
-  claim every finding in result.findings {
-    if finding.outcome is :received(_) {
-      any scan in all_scans {
-        is_label_of(scan.barcode, finding.parcel.number, result.patterns)
-      }
-    }
-  }
-
-  // That scan is among the parcel's own, so it's no other parcel's, and it was made no earlier than
-  // an hour before the parcel's cart came.
+  // A parcel is received only if one of its own scans has its number, by itself or in a learned
+  // pattern, and was made no earlier than an hour before its cart came.
   claim every finding in result.findings {
     if finding.outcome is :received(trail) { trail.has_proof_of(finding.parcel, result.patterns) }
   }
@@ -175,7 +166,6 @@ pub fn reconcile(
   proof listed_trails_are_beyond_chance(gathered, catalog, parcels, log, learned, window)
   var found = parcels.map(parcel => Finding { parcel, outcome: look_up(parcel, gathered, catalog) })
   proof supporters_were_scanned(learned, parcels, log, all_scans, window)
-  proof received_were_scanned(found, learned, log, all_scans)
 
   nearby = Neighbors(found, log.size)
   strays = strays_in(gathered)

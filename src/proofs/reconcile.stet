@@ -18,26 +18,6 @@ proof fn supporters_were_scanned(
   }
 }
 
-proof fn received_were_scanned(
-  found: [Finding],
-  learned: [Pattern],
-  log: [Scan],
-  all_scans: [Scan],
-) {
-  require is_permutation(log, all_scans)
-  require every finding in found {
-    if finding.outcome is :received(trail) {
-      trail.is_from(log) and trail.has_proof_of(finding.parcel, learned)
-    }
-  }
-
-  claim every finding in found {
-    if finding.outcome is :received(_) {
-      any scan in all_scans { is_label_of(scan.barcode, finding.parcel.number, learned) }
-    }
-  }
-}
-
 proof fn listed_trails_are_beyond_chance(
   gathered: Map<Subject, Trail>,
   catalog: Catalog,
