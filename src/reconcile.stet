@@ -1,10 +1,8 @@
 // Pairs the manifests with the scans.
 part proofs/reconcile
 
-import ./addressees { are_different_tenants, are_same_tenant }
 import ./barcodes
 import ./catalog { Catalog, is_listed }
-import ./cells { character_count }
 import ./clear_matches
 import ./directory { Directory }
 import ./findings { Finding, Outcome }
@@ -14,6 +12,7 @@ import ./neighbors { Neighbors }
 import ./patterns { Pattern, is_label_of }
 import ./pickups { Pickups }
 import ./proofs/destinations
+import ./proofs/rules { is_beyond_chance, supports }
 import ./scans { Scan }
 import ./shipments { Shipment }
 import ./trails { Subject, Trail }
@@ -52,112 +51,44 @@ pub fn reconcile(
 
   proved require every scan in all_scans { directory.has_looked_up(scan.tenant, scan.time.date) }
 
-  // Every parcel has one finding.
-  claim result.findings.size == parcels.size
-  claim every row, finding in result.findings { finding.parcel == parcels[row] }
+  // The numbers are those of the rules that must always hold, in NOTES.md. For rule 9, this is
+  // never given the pickup places, and rule 10 is claimed in listings.stet.
+  spec ordered = in_time_order(all_scans)
 
-  // A parcel is received only if one of its own scans has its number, by itself or in a learned
-  // pattern, and was made no earlier than an hour before its cart came.
-  claim every finding in result.findings {
-    if finding.outcome is :received(trail) { trail.has_proof_of(finding.parcel, result.patterns) }
-  }
+  // 1. Parcels
+  claim rules.finds_each_parcel_once(result, parcels)
 
-  // No parcel is received on the strength of a master's number.
-  claim every finding in result.findings {
-    if finding.outcome is :received(_) {
-      every parcel in parcels { parcel.master?.number != finding.parcel.number }
-    }
-  }
+  // 2. Received
+  claim rules.receives_only_by_own_number(result)
 
-  claim every finding in result.findings {
-    if finding.outcome is :tentative(trail, :circumstances(_, _)) {
-      leftovers.is_possible(trail, finding.parcel, window)
-    }
-  }
+  // 3. Patterns
+  claim rules.uses_only_supported_patterns(result, parcels, all_scans, window)
 
-  // A guess never takes a shared name for the same tenant as just one of those who share it.
-  claim every finding in result.findings {
-    if finding.outcome is :tentative(trail, :circumstances(evidence, _)) {
-      leftovers.is_borne_out(evidence, trail, finding.parcel)
-    }
-  }
+  // 4. Repeats
+  claim rules.keeps_repeats_together(result, ordered)
+  claim destinations.uses_no_scan_twice(result, ordered)
 
-  // None of a guess's scans is from before the cart came.
-  claim every finding in result.findings {
-    if finding.guessed_trail() is some(trail) {
-      every seen in trail.sightings { finding.parcel.cart.arrived.at <= seen.scan.time.at }
-    }
-  }
-
-  // A parcel's last scan is its latest, whatever the order of the logs.
-  claim every finding in result.findings {
-    if finding.trail() is some(trail) { trail.ends_with_latest() }
-  }
-
-  claim every left in result.unlisted { left.trail.ends_with_latest() }
-
-  // A short number that's in a wrong label, unmatched, never joins different tenants' parcels.
-  claim every left in result.unlisted { left.trail.keeps_tenants_apart() }
-  claim every finding in result.findings {
-    if finding.trail() is some(trail) { trail.keeps_tenants_apart() }
-  }
-
-  // If a barcode was matched by its number, every scan of it goes to that same parcel.
-  claim every finding in result.findings {
-    if finding.trail() is some(trail) and finding.guessed_trail() is none {
-      trail.has_every_repeat(in_time_order(all_scans))
-    }
-  }
-
-  // No parcel or shipment takes a barcode on nothing but a short number that's somewhere in it.
-  claim every finding in result.findings {
-    if finding.trail() is some(trail) and finding.guessed_trail() is none {
-      is_beyond_chance(
-        trail,
-        finding.parcel.number,
-        parcels,
-        in_time_order(all_scans),
-        result.patterns,
-        window,
-      )
-    }
-  }
-
-  claim every shipment in result.shipments {
-    if shipment.label is some(trail) {
-      is_beyond_chance(
-        trail,
-        shipment.master,
-        parcels,
-        in_time_order(all_scans),
-        result.patterns,
-        window,
-      )
-    }
-  }
-
-  // A pattern rests on at least three listed parcels, each of which was scanned in that pattern.
-  claim every pattern in result.patterns {
-    pattern.supporters.size >= 3 and every number in pattern.supporters {
-      supports(number, pattern, parcels, all_scans, window)
-    }
-  }
-
+  // 5. Masters
   claim shipments.groups(result.shipments, result.findings)
+  claim rules.receives_no_master(result, parcels)
+  claim rules.completes_only_received_shipments(result)
 
-  // No shipment is complete while any parcel that names its master is still to be confirmed.
-  claim every shipment in result.shipments {
-    every finding in result.findings {
-      if shipment.status() is :complete and finding.parcel.master?.number == shipment.master {
-        finding.outcome is :received(_)
-      }
-    }
-  }
+  // 6. Guesses
+  claim rules.guesses_only_whats_possible(result, window)
 
-  // Each scan is in exactly one place: with a parcel, as a shipment's master label, or unlisted.
-  claim destinations.drops_no_scan(result, in_time_order(all_scans))
-  claim destinations.uses_no_scan_twice(result, in_time_order(all_scans))
-  claim destinations.invents_no_scan(result, in_time_order(all_scans))
+  // 7. Scans
+  claim destinations.drops_no_scan(result, ordered)
+  claim destinations.invents_no_scan(result, ordered)
+
+  // 8. Tenants
+  claim rules.takes_no_shared_name_for_one_tenant(result)
+
+  // 11. Short numbers
+  claim rules.joins_no_tenants_by_chance(result)
+  claim rules.matches_nothing_by_chance(result, parcels, ordered, window)
+
+  // Whether a parcel was collected goes by its last scan, so that has to be its latest.
+  claim rules.ends_each_trail_with_latest(result)
 
   log = in_time_order(all_scans)
   catalog = Catalog(parcels)
@@ -249,50 +180,6 @@ fn strays_in(gathered: Map<Subject, Trail>) -> List<Trail> {
   }
 
   gathered.filter_map((subject, trail) => if subject is :listed(_) { none } else { trail })
-}
-
-// The number is a listed parcel's and no master's, and a scan that points to that parcel has it in
-// this pattern.
-spec fn supports(
-  number: Number,
-  pattern: Pattern,
-  parcels: [Parcel],
-  log: [Scan],
-  window: Duration,
-) -> Bool {
-  (every parcel in parcels { parcel.master?.number != number }) and any parcel in parcels {
-    parcel.number == number and any scan in log {
-      pattern.wraps(number, scan.barcode) and points_to(scan, parcel, window)
-    }
-  }
-}
-
-// More than its digits ties the scan to the parcel: the tenant if that's decided, or else the time.
-spec fn points_to(scan: Scan, parcel: Parcel, window: Duration) -> Bool {
-  if are_same_tenant(scan.tenant, parcel.tenant) { return true }
-  if are_different_tenants(scan.tenant, parcel.tenant) { return false }
-  0s <= scan.time.at - parcel.cart.arrived.at <= window
-}
-
-// Unless the number is long, each barcode is its label, or else was scanned at some point for the
-// tenant or within the window of a parcel that has this number or master.
-spec fn is_beyond_chance(
-  trail: Trail,
-  number: Number,
-  parcels: [Parcel],
-  log: [Scan],
-  learned: [Pattern],
-  window: Duration,
-) -> Bool {
-  character_count(number.code) >= 10 or every seen in trail.sightings {
-    is_label_of(seen.scan.barcode, number, learned) or any scan in log {
-      scan.barcode == seen.scan.barcode and any parcel in parcels {
-        (parcel.number == number or parcel.master?.number == number)
-          and (are_same_tenant(scan.tenant, parcel.tenant)
-            or 0s <= scan.time.at - parcel.cart.arrived.at <= window)
-      }
-    }
-  }
 }
 
 fn look_up(parcel: Parcel, gathered: Map<Subject, Trail>, catalog: Catalog) -> Outcome {
