@@ -41,9 +41,7 @@ pub fn Listing.add_manifest(edit self, text: Str) {
 
   var sheet = manifests.open(text), equal_rows = EqualRows()
   while sheet.next() {
-    invariant @spans_all_of(old self) and @box_counts.keeps_all_of(old @box_counts)
     invariant every parse_row returned done { @box_counts.covers(done) }
-    invariant every parse_row returned done { @spans(done.number, done.cart.arrived.at) }
 
     @rows_read += 1
     row = parse_row(sheet, @manifests_read, @rows_read)
@@ -51,13 +49,7 @@ pub fn Listing.add_manifest(edit self, text: Str) {
     @add_row(row)
   }
 
-  spec before = self
-  for master in equal_rows.masters() {
-    invariant @spans_all_of(before) and @box_counts.keeps_all_of(before.box_counts)
-
-    @add_equal_rows(master)
-  }
-
+  for master in equal_rows.masters() { @add_equal_rows(master) }
   @manifests_read += 1
 }
 

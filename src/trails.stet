@@ -117,6 +117,7 @@ pub fn gather(sightings: [Sighting], window: Duration) -> Map<Subject, Trail> {
       }
     }
 
+    // No scan so far was dropped: each is in its own subject's trail.
     invariant every position in 0..at {
       gathered.get(subjects[position]) is some(trail) and trail.holds(position)
     }
