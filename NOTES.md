@@ -27,7 +27,8 @@
 These are the ones that neither SPEC.md nor README.md gives.
 
 ### Reading the input
-- Numbers and barcodes are compared by their letters and digits alone, in any case.
+- Numbers and barcodes are compared by their letters and digits alone, in any case. A letter outside ASCII
+  is compared as a code of six or more characters, which is one of README.md's known limits.
 - Names and pickup places ignore case, accents, spaces and punctuation, so one that's only punctuation is
   blank. "A. Lee" and "Ann Lee" are different tenants, unless the directory says otherwise.
 - A name is looked up for the date that's written, whatever the offset, and even at 24:00.
@@ -55,12 +56,12 @@ These are the ones that neither SPEC.md nor README.md gives.
 - A number in no learned pattern isn't matched if that barcode was only scanned for other tenants. A
   master's tenants are those of its boxes, unless a parcel has the master's number, when just that
   parcel's counts. A barcode that isn't matched to its one listed number is never paired with any parcel.
-- A number of under six ASCII characters only matches a whole barcode. One of under ten characters that
-  lacks both its tenant and its window isn't matched, even if the scan is really a repeat. For that, a
-  master goes by any of its boxes, and the window opens when the cart comes.
+- A number of under six ASCII characters only matches a whole barcode. Where a longer short number needs
+  its tenant or its window, that holds even if the scan is really a repeat. A master then goes by any of
+  its boxes, and the window opens when the cart comes.
 - A barcode with a pattern's fixed routing characters and an unlisted number is never paired, even if
   several patterns fit it. A listed number elsewhere in it is passed over, unless that has ten or more
-  characters or is longer than the pattern's. Here a letter outside ASCII counts as six or more.
+  characters or is longer than the pattern's. Those lengths count a letter outside ASCII by its code.
 - A barcode with several listed numbers, where no pattern decides, is a leftover for just those parcels.
   So is a bare number that two carriers list, even if one lists it as a master.
 - A master label supports no pattern. Any parcel's own number outranks a master's in the same barcode,

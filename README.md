@@ -1,12 +1,19 @@
 # Signed For but Missing
 
-`mailroom` pairs carriers' delivery manifests with a mailroom's scans. It reports missing parcels,
-incomplete multi-box shipments, tentative matches and unlisted parcels, each with its cart.
+A tower's mailroom signs for whole carts of parcels and scans them later, so a parcel can be signed for
+and never turn up. The `mailroom` command finds those parcels. It compares the carriers' delivery
+manifests with the mailroom's scans, and reports what's missing and which cart it should have come on.
+It copes with barcodes that have routing digits around the tracking number, with parcels that are scanned
+more than once, and with scans of the wrong label.
+
+## The daily job
+Build the command once, and then give it the manifests and the log of scans, as CSV files. These two
+lines work as they are, from the top of this project:
 
     stet release -o out/mailroom
     out/mailroom example/manifest.csv --scans example/scans.csv
 
-That prints [example/report.txt](example/report.txt), which begins:
+The second prints [example/report.txt](example/report.txt), which begins:
 
     10 parcels signed for: 6 received, 2 tentative, 2 missing.
 
@@ -15,52 +22,60 @@ That prints [example/report.txt](example/report.txt), which begins:
         Should have come on cart A (USPS, 2027-01-04 09:00).
         Listed near 9405 5118 9922 3100 6034 31, which came off it 2027-01-04 09:42 at Dock.
 
-Name as many manifests as you like, and repeat `--scans` for each log. `--all` lists the received
-parcels too. `--window 72h` sets how long a cart may wait to be scanned, which is otherwise 24 hours.
-The exit code is 0 if there's nothing to look into, 1 if there is (even a tentative match that wasn't
-collected), 2 for bad input, and 3 if the report couldn't be written, or 141 if that's because its pipe
-was closed.
+A parcel is *received* if its own tracking number was scanned, and then there's nothing to do. The
+report's sections list what someone has to look into:
+- **MISSING** has the parcels that no scan was matched to. Each entry names the cart, and says where the
+  parcels that were listed next to it were scanned, which is the place to start looking.
+- **INCOMPLETE SHIPMENTS** has the shipments of several boxes that lack one. Such a shipment has a *master*
+  number, whose label may be on any of its boxes, and so confirms none of them.
+- **UNCONFIRMED SHIPMENTS** has those with a match for every box, where some matches are only tentative.
+- **TENTATIVE MATCHES** has the parcels that probably came, each with the reason that it isn't sure.
+- **UNLISTED** has the scans that were matched to nothing on the manifests.
 
-## Input
-Every file is CSV in UTF-8, with a header. Other columns are ignored.
+BARCODE PATTERNS is only for information. It shows where each carrier's barcodes have the tracking number.
 
-| Manifest column | |
-|-|-|
-| carrier, cart | Who delivered the parcel, and on which cart |
-| arrived | When the cart was signed for, which is the same in all of its rows |
-| tracking | The parcel's own number. Each box of a shipment has its own row |
-| tenant | Optional: a name or a unit, as the scans have it or the directory links it |
-| master | Optional: the master number of a multi-box shipment |
-| boxes | Optional: how many boxes the shipment has. With no master, this row's number is the master |
+The exit code is 0 if those five sections are empty, and 1 if they aren't, as in the example. It's 2 for
+bad input, and 3 if the report couldn't be written, or 141 if that's because its pipe was closed. Read the
+[known limits](#known-limits) before you rely on a 0.
 
-Rows of one file with the same carrier, cart, arrival time and tracking number are that many boxes, as
-if `boxes` said so, unless it says more or one of them names another master. So a row that's doubled by
-mistake raises an alarm. Rows in different files or on different carts are repeats, and don't add up.
+You can name as many manifests as you like, and repeat `--scans` for each log. There are four more options:
+- `--all` lists the received parcels too.
+- `--window 72h` sets the *window*, which is how long a cart may wait to be scanned. It's otherwise 24 hours.
+- `--tenants FILE` reads a [directory](#the-directory-of-tenants) that says which names and units are whose.
+- `--pickup LOCATION` sets aside the parcels that were [collected](#collected-parcels) at that place.
 
-A repeat is taken for a redelivery, up to a limit of 30 days (720 hours). If a carrier lists one tracking
-number on carts that came further apart than that, in any manifests and for any tenants, it's bad input.
+## The input files
+Every file is CSV in UTF-8, with a header. Columns that aren't named here are ignored. Write times as
+`2027-01-04 09:30` or `2027-01-04T09:30:15-05:00`. Either all of them have an offset or none do.
 
-| Scan column | |
-|-|-|
-| scanned, barcode | When the scan was made, and what it read. The barcode may be blank |
-| tenant, location | Optional |
+A manifest has a row for each parcel, and each box of a shipment has its own row.
 
-Write times as `2027-01-04 09:30` or `2027-01-04T09:30:15-05:00`. Either all have an offset or none do.
+| Column | Needed | What it holds |
+|-|-|-|
+| carrier, cart | yes | These say who delivered the parcel, and on which cart. |
+| arrived | yes | This is when the cart was signed for. Rows with different times are on different carts. |
+| tracking | yes | This is the parcel's own number. |
+| tenant | no | This is a name or a unit, as the scans have it or the directory links it. |
+| master | no | This is the master number of a shipment of several boxes. |
+| boxes | no | This is how many boxes the shipment has. With no master, this row's number is the master. |
 
-Logs may overlap. Scans with the same time keep the order that any log gives them, however the logs are
-named. Where that leaves a choice, the log that's named first goes first, unless another has its next row
-further on. Where logs disagree, the one with the most scans at that time wins, or else the first of those.
-That order decides which scan is a parcel's last, and so whether it was collected.
+A log has a row for each scan.
+
+| Column | Needed | What it holds |
+|-|-|-|
+| scanned | yes | This is when the scan was made. |
+| barcode | yes | This is what the scanner read, and it may be blank. |
+| tenant, location | no | These say whom the parcel is for, and where it was scanned. |
 
 ## The directory of tenants
-`--tenants FILE` says which names are whose, so that "12B" on a scan can be "Ann Lee" on a manifest.
-Repeat it for more files, which are read as one.
+With a directory, "12B" on a scan can be "Ann Lee" on a manifest. Repeat `--tenants` for more files, which
+are read as one.
 
-| Directory column | |
-|-|-|
-| tenant | A tenant's own name, which always stands for that tenant |
-| name | Optional: another name for it, such as a unit or an employee |
-| from, until | Optional: the first and last day that this other name applies, as `2027-01-04` |
+| Column | Needed | What it holds |
+|-|-|-|
+| tenant | yes | This is a tenant's own name, which always stands for that tenant. |
+| name | no | This is another name for the tenant, such as a unit or an employee. |
+| from, until | no | These are the first and last days that the other name applies, as `2027-01-04`. |
 
 A blank tenant, a bad date, `from` after `until`, or a date with no name stops the run.
 
@@ -96,22 +111,35 @@ An unconfirmed shipment is dropped once each of its boxes was received or collec
 doesn't show that, since it may have been on any box. So if a box was collected under the master's
 number, its shipment stays, and the exit code is 1.
 
+## Rows that repeat
+Manifest rows of one file with the same carrier, cart, arrival time and tracking number are that many
+boxes, as if `boxes` said so, unless it says more or one of them names another master. So a row that's
+doubled by mistake raises an alarm. Rows in different files or on different carts are repeats, and don't
+add up.
+
+A repeat is taken for a redelivery, up to a limit of 30 days (720 hours). If a carrier lists one tracking
+number on carts that came further apart than that, in any manifests and for any tenants, it's bad input.
+
+Logs may overlap. Scans with the same time keep the order that any log gives them, however the logs are
+named. Where that leaves a choice, the log that's named first goes first, unless another has its next row
+further on. Where logs disagree, the one with the most scans at that time wins, or else the first of those.
+That order decides which scan is a parcel's last, and so whether it was collected.
+
 ## How it matches
 1. **It learns patterns.** A barcode's longest listed number is a clear match, if there's just one, and
    it was scanned for that parcel's tenant or, where the names are blank or undecided, within the
    window. Once three different parcels of a carrier have their numbers in the same place, that's a
-   pattern. The report shows its routing characters, with `?` for those that vary.
+   pattern. The report shows its routing characters, with `?` for those that vary, though it garbles any
+   that are outside ASCII.
 2. **It matches by number.** A parcel is received if its own number was scanned, bare or in a pattern,
    no earlier than an hour before its cart came. If it's listed twice, that's the later cart. An earlier
    scan, or a number that's found anywhere else in a barcode, is a tentative match. Patterns also read
    the numbers of unlisted parcels. A box's own number outranks its master's in the same barcode,
    whatever pattern the master's fits.
 
-   A number of under ten characters can be in a barcode by chance. So outside a pattern, some scan of
-   that longer barcode has to name the parcel's tenant or be within its window, or else the barcode is
-   unlisted. If such a parcel is only scanned late, and with no tenant, it's called missing. The
-   repeats of a barcode that isn't matched to its one short number are told from second parcels as for
-   any wrong label, by tenant and window.
+   A *short* number, which has under ten characters, can be in a barcode by chance. So outside a pattern,
+   some scan of that longer barcode has to name the parcel's tenant or be within its window, or else the
+   barcode is unlisted. If such a parcel is only scanned late, and with no tenant, it's called missing.
 
    Two scans are one unlisted parcel if any carrier's patterns read the same number in both, whatever the
    other patterns read. So is a chain of such scans. The entry is worded from the first barcode. A bare
@@ -119,6 +147,8 @@ number, its shipment stays, and the exit code is 1.
 3. **It pairs the leftovers,** always tentatively. The scan has to be within the window, and not for
    another tenant. It has to name the same tenant, or be next to the parcel's neighbor on the manifest.
    The tenant counts most, then position, and then the shortest wait.
+
+[NOTES.md](NOTES.md) has the rules that must always hold, and the finer points of these three steps.
 
 ## Known limits
 **These can hide a parcel behind exit code 0.**
@@ -144,7 +174,8 @@ number, its shipment stays, and the exit code is 1.
   out for another tenant. A later scan of a master label doesn't bring a dropped shipment back. And since
   punctuation is ignored, "Level -1" is the pickup place "Level 1".
 - **A letter outside ASCII counts as several characters.** This is a bug. The number Ä12 matches inside the
-  barcode XXÄ1299, though a number of under six characters should only match a whole barcode.
+  barcode XXÄ1299, though a number of under six characters should only match a whole barcode. The number
+  841299 matches there too, since the Ä is compared as `%C3%84`.
 
 **These raise a false alarm, or mislead.**
 - **Some numbers with a letter outside ASCII are garbled.** This is a bug. The master MÜ-1000 is printed as
@@ -154,8 +185,9 @@ number, its shipment stays, and the exit code is 1.
   parcels that each scan looks like a second label. If a unit changes hands overnight, the next morning's
   scans are the new tenant's, so they only match the old tenant's parcel by a bare number or a pattern.
 - **Some shipments are miscounted or never clear.** One that's listed as equal rows stays in the report for
-  good, with boxes "not listed on any manifest", and those rows don't add to its other boxes. `N/A` in the
-  master column makes one shipment of all the carrier's parcels that have it.
+  good, with boxes "not listed on any manifest", and those rows don't add to its other boxes. One stays too
+  if a box's own label has the master's number. `N/A` in the master column makes one shipment of all the
+  carrier's parcels that have it.
 - **A cart that's scanned before it's signed for is poorly placed.** The report may give a later pickup as
   the place where it was unloaded, and finds no cart for an unlisted parcel among its scans.
 
@@ -168,7 +200,8 @@ of 2,000 rows or without. If every parcel is also scanned at pickup, it takes fo
 - **Overlapping logs that disagree** are slow to order if several have hundreds of equal rows at one time.
 
 ## What's proved, and what's tested
-Proved, for the rows that were read, in any run that finishes:
+The rules in this list are proved for every input, except where they say that something is only tested. They
+cover the rows that were read, in any run that finishes.
 - **Parcels.** Each number that a carrier lists is one parcel, with exactly one outcome. Taking its cart,
   tenant and master from its rows is only tested, though the step that merges two rows is proved to
   keep the later cart. No parcel has rows whose carts came over 30 days apart. That closer ones are
@@ -188,7 +221,7 @@ Proved, for the rows that were read, in any run that finishes:
   master's number. Each of those was scanned in that pattern: for its own tenant or, where the names are
   blank or undecided, within the window. That its number was the longest in the barcode is only tested,
   and so is that a pattern has `?` only where its barcodes differ.
-- **Scans.** Each scan is in exactly one place: with one parcel, as one shipment's master label, or
+- **Scans.** Each scan is counted exactly once: with one parcel, as one shipment's master label, or as
   unlisted. If a barcode is matched to a parcel by number, every scan of it goes to that parcel,
   whichever tenant it names.
 - **Shipments.** Each master has one shipment, with every parcel that has that master. It's incomplete
@@ -219,17 +252,18 @@ Proved, for the rows that were read, in any run that finishes:
   received, no shipment is said to have more boxes than are listed, and nothing is unlisted.
 
 Those rules all rest on jobs that are only tested:
-- **Telling a repeat from a second parcel,** for any barcode that isn't matched by number. If two parcels
-  are taken for one, a single pickup collects both.
+- **Telling a repeat from a second parcel.** This is for any barcode that isn't matched by number. If two
+  parcels are taken for one, a single pickup collects both.
 - **Finding the right match.** The proofs don't say that a well-scanned parcel is in fact received, that
   a box's number outranks its master's, which guess is the best, or that a likely second label is left
   unpaired. With `--pickup`, a wrong guess can be collected, so exit code 0 doesn't prove that every
   parcel came.
-- **Reading the input:** the files, their cells and the options, comparing spellings, removing the
-  overlap between logs, and ordering scans that have the same time.
-- **Saying where things were:** which cart an unlisted parcel came on, and where a parcel was last seen.
+- **Reading the input.** That covers the files, their cells and the options, comparing spellings, removing
+  the overlap between logs, and ordering scans that have the same time.
+- **Saying where things were.** That covers which cart an unlisted parcel came on, and where a parcel was
+  last seen.
 
-The known limits above are the cases where these are known to go wrong.
+The known limits above say where these jobs go wrong.
 
 Generated days compare the matches by number with a plain model, and read the printed report back. They
 have mistyped tenants, numbers that two carriers share, and parcels that are listed twice. Other
@@ -239,3 +273,11 @@ master's, share patterns between carriers, and overlap the logs in any order.
 The generated days are also played with a directory: a unit in place of its tenant has to give the same
 report, and an undecided name has to match by number as a blank one does. And they're played with
 pickup places, where the report has to be the one without them, but for what a plain model moves or drops.
+
+## Finding your way in the code
+`stet prove --thorough` proves the claims, and `stet test --thorough --scripts` runs all the tests.
+- Start at `reconcile` in src/reconcile.stet, which calls each step of the matching. Its claims are numbered
+  like the rules in NOTES.md, and src/proofs says what they mean.
+- A module's own tests are beside it. Whole runs of the command are in src/cases, with a file for each
+  group of rules, and the generated days and their models are in src/days.
+- The scripts in test/ run the built command, including on a year of parcels.
